@@ -1,0 +1,173 @@
+// Priority inheritance over the graph of who is blocked on whom. A task is blocked on at most one
+// other, so `blockers[task]` is the task that holds the mutex it waits for, or none if it can run.
+
+// These are the values of a C `int32_t`. A larger one is more urgent.
+pub type Priority = Int where -2_147_483_648 <= it <= 2_147_483_647
+
+// A task's position in its script.
+pub type TaskId = Size
+
+// A task's effective priority, and where that comes from.
+pub data Standing {
+  priority: Priority,
+  source: TaskId,  // The task whose base priority this is, which may be the task itself.
+  distance: Int,   // How many links of the blocked chain lead from `source` to the task.
+}
+
+pub spec fn is_graph(blockers: [TaskId?]) -> Bool {
+  every task in 0..blockers.size {
+    if blockers[task] is some(holder) { holder < blockers.size }
+  }
+}
+
+// The task that's `links` links along the blocked chain from `start`, if the chain is that long.
+pub spec fn follow(blockers: [TaskId?], start: Int, links: Int) -> Int? {
+  if links <= 0 { return start }
+  previous = try follow(blockers, start, links - 1)
+  if 0 <= previous < blockers.size and blockers[previous] is some(holder) { holder } else { none }
+}
+
+// Each priority is the base priority of the task itself, or of one whose chain leads to it. So
+// the tasks of a cycle can't keep each other boosted to a priority that none of them was given.
+pub spec fn has_sources(bases: [Priority], blockers: [TaskId?], standings: [Standing]) -> Bool {
+  every task in 0..standings.size {
+    standings[task].source < bases.size
+      and standings[task].priority == bases[standings[task].source]
+      and standings[task].distance >= 0
+      and follow(blockers, standings[task].source, standings[task].distance) == task
+  }
+}
+
+// No task is below its base priority, or below a task that's blocked on it.
+pub spec fn has_no_inversion(
+  bases: [Priority],
+  blockers: [TaskId?],
+  standings: [Standing],
+) -> Bool {
+  bases.size == standings.size
+    and blockers.size == standings.size
+    and every task in 0..standings.size {
+      standings[task].priority >= bases[task]
+        and if blockers[task] is some(holder) {
+          holder < standings.size and standings[holder].priority >= standings[task].priority
+        }
+    }
+}
+
+// Works out every task's effective priority.
+pub fn standings_of(bases: [Priority], blockers: [TaskId?]) -> List<Standing> {
+  proved require bases.size == blockers.size and is_graph(blockers)
+  claim terminates
+  claim has_no_inversion(bases, blockers, result)
+  claim has_sources(bases, blockers, result)
+
+  var standings = List.filled_by(bases.size, task => Standing {
+    priority: bases[task],
+    source: task,
+    distance: 0,
+  })
+
+  // Any order gives the same priorities. With the most urgent first, no task is raised twice.
+  order = List.filled_by(bases.size, task => task).sorted_by(task => -bases[task])
+  for done, start in order {
+    invariant standings.size == bases.size and has_sources(bases, blockers, standings)
+    invariant every task in 0..bases.size { standings[task].priority >= bases[task] }
+    invariant every task in order[..done] { has_lent(blockers, standings, task) }
+
+    lend_along_chain(bases, blockers, edit standings, start)
+  }
+
+  standings
+}
+
+spec fn has_lent(blockers: [TaskId?], standings: [Standing], task: Int) -> Bool {
+  if blockers[task] is some(holder) {
+    standings[holder].priority >= standings[task].priority
+  } else {
+    true
+  }
+}
+
+// Raises the tasks that `start` is blocked behind to its priority. It stops at the first that's
+// already as high, so it can't go round a cycle twice.
+fn lend_along_chain(
+  bases: [Priority],
+  blockers: [TaskId?],
+  edit standings: [Standing],
+  start: TaskId,
+) {
+  proved require standings.size == blockers.size and start < blockers.size and is_graph(blockers)
+  proved require has_sources(bases, blockers, standings)
+  claim terminates
+  claim has_sources(bases, blockers, standings)
+  claim every task in 0..blockers.size {
+    standings[task].priority >= (old standings)[task].priority
+  }
+
+  claim every task in 0..blockers.size {
+    if task == start or has_lent(blockers, old standings, task) {
+      has_lent(blockers, standings, task)
+    }
+  }
+
+  lent = standings[start].priority
+  var waiter = start
+  while blockers[waiter] is some(holder) and standings[holder].priority < lent {
+    invariant waiter < blockers.size and standings[waiter].priority == lent
+    invariant has_sources(bases, blockers, standings)
+    invariant every task in 0..blockers.size {
+      standings[task].priority >= (old standings)[task].priority
+    }
+
+    invariant every task in 0..blockers.size {
+      if task != waiter and (task == start or has_lent(blockers, old standings, task)) {
+        has_lent(blockers, standings, task)
+      }
+    }
+
+    decreases standings.count(standing => standing.priority < lent)
+
+    standings[holder] = Standing { ..standings[waiter], distance: standings[waiter].distance + 1 }
+    waiter = holder
+  }
+}
+
+// A boost reaches every task along a blocked chain, however long that is.
+pub proof fn boosts_are_transitive(
+  bases: [Priority],
+  blockers: [TaskId?],
+  standings: [Standing],
+  waiter: Int,
+  links: Int,
+) {
+  require has_no_inversion(bases, blockers, standings), 0 <= waiter < standings.size
+  claim if follow(blockers, waiter, links) is some(holder) {
+    0 <= holder < standings.size and standings[holder].priority >= standings[waiter].priority
+  }
+
+  if links > 0 {
+    boosts_are_transitive(bases, blockers, standings, waiter, links - 1)
+  }
+}
+
+// A task is only above its base priority while a task that's directly blocked on it is as high.
+pub proof fn boosts_have_a_waiter(
+  bases: [Priority],
+  blockers: [TaskId?],
+  standings: [Standing],
+  task: Int,
+) {
+  require has_no_inversion(bases, blockers, standings), has_sources(bases, blockers, standings)
+  require 0 <= task < standings.size
+  claim standings[task].priority == bases[task] or any waiter in 0..standings.size {
+    blockers[waiter] == task and standings[waiter].priority == standings[task].priority
+  }
+
+  boosts_are_transitive(
+    bases,
+    blockers,
+    standings,
+    standings[task].source,
+    standings[task].distance - 1,
+  )
+}
