@@ -171,3 +171,109 @@ pub proof fn boosts_have_a_waiter(
     standings[task].distance - 1,
   )
 }
+
+// The blocked chain that a task's priority came along, from its source to the task itself.
+pub fn chain_of(blockers: [TaskId?], standing: Standing) -> List<TaskId> {
+  proved require is_graph(blockers) and standing.source < blockers.size and standing.distance >= 0
+  claim terminates
+  claim every links, task in result { follow(blockers, standing.source, links) == task }
+  claim if follow(blockers, standing.source, standing.distance) is not none {
+    result.size == standing.distance + 1
+  }
+
+  var chain: List<TaskId> = [standing.source], waiter = standing.source
+  while chain.size <= standing.distance and blockers[waiter] is some(holder) {
+    invariant waiter < blockers.size
+      and 1 <= chain.size <= standing.distance + 1
+      and waiter == chain[chain.size - 1]
+    invariant every links, task in chain { follow(blockers, standing.source, links) == task }
+    decreases standing.distance + 1 - chain.size
+
+    chain.push(holder)
+    waiter = holder
+  }
+
+  proof ended_chain_stays_ended(blockers, standing.source, chain.size, standing.distance)
+  chain
+}
+
+proof fn ended_chain_stays_ended(blockers: [TaskId?], start: Int, links: Int, more_links: Int) {
+  claim if follow(blockers, start, links) is none and more_links >= links {
+    follow(blockers, start, more_links) is none
+  }
+
+  decreases max(more_links - links, 0)
+
+  if more_links > links {
+    ended_chain_stays_ended(blockers, start, links, more_links - 1)
+  }
+}
+
+// If the blocked chain from `start` comes back to it, returns the tasks on the way, beginning with
+// `start`. A task that only waits behind a cycle isn't part of it.
+pub fn cycle_through(blockers: [TaskId?], start: TaskId) -> List<TaskId>? {
+  proved require is_graph(blockers) and start < blockers.size
+  claim terminates
+  claim if result is some(cycle) {
+    cycle.size > 0
+      and follow(blockers, start, cycle.size) == start
+      and every links, task in cycle { follow(blockers, start, links) == task }
+  }
+
+  claim if result is none {
+    every links: Int {
+      if links > 0 { follow(blockers, start, links) != start }
+    }
+  }
+
+  var chain = List<TaskId>(), is_seen = List.filled(blockers.size, false), next: TaskId? = start
+  while next is some(task) and not is_seen[task] {
+    invariant is_seen.size == blockers.size
+    invariant if next is some(it) {
+      it < blockers.size and follow(blockers, start, chain.size) == it
+    }
+
+    invariant every links, each in chain { follow(blockers, start, links) == each }
+    invariant is_seen[start] == (chain.size > 0)
+    invariant if chain.size == 0 { next == start and not is_seen.has(true) }
+    invariant every seen in 0..blockers.size {
+      if is_seen[seen] and blockers[seen] is some(holder) {
+        next == holder or (is_seen[holder] and holder != start)
+      }
+    }
+
+    decreases is_seen.count(seen => not seen)
+
+    is_seen[task] = true
+    chain.push(task)
+    next = blockers[task]
+  }
+
+  if next == start { return chain }
+
+  prove every links: Int {
+    if links > 0 { follow(blockers, start, links) != start }
+  } by {
+    chain_stays_among(blockers, is_seen, start, links)
+  }
+
+  none
+}
+
+// If each marked task is blocked on a marked one other than `start`, or on none, then the chain
+// from `start` never leaves them, and never comes back.
+proof fn chain_stays_among(blockers: [TaskId?], is_marked: [Bool], start: Int, links: Int) {
+  require is_graph(blockers),
+    is_marked.size == blockers.size,
+    0 <= start < blockers.size,
+    is_marked[start]
+  require every task in 0..blockers.size {
+    if is_marked[task] and blockers[task] is some(holder) { is_marked[holder] and holder != start }
+  }
+
+  claim if follow(blockers, start, links) is some(task) {
+    0 <= task < blockers.size and is_marked[task] and (links <= 0 or task != start)
+  }
+
+  if links > 0 { chain_stays_among(blockers, is_marked, start, links - 1) }
+}

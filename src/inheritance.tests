@@ -27,3 +27,23 @@ test "a boost names the task that it came from" {
 test "a waiter that's only as urgent as the holder lends it nothing" {
   expect standings_of([5, 5], [none, 0])[0] == Standing { priority: 5, source: 0, distance: 0 }
 }
+
+test "a chain runs from the source of a boost to the task that has it" {
+  blockers: List<TaskId?> = [none, 0, 1]
+  standings = standings_of([1, 5, 9], blockers)
+  expect chain_of(blockers, standings[0]) == [2, 1, 0]
+  expect chain_of(blockers, standings[2]) == [2]
+}
+
+test "a chain into a cycle doesn't go round it" {
+  blockers: List<TaskId?> = [1, 0, 0]
+  expect chain_of(blockers, standings_of([1, 5, 9], blockers)[1]) == [2, 0, 1]
+}
+
+test cycle_through {
+  [none], 0       => none
+  [none, 0, 1], 2 => none
+  [0], 0          => [0]
+  [1, 2, 0], 1    => [1, 2, 0]
+  [1, 0, 0], 2    => none
+}
