@@ -1,0 +1,223 @@
+// The harness's own model of a scheduler: who holds each mutex, who waits for it, and the
+// priorities that follow from that.
+import ./inheritance { Priority, Standing, TaskId }
+
+// A mutex's position in its script.
+pub type MutexId = Size
+
+pub type Action = lock | unlock
+
+// `turn` orders the waits by when they began.
+pub data Wait { mutex: MutexId, turn: Int }
+
+// A step that no task could take, whatever the kernel.
+pub type Misstep = blocked_on(MutexId) | not_the_holder
+
+pub type Model {
+  pub readonly bases: List<Priority>,
+  pub readonly holders: List<TaskId?>,  // For each mutex.
+  pub readonly waits: List<Wait?>,
+  pub readonly blockers: List<TaskId?>,
+  pub readonly standings: List<Standing>,
+  next_turn: Int = 0,
+}
+  claim @waits.size == @bases.size and are_consistent(@holders, @waits)
+  claim are_blockers(@holders, @waits, @blockers)
+  // **The right priority.** With `inheritance.boosts_are_transitive`, these say that each task is
+  // at the highest base priority among itself and the tasks whose chains lead to it.
+  claim inheritance.has_no_inversion(@bases, @blockers, @standings)
+  claim inheritance.has_sources(@bases, @blockers, @standings)
+
+// Each holder is a task, and no task is left waiting for a free mutex.
+spec fn are_consistent(holders: [TaskId?], waits: [Wait?]) -> Bool {
+  (every mutex in 0..holders.size {
+    if holders[mutex] is some(task) { task < waits.size }
+  })
+    and every task in 0..waits.size {
+      if waits[task] is some(wait) {
+        wait.mutex < holders.size and holders[wait.mutex] is not none
+      }
+    }
+}
+
+spec fn are_blockers(holders: [TaskId?], waits: [Wait?], blockers: [TaskId?]) -> Bool {
+  blockers.size == waits.size and every task in 0..waits.size {
+    if waits[task] is some(wait) {
+      wait.mutex < holders.size and blockers[task] == holders[wait.mutex]
+    } else {
+      blockers[task] is none
+    }
+  }
+}
+
+fn blockers_of(holders: [TaskId?], waits: [Wait?]) -> List<TaskId?> {
+  proved require are_consistent(holders, waits)
+  claim are_blockers(holders, waits, result) and inheritance.is_graph(result)
+
+  waits.map(wait => if wait is some(it) { holders[it.mutex] } else { none })
+}
+
+pub fn Model.new(bases: [Priority], mutex_count: Size) -> Model {
+  claim result.bases == bases and result.holders.size == mutex_count
+  claim every holder in result.holders { holder is none }
+
+  holders = List<TaskId?>.filled(mutex_count, none)
+  waits = List<Wait?>.filled(bases.size, none)
+  blockers = blockers_of(holders, waits)
+  standings = inheritance.standings_of(bases, blockers)
+  Model { bases, holders, waits, blockers, standings }
+}
+
+pub fn Model.priority(self, task: TaskId) -> Priority { @standings[task].priority }
+
+pub fn Model.apply(edit self, action: Action, task: TaskId, mutex: MutexId) {
+  require task < @bases.size and mutex < @holders.size
+  claim terminates
+  claim @bases == old @bases and @holders.size == old @holders.size
+
+  match action {
+    :lock => @lock(task, mutex)
+    :unlock => @unlock(task, mutex)
+  }
+}
+
+// Takes the mutex if it's free. Otherwise the task blocks, even if it's the holder itself.
+fn Model.lock(edit self, task: TaskId, mutex: MutexId) {
+  require task < @bases.size and mutex < @holders.size
+  claim @bases == old @bases and @holders.size == old @holders.size
+  claim fails == (old @waits[task] is not none)
+  claim if fails { identical(self, old self) }
+  claim if succeeds {
+    if old @holders[mutex] is none {
+      @holders[mutex] == task and @waits[task] is none
+    } else {
+      @holders[mutex] == old @holders[mutex] and @waits_for(task, mutex)
+    }
+  }
+
+  claim every other in 0..@holders.size {
+    other == mutex or @holders[other] == (old @holders)[other]
+  }
+
+  claim every other in 0..@waits.size { other == task or @waits[other] == (old @waits)[other] }
+
+  if @waits[task] is some(wait) { fail Misstep.blocked_on(wait.mutex) }
+
+  if @holders[mutex] is none {
+    @holders[mutex] = task
+  } else {
+    @waits[task] = Wait { mutex, turn: @next_turn }
+    @next_turn += 1
+  }
+
+  @blockers = blockers_of(@holders, @waits)
+  @standings = inheritance.standings_of(@bases, @blockers)
+}
+
+// Hands the mutex to its next waiter, or leaves it free.
+fn Model.unlock(edit self, task: TaskId, mutex: MutexId) {
+  require task < @bases.size and mutex < @holders.size
+  claim @bases == old @bases and @holders.size == old @holders.size
+  claim fails == old (@waits[task] is not none or @holders[mutex] != task)
+  claim if fails { identical(self, old self) }
+  claim if succeeds {
+    @holders[mutex] != task and @holders[mutex] == old @next_holder(mutex)
+  }
+
+  claim every other in 0..@holders.size {
+    other == mutex or @holders[other] == (old @holders)[other]
+  }
+
+  claim every other in 0..@waits.size {
+    if succeeds and @holders[mutex] == other {
+      @waits[other] is none
+    } else {
+      @waits[other] == (old @waits)[other]
+    }
+  }
+
+  // **The residual priority.** The task is never below its base or a waiter on a mutex that it
+  // still holds, and never above them all.
+  claim @priority(task) >= @bases[task]
+  claim every waiter in 0..@waits.size {
+    if @waits_on_holder(waiter, task) { @priority(task) >= @priority(waiter) }
+  }
+
+  claim @priority(task) == @bases[task] or any waiter in 0..@waits.size {
+    @waits_on_holder(waiter, task) and @priority(task) == @priority(waiter)
+  } by {
+    inheritance.boosts_have_a_waiter(@bases, @blockers, @standings, task)
+  }
+
+  if @waits[task] is some(wait) { fail Misstep.blocked_on(wait.mutex) }
+  if @holders[mutex] != task { fail Misstep.not_the_holder }
+
+  successor = @next_holder(mutex)
+  @holders[mutex] = successor
+  if successor is some(waiter) { @waits[waiter] = none }
+
+  @blockers = blockers_of(@holders, @waits)
+  @standings = inheritance.standings_of(@bases, @blockers)
+}
+
+// The most urgent task that waits for the mutex. Among equals, it's the one that came first.
+fn Model.next_holder(self, mutex: MutexId) -> TaskId? {
+  claim if result is some(next) { next < @waits.size and @waits_for(next, mutex) }
+  claim every waiter in 0..@waits.size {
+    if @waits_for(waiter, mutex) {
+      result is some(next) and @priority(next) >= @priority(waiter)
+    }
+  }
+
+  var best: (TaskId, Wait)? = none
+  for task, maybe_wait in @waits {
+    wait = maybe_wait else continue
+    if wait.mutex != mutex { continue }
+    if best is some((rival, rival_wait))
+        and (-@priority(rival), rival_wait.turn) < (-@priority(task), wait.turn) {
+      continue
+    }
+
+    best = (task, wait)
+  }
+
+  (try best).0
+}
+
+spec fn Model.waits_for(self, task: Int, mutex: Int) -> Bool {
+  @waits[task] is some(wait) and wait.mutex == mutex
+}
+
+spec fn Model.waits_on_holder(self, waiter: Int, holder: Int) -> Bool {
+  @waits[waiter] is some(wait) and @holders[wait.mutex] == holder
+}
+
+// One link of a blocked chain.
+pub data Link { waiter: TaskId, mutex: MutexId, holder: TaskId }
+
+fn Model.link_from(self, waiter: TaskId) -> Link {
+  wait = @waits[waiter] else panic("a task in the middle of a chain is blocked")
+  holder = @blockers[waiter] else panic("a mutex that's waited for has a holder")
+  Link { waiter, mutex: wait.mutex, holder }
+}
+
+// The chain that gives a task its priority. It's empty if the task is at its base priority.
+pub fn Model.chain_to(self, task: TaskId) -> List<Link> {
+  require task < @bases.size
+  claim terminates
+
+  chain = inheritance.chain_of(@blockers, @standings[task])
+  chain[..chain.size - 1].map(waiter => @link_from(waiter))
+}
+
+// The cycle that a task is part of, if it's in one.
+pub fn Model.deadlock_of(self, task: TaskId) -> List<Link>? {
+  require task < @bases.size
+  claim terminates
+  claim (result is not none) == any links: Int {
+    links > 0 and inheritance.follow(@blockers, task, links) == task
+  }
+
+  cycle = try inheritance.cycle_through(@blockers, task)
+  cycle.map(waiter => @link_from(waiter))
+}
