@@ -1,0 +1,66 @@
+const bytes = PriorityRange { lowest: 0, highest: 255 }
+
+test "a script's names become positions" {
+  script = Script.parse(
+    "\u{feff}# two tasks\r\ntask low 0\n\n\ttask  high 255 # urgent\nmutex a\nmutex low\nlock high low\nunlock high low",
+    bytes,
+  )
+  expect script.tasks == [Task { name: "low", base: 0 }, Task { name: "high", base: 255 }]
+  expect script.mutexes == ["a", "low"]
+  expect script.steps == [
+    Step { line: 7, action: :lock, task: 1, mutex: 1 },
+    Step { line: 8, action: :unlock, task: 1, mutex: 1 },
+  ]
+}
+
+expect Script.parse("", bytes).steps == []
+expect Script.parse("task t -3", PriorityRange { lowest: -3, highest: -3 }).tasks[0].base == -3
+
+// The lines come after three that declare the tasks t and u, and the mutex m.
+fn refusal(lines: Str) -> Text {
+  _ = Script.parse("task t 1\ntask u 2\nmutex m\n{lines}", bytes) catch e { return e.message() }
+  "accepted"
+}
+
+test refusal {
+  "lock ghost m"                               => "line 4: unknown task ghost"
+  "lock t m\nunlock t ghost"                   => "line 5: unknown mutex ghost"
+  "lock m t"                                   => "line 4: unknown task m"
+  "lock T m"                                   => "line 4: unknown task T"
+  "lock t late\nmutex late"                    => "line 4: unknown mutex late"
+  "task t 5"                                   => "line 4: there's already a task named t"
+  "mutex m"                                    => "line 4: there's already a mutex named m"
+  "task v 256"                                 => "line 4: the priority 256 isn't a whole number from 0 to 255"
+  "task v -1"                                  => "line 4: the priority -1 isn't a whole number from 0 to 255"
+  "task v high"                                => "line 4: the priority high isn't a whole number from 0 to 255"
+  "unlock t m"                                 => "line 4: t doesn't hold m"
+  "lock t m\nunlock u m"                       => "line 5: u doesn't hold m"
+  "mutex n\nlock t m\nlock u m\nlock u n"      => "line 7: u can't run, as it's blocked on m"
+  "lock t m\nlock u m\nunlock t m\nunlock u m" => "accepted"
+  "lock t m\nlock t m\nlock u m"               => "accepted"
+}
+
+test "a line of any other shape is refused" {
+  line = each("task v", "task v 1 2", "mutex", "mutex a b", "lock t", "lock t m m", "grab t m")
+  expect Script.parse(line, bytes) fails Rejection { line: 1, problem: :not_a_statement }
+}
+
+table Word | text: Str {
+  task     | "task "
+  mutex    | "mutex "
+  lock     | "lock "
+  unlock   | "unlock "
+  name     | "a "
+  number   | "1 "
+  huge     | "99999999999999999999 "
+  comment  | "#"
+  line_end | "\n"
+}
+
+test "any jumble of words is read or refused at one of its lines" (words: List<Word>) {
+  text = words.map(word => word.text).join("")
+  _ = Script.parse(text, bytes) catch rejection {
+    expect 1 <= rejection.line <= text.lines().size
+    return
+  }
+}
