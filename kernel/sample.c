@@ -1,0 +1,154 @@
+// A sample kernel, with a correct build and others that each have one well-known bug. Like a real
+// one, and unlike the harness's model, it only adjusts the priorities that a step affects.
+#include "rtk.h"
+
+#include <stdlib.h>
+#include <string.h>
+
+typedef enum {
+  CORRECT,
+  SHALLOW_BOOST,  // A boost reaches the holder, and not the tasks that the holder is blocked behind.
+  DROP_TO_BASE,   // An unlock forgets the waiters on the mutexes that are still held.
+  STICKY_BOOST,   // A boost lasts until the task's last mutex is released.
+  BUILD_COUNT
+} Build;
+
+const char *const rtk_builds[BUILD_COUNT + 1] = {
+  [CORRECT] = "correct",
+  [SHALLOW_BOOST] = "shallow-boost",
+  [DROP_TO_BASE] = "drop-to-base",
+  [STICKY_BOOST] = "sticky-boost",
+};
+
+typedef struct Task Task;
+typedef struct Mutex Mutex;
+
+struct Task {
+  int32_t base, priority;
+  Mutex *held;  // The latest that it took comes first.
+  Mutex *blocked_on;
+  Task *next_waiter;
+};
+
+struct Mutex {
+  Task *holder;
+  Task *waiters;  // In the order that they came.
+  Mutex *next_held;
+};
+
+struct rtk_scheduler {
+  Build build;
+  Task *tasks;
+  Mutex *mutexes;
+};
+
+rtk_scheduler *rtk_create(const rtk_config *config) {
+  Build build = CORRECT;
+  while (build < BUILD_COUNT && strcmp(rtk_builds[build], config->build) != 0) build++;
+  if (build == BUILD_COUNT) return NULL;
+
+  // calloc may return NULL for no items, so each table has a spare.
+  rtk_scheduler *scheduler = malloc(sizeof *scheduler);
+  Task *tasks = calloc(config->task_count + 1, sizeof *tasks);
+  Mutex *mutexes = calloc(config->mutex_count + 1, sizeof *mutexes);
+  if (!scheduler || !tasks || !mutexes) {
+    free(scheduler);
+    free(tasks);
+    free(mutexes);
+    return NULL;
+  }
+
+  for (size_t task = 0; task < config->task_count; task++) {
+    tasks[task].base = tasks[task].priority = config->base_priorities[task];
+  }
+  *scheduler = (rtk_scheduler){.build = build, .tasks = tasks, .mutexes = mutexes};
+  return scheduler;
+}
+
+void rtk_destroy(rtk_scheduler *scheduler) {
+  free(scheduler->tasks);
+  free(scheduler->mutexes);
+  free(scheduler);
+}
+
+static void acquire(Task *task, Mutex *mutex) {
+  mutex->holder = task;
+  mutex->next_held = task->held;
+  task->held = mutex;
+  task->blocked_on = NULL;
+}
+
+static void release(Task *task, Mutex *mutex) {
+  Mutex **link = &task->held;
+  while (*link != mutex) link = &(*link)->next_held;
+  *link = mutex->next_held;
+  mutex->holder = NULL;
+}
+
+// Stops at a holder that's urgent enough already, which also ends the walk round a cycle.
+static void boost_chain(Build build, Task *waiter) {
+  while (waiter->blocked_on) {
+    Task *holder = waiter->blocked_on->holder;
+    if (holder->priority >= waiter->priority) return;
+    holder->priority = waiter->priority;
+    if (build == SHALLOW_BOOST) return;
+    waiter = holder;
+  }
+}
+
+// Returns the link to the first of the most urgent waiters, which holds NULL if there are none.
+static Task **top_waiter(Mutex *mutex) {
+  Task **top = &mutex->waiters;
+  for (Task **link = top; *link; link = &(*link)->next_waiter) {
+    if ((*link)->priority > (*top)->priority) top = link;
+  }
+  return top;
+}
+
+static int32_t residual_priority(Build build, Task *task) {
+  if (build == DROP_TO_BASE) return task->base;
+  if (build == STICKY_BOOST && task->held) return task->priority;
+
+  int32_t priority = task->base;
+  for (Mutex *mutex = task->held; mutex; mutex = mutex->next_held) {
+    Task *waiter = *top_waiter(mutex);
+    if (waiter && waiter->priority > priority) priority = waiter->priority;
+  }
+  return priority;
+}
+
+void rtk_lock(rtk_scheduler *scheduler, size_t task_number, size_t mutex_number) {
+  Task *task = &scheduler->tasks[task_number];
+  Mutex *mutex = &scheduler->mutexes[mutex_number];
+  if (!mutex->holder) {
+    acquire(task, mutex);
+    return;
+  }
+
+  Task **end = &mutex->waiters;
+  while (*end) end = &(*end)->next_waiter;
+  *end = task;
+  task->next_waiter = NULL;
+  task->blocked_on = mutex;
+  boost_chain(scheduler->build, task);
+}
+
+void rtk_unlock(rtk_scheduler *scheduler, size_t task_number, size_t mutex_number) {
+  Task *task = &scheduler->tasks[task_number];
+  Mutex *mutex = &scheduler->mutexes[mutex_number];
+  release(task, mutex);
+
+  // The successor is the most urgent waiter, so those that stay behind can't boost it.
+  Task **top = top_waiter(mutex);
+  Task *successor = *top;
+  if (successor) {
+    *top = successor->next_waiter;
+    acquire(successor, mutex);
+  }
+
+  task->priority = residual_priority(scheduler->build, task);
+}
+
+int32_t rtk_priority(rtk_scheduler *scheduler, size_t task) {
+  return scheduler->tasks[task].priority;
+}

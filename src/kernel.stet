@@ -1,0 +1,31 @@
+// The kernel library under test. kernel.c answers the port, by the functions in kernel/rtk.h.
+import ./inheritance { Priority, TaskId }
+import ./model { MutexId }
+
+// Holds the library's scheduler and its mutex table, from each `start` to its `stop`.
+pub foreign type Scheduler
+
+// The operations that run the kernel's code may never return, so their caller sets a deadline.
+pub port Kernel {
+  builds() readonly -> List<Text>
+
+  // This runs none of the kernel's code.
+  Scheduler.open(build: Str) -> Scheduler
+    require not build.has(0)
+
+  // Returns false if the library couldn't make a scheduler.
+  Scheduler.start(
+    self,
+    lowest: Priority,
+    highest: Priority,
+    bases: [Priority],
+    mutex_count: Size,
+  ) within forever -> Bool
+
+  Scheduler.lock(self, task: TaskId, mutex: MutexId) within forever
+  Scheduler.unlock(self, task: TaskId, mutex: MutexId) within forever
+
+  // Returns the effective priority of each task.
+  Scheduler.priorities(self) within forever -> List<Priority>
+  Scheduler.stop(self) within forever
+}

@@ -1,0 +1,19 @@
+// These tests call the real C code, in its sandbox.
+
+expect Kernel.builds().first() == "correct"
+
+test "the library keeps its tasks and mutexes from one call to the next" {
+  scheduler = Scheduler.open("correct")
+  expect scheduler.start(0, 9, [1, 9], 1) == :ok(true)
+  expect scheduler.lock(0, 0) is :ok and scheduler.lock(1, 0) is :ok
+  expect scheduler.priorities() == :ok([9, 9])
+  expect scheduler.unlock(0, 0) is :ok
+  expect scheduler.priorities() == :ok([1, 9])
+  expect scheduler.stop() is :ok
+
+  expect scheduler.start(0, 9, [], 0) == :ok(true) and scheduler.priorities() == :ok([])
+}
+
+test "the library makes no scheduler for a build that it doesn't have" {
+  expect Scheduler.open("nightly").start(0, 9, [1], 1) == :ok(false)
+}
