@@ -1,0 +1,72 @@
+// Runs one script on both the library and the model, and compares them after every step.
+import ./driver { Driver }
+import ./inheritance { Priority, TaskId }
+import ./model { Link, Model }
+import ./script { Script }
+
+// A step is named by its index in the script's steps.
+pub type Stage = setup | step(Size)
+
+// `chain` explains the expected priority. It's empty if that's the task's base priority.
+pub data Difference { task: TaskId, expected: Priority, reported: Priority, chain: List<Link> }
+
+pub data Mismatch { stage: Stage, differences: List<Difference> }
+pub data Deadlock { stage: Stage, cycle: List<Link> }
+pub data Findings { deadlocks: List<Deadlock> = [], mismatch: Mismatch? = none }
+
+// Stops at the first mismatch, since the library's later answers would only follow from it.
+pub fn run(driver: Driver, script: Script) -> Findings {
+  var findings = Findings {}, model = script.starting_model()
+  driver.start(script)
+  findings.mismatch = compare(:setup, model, driver.priorities())
+  for index, step in script.steps {
+    if findings.mismatch is not none { break }
+
+    stage: Stage = :step(index)
+    model.apply(step.action, step.task, step.mutex) catch _ { panic("a Script was rehearsed") }
+
+    // Only the task that has just blocked can have closed a cycle.
+    if model.deadlock_of(step.task) is some(cycle) {
+      findings.deadlocks.push(Deadlock { stage, cycle })
+    }
+
+    driver.send(script, index)
+    findings.mismatch = compare(stage, model, driver.priorities())
+  }
+
+  driver.stop()
+  findings
+}
+
+fn compare(stage: Stage, model: Model, reported: [Priority]) -> Mismatch? {
+  require reported.size == model.bases.size
+  claim (result is none)
+    == every task in 0..reported.size { reported[task] == model.priority(task) }
+  claim if result is some(mismatch) {
+    mismatch.stage == stage
+      and every difference in mismatch.differences { is_real(difference, model, reported) }
+  }
+
+  var differences = List<Difference>()
+  for task, priority in reported {
+    expected = model.priority(task)
+    if priority != expected {
+      differences.push(Difference {
+        task,
+        expected,
+        reported: priority,
+        chain: model.chain_to(task),
+      })
+    }
+  }
+
+  if differences.is_empty() { none } else { Mismatch { stage, differences } }
+}
+
+spec fn is_real(difference: Difference, model: Model, reported: [Priority]) -> Bool {
+  difference.task < reported.size
+    and difference.task < model.standings.size
+    and difference.reported == reported[difference.task]
+    and difference.expected == model.standings[difference.task].priority
+    and difference.reported != difference.expected
+}

@@ -1,0 +1,91 @@
+// These tests run the sample kernel's real C code.
+import ./kernel { Kernel }
+import ./model { Action }
+import ./script { PriorityRange }
+
+const cast = "task low 1\ntask mid 5\ntask high 9\nmutex a\nmutex b\n"
+const chain = "lock low a\nlock mid b\nlock mid a\nlock high b\nunlock low a\nunlock mid b"
+const nested = "lock low a\nlock low b\nlock mid a\nlock high b\nunlock low b\nunlock low a"
+const cycle = "lock low a\nlock mid b\nlock low b\nlock mid a\nlock high a"
+
+fn parsed(text: Str) -> Script {
+  Script.parse(text, PriorityRange { lowest: 0, highest: 255 })
+}
+
+fn run_on(build: Str, steps: Str) -> Findings { run(Driver.open(build), parsed(cast + steps)) }
+
+test "a correct kernel has no findings" {
+  expect run_on("correct", each("", chain, nested)) == Findings {}
+}
+
+test "a boost that stops short is explained by the whole chain" {
+  links: List<Link> = [
+    Link { waiter: 2, mutex: 1, holder: 1 },
+    Link { waiter: 1, mutex: 0, holder: 0 },
+  ]
+  expect run_on("shallow-boost", chain).mismatch == Mismatch {
+    stage: :step(3),
+    differences: [Difference { task: 0, expected: 9, reported: 5, chain: links }],
+  }
+
+  expect Kernel.lock.calls.size == 4 and Kernel.unlock.calls.size == 0
+}
+
+test "a residual priority that's too low or too high is a mismatch" {
+  (build, reported) = each(("drop-to-base", 1), ("sticky-boost", 9))
+  links: List<Link> = [Link { waiter: 1, mutex: 0, holder: 0 }]
+  expect run_on(build, nested).mismatch == Mismatch {
+    stage: :step(4),
+    differences: [Difference { task: 0, expected: 5, reported, chain: links }],
+  }
+}
+
+test "a wrong priority is found wherever it first comes, from the setup to the last step" {
+  readings: List<List<Priority>> = [
+    [1, 5, 9],
+    [1, 5, 9],
+    [1, 5, 9],
+    [5, 5, 9],
+    [9, 9, 9],
+    [1, 9, 9],
+    [1, 5, 9],
+  ]
+  wrong_at = each(0..7)
+  for reading in readings[..wrong_at] { Kernel.priorities.answer_next(:ok(reading)) }
+  Kernel.priorities.answer_next(:ok([0, readings[wrong_at][1], 8]))
+
+  mismatch = run_on("correct", chain).mismatch else panic("the wrong reading passed")
+  expect mismatch.stage == if wrong_at == 0 { Stage.setup } else { Stage.step(wrong_at - 1) }
+  expect mismatch.differences.map(difference => difference.task) == [0, 2]
+}
+
+test "a deadlock is reported once, and the script goes on" {
+  links: List<Link> = [
+    Link { waiter: 1, mutex: 0, holder: 0 },
+    Link { waiter: 0, mutex: 1, holder: 1 },
+  ]
+  expect run_on("correct", cycle)
+    == Findings { deadlocks: [Deadlock { stage: :step(3), cycle: links }] }
+  expect Kernel.lock.calls.size == 5
+}
+
+type FewPriorities = Int where 0 <= it <= 3
+type FewTasks = Int where 0 <= it < 6
+type FewMutexes = Int where 0 <= it < 4
+
+test "the correct kernel passes any script" (
+  bases: [FewPriorities; 6],
+  steps: List<(Action, FewTasks, FewMutexes)>,
+) {
+  var text = "mutex m0\nmutex m1\nmutex m2\nmutex m3\n"
+  for task, base in bases { text.add("task t{task} {base}\n") }
+
+  var model = parsed(text).starting_model()
+  for (action, drawn_task, mutex) in steps {
+    task = if action == :unlock { model.holders[mutex] else drawn_task } else { drawn_task }
+    model.apply(action, task, mutex) catch _ { continue }
+    text.add("{action.name} t{task} m{mutex}\n")
+  }
+
+  expect run(Driver.open("correct"), parsed(text)).mismatch is none
+}
