@@ -2,6 +2,7 @@
 // one, and unlike the harness's model, it only adjusts the priorities that a step affects.
 #include "rtk.h"
 
+#include <signal.h>
 #include <stdlib.h>
 #include <string.h>
 
@@ -10,6 +11,9 @@ typedef enum {
   SHALLOW_BOOST,  // A boost reaches the holder, and not the tasks that the holder is blocked behind.
   DROP_TO_BASE,   // An unlock forgets the waiters on the mutexes that are still held.
   STICKY_BOOST,   // A boost lasts until the task's last mutex is released.
+  UNLOCK_CRASH,   // It crashes unless mutexes are released in the reverse of the order they were taken.
+  DESTROY_CRASH,  // It crashes if it's destroyed while a task is blocked.
+  CYCLE_HANG,     // A boost goes round a deadlock forever.
   BUILD_COUNT
 } Build;
 
@@ -18,6 +22,9 @@ const char *const rtk_builds[BUILD_COUNT + 1] = {
   [SHALLOW_BOOST] = "shallow-boost",
   [DROP_TO_BASE] = "drop-to-base",
   [STICKY_BOOST] = "sticky-boost",
+  [UNLOCK_CRASH] = "unlock-crash",
+  [DESTROY_CRASH] = "destroy-crash",
+  [CYCLE_HANG] = "cycle-hang",
 };
 
 typedef struct Task Task;
@@ -38,6 +45,7 @@ struct Mutex {
 
 struct rtk_scheduler {
   Build build;
+  size_t task_count;
   Task *tasks;
   Mutex *mutexes;
 };
@@ -61,11 +69,14 @@ rtk_scheduler *rtk_create(const rtk_config *config) {
   for (size_t task = 0; task < config->task_count; task++) {
     tasks[task].base = tasks[task].priority = config->base_priorities[task];
   }
-  *scheduler = (rtk_scheduler){.build = build, .tasks = tasks, .mutexes = mutexes};
+  *scheduler = (rtk_scheduler){build, config->task_count, tasks, mutexes};
   return scheduler;
 }
 
 void rtk_destroy(rtk_scheduler *scheduler) {
+  for (size_t task = 0; task < scheduler->task_count; task++) {
+    if (scheduler->build == DESTROY_CRASH && scheduler->tasks[task].blocked_on) abort();
+  }
   free(scheduler->tasks);
   free(scheduler->mutexes);
   free(scheduler);
@@ -87,10 +98,15 @@ static void release(Task *task, Mutex *mutex) {
 
 // Stops at a holder that's urgent enough already, which also ends the walk round a cycle.
 static void boost_chain(Build build, Task *waiter) {
-  while (waiter->blocked_on) {
+  // C lets a compiler assume that a loop ends, unless its condition is a constant.
+  while (1) {
+    if (!waiter->blocked_on) return;
     Task *holder = waiter->blocked_on->holder;
-    if (holder->priority >= waiter->priority) return;
-    holder->priority = waiter->priority;
+    if (holder->priority < waiter->priority) {
+      holder->priority = waiter->priority;
+    } else if (build != CYCLE_HANG) {
+      return;
+    }
     if (build == SHALLOW_BOOST) return;
     waiter = holder;
   }
@@ -136,6 +152,7 @@ void rtk_lock(rtk_scheduler *scheduler, size_t task_number, size_t mutex_number)
 void rtk_unlock(rtk_scheduler *scheduler, size_t task_number, size_t mutex_number) {
   Task *task = &scheduler->tasks[task_number];
   Mutex *mutex = &scheduler->mutexes[mutex_number];
+  if (scheduler->build == UNLOCK_CRASH && task->held != mutex) raise(SIGSEGV);
   release(task, mutex);
 
   // The successor is the most urgent waiter, so those that stay behind can't boost it.

@@ -1,29 +1,44 @@
-// Sends a script's steps to the library, one at a time.
+// Sends a script's steps to the library, one at a time, and outlives whatever the library does.
+// The library has a process of its own. If that ends, the next call starts a new one.
+import reopen
+import tasks
 import ./inheritance { Priority }
 import ./kernel { Kernel, Scheduler }
 import ./script { Script }
 
-pub type Driver { scheduler: Scheduler }
+// `timeout` is how long the library has for each call.
+pub type Driver { scheduler: Scheduler, timeout: Duration }
 
 pub data UnknownBuild { known: List<Text> }
 
 // The library couldn't make a scheduler for the script, as when it has too many tasks.
 pub data NoScheduler {}
 
-// With no name, this takes the library's first build.
-pub fn Driver.open(build: Str?) -> Driver {
+// After any of these, the process that had the script's scheduler is gone.
+pub table Fault | message: Str {
+  died          | "the library's process died"
+  hung          | "the library didn't answer in time"
+  garbled       | "the library's answer was garbled"
+}
+
+// With no name, this takes the library's first build. Only main's own task may call it.
+pub fn Driver.open(build: Str?, timeout: Duration) -> Driver {
   known = Kernel.builds()
   chosen = known.first_where(name => build is none or name == build)
     else fail UnknownBuild { known }
-  Driver { scheduler: Scheduler.open(chosen) }
+  Driver { scheduler: reopen.after_crash(() => Scheduler.open(chosen)), timeout }
 }
 
 // Makes a fresh scheduler with the script's tasks and mutexes.
 pub fn Driver.start(self, script: Script) {
   bases = script.tasks.map(task => task.base)
-  :ok(is_started) = @scheduler.start(
-    script.range.lowest, script.range.highest, bases, script.mutexes.size,
-  ) else fail NoAnswer {}
+  range = script.range
+  is_started = @contained(() => {
+    :ok(answer) = @scheduler.start(range.lowest, range.highest, bases, script.mutexes.size)
+      else fail NoAnswer {}
+    answer
+  })
+
   if not is_started { fail NoScheduler {} }
 }
 
@@ -38,19 +53,48 @@ pub fn Driver.send(self, script: Script, index: Size) {
   }
 
   step = script.steps[index]
-  is_answered = match step.action {
-    :lock => @scheduler.lock(step.task, step.mutex) is :ok
-    :unlock => @scheduler.unlock(step.task, step.mutex) is :ok
-  }
+  @contained(() => {
+    is_answered = match step.action {
+      :lock => @scheduler.lock(step.task, step.mutex) is :ok
+      :unlock => @scheduler.unlock(step.task, step.mutex) is :ok
+    }
 
-  if not is_answered { fail NoAnswer {} }
+    if not is_answered { fail NoAnswer {} }
+  })
 }
 
 pub fn Driver.priorities(self) -> List<Priority> {
-  :ok(reported) = @scheduler.priorities() else fail NoAnswer {}
-  reported
+  @contained(() => {
+    :ok(reported) = @scheduler.priorities() else fail NoAnswer {}
+    reported
+  })
 }
 
 pub fn Driver.stop(self) {
-  if @scheduler.stop() is not :ok { fail NoAnswer {} }
+  @contained(() => {
+    if @scheduler.stop() is not :ok { fail NoAnswer {} }
+  })
+}
+
+// A call panics if the library's process ends under it. Keep all other work out of `call`, or a bug
+// in the harness would be reported as the kernel's crash.
+fn Driver.contained<T: Copy + Owned>(self, call: concurrent fn() -> T fails NoAnswer) -> T {
+  answer = tasks.isolated(() => tasks.within(@timeout, () => answer_of(call))) catch _ {
+    fail Fault.died
+  }
+
+  if answer is :whole(some(value)) { return value }
+
+  // A call can't be interrupted, so a kernel that's stuck in a loop would stay there.
+  end_process()
+  fail if answer is :cut_short(_) { Fault.hung } else { Fault.garbled }
+}
+
+fn answer_of<T>(call: fn() -> T fails NoAnswer) -> T? {
+  call() catch _ { return none }
+}
+
+fn end_process() {
+  // The call can't return, so it's meant to panic.
+  tasks.isolated(() => Kernel.end_process()) catch _ {}
 }

@@ -1,28 +1,45 @@
 // Runs one script on both the library and the model, and compares them after every step.
-import ./driver { Driver }
+import ./driver { Driver, Fault }
 import ./inheritance { Priority, TaskId }
 import ./model { Link, Model }
 import ./script { Script }
 
 // A step is named by its index in the script's steps.
-pub type Stage = setup | step(Size)
+pub type Stage = setup | step(Size) | teardown
 
 // `chain` explains the expected priority. It's empty if that's the task's base priority.
 pub data Difference { task: TaskId, expected: Priority, reported: Priority, chain: List<Link> }
 
 pub data Mismatch { stage: Stage, differences: List<Difference> }
 pub data Deadlock { stage: Stage, cycle: List<Link> }
-pub data Findings { deadlocks: List<Deadlock> = [], mismatch: Mismatch? = none }
+pub data Crash { stage: Stage, fault: Fault }
 
-// Stops at the first mismatch, since the library's later answers would only follow from it.
+// There's both a mismatch and a crash if the library went wrong, and then crashed in the teardown.
+pub data Findings {
+  deadlocks: List<Deadlock> = [],
+  mismatch: Mismatch? = none,
+  crash: Crash? = none,
+}
+
 pub fn run(driver: Driver, script: Script) -> Findings {
-  var findings = Findings {}, model = script.starting_model()
+  var findings = Findings {}, stage = Stage.setup
+  play(driver, script, edit stage, edit findings) catch Fault(fault) {
+    findings.crash = Crash { stage, fault }
+  }
+
+  findings
+}
+
+// Stops at the first mismatch, since the library's later answers would only follow from it. If the
+// library crashes, `stage` says where.
+fn play(driver: Driver, script: Script, edit stage: Stage, edit findings: Findings) {
+  var model = script.starting_model()
   driver.start(script)
-  findings.mismatch = compare(:setup, model, driver.priorities())
+  findings.mismatch = compare(stage, model, driver.priorities())
   for index, step in script.steps {
     if findings.mismatch is not none { break }
 
-    stage: Stage = :step(index)
+    stage = :step(index)
     model.apply(step.action, step.task, step.mutex) catch _ { panic("a Script was rehearsed") }
 
     // Only the task that has just blocked can have closed a cycle.
@@ -34,8 +51,9 @@ pub fn run(driver: Driver, script: Script) -> Findings {
     findings.mismatch = compare(stage, model, driver.priorities())
   }
 
+  // Left until the next script began, a crash here would be blamed on that one.
+  stage = :teardown
   driver.stop()
-  findings
 }
 
 fn compare(stage: Stage, model: Model, reported: [Priority]) -> Mismatch? {

@@ -1,6 +1,8 @@
 // These tests run the sample kernel's real C code.
-import ./kernel { Kernel }
-import ./model { Action }
+import sim
+import tasks
+import ./kernel { Kernel, Scheduler }
+import ./model { Action, MutexId }
 import ./script { PriorityRange }
 
 const cast = "task low 1\ntask mid 5\ntask high 9\nmutex a\nmutex b\n"
@@ -12,7 +14,7 @@ fn parsed(text: Str) -> Script {
   Script.parse(text, PriorityRange { lowest: 0, highest: 255 })
 }
 
-fn run_on(build: Str, steps: Str) -> Findings { run(Driver.open(build), parsed(cast + steps)) }
+fn run_on(build: Str, steps: Str) -> Findings { run(Driver.open(build, 1m), parsed(cast + steps)) }
 
 test "a correct kernel has no findings" {
   expect run_on("correct", each("", chain, nested)) == Findings {}
@@ -69,6 +71,71 @@ test "a deadlock is reported once, and the script goes on" {
   expect Kernel.lock.calls.size == 5
 }
 
+// A real crash ends a test, so these providers panic in its place, and pass the other calls on to
+// the library. The scripts in test/ have the real crashes and hangs.
+type DiesInUnlock {}
+
+DiesInUnlock is Kernel {
+  forward builds, end_process, open, start, lock, priorities, stop
+
+  fn unlock(self, _scheduler: Scheduler, _task: TaskId, _mutex: MutexId) -> Kernel.unlock {
+    panic("the process died")
+  }
+}
+
+type DiesInStop {}
+
+DiesInStop is Kernel {
+  forward builds, end_process, open, start, lock, unlock, priorities
+
+  fn stop(self, _scheduler: Scheduler) -> Kernel.stop { panic("the process died") }
+}
+
+type HangsInLock {}
+
+HangsInLock is Kernel {
+  forward builds, open, start, unlock, priorities, stop
+
+  fn end_process(self) { panic("the process died") }
+
+  fn lock(self, _scheduler: Scheduler, _task: TaskId, _mutex: MutexId) -> Kernel.lock {
+    _ = tasks.sleep(24h)
+    :canceled
+  }
+}
+
+test "a crash is recorded at its step, and the next script starts afresh"
+    with Kernel = DiesInUnlock {} {
+  sim.allow_panics(1)
+  driver = Driver.open("correct", 1m)
+  expect run(driver, parsed(cast + nested))
+    == Findings { crash: Crash { stage: :step(4), fault: :died } }
+  expect run(driver, parsed(cast + "lock high a")) == Findings {}
+}
+
+test "a crash in the teardown belongs to the script that has just run" with Kernel = DiesInStop {} {
+  sim.allow_panics(1)
+  expect run_on("correct", nested) == Findings { crash: Crash { stage: :teardown, fault: :died } }
+}
+
+test "a crash in the teardown doesn't hide the mismatch before it" with Kernel = DiesInStop {} {
+  sim.allow_panics(1)
+  findings = run_on("drop-to-base", nested)
+  expect findings.mismatch?.stage == Stage.step(4) and findings.crash?.stage == Stage.teardown
+}
+
+test "a kernel that doesn't answer has its process ended" with Kernel = HangsInLock {} {
+  sim.allow_panics(1)
+  expect run_on("correct", chain) == Findings { crash: Crash { stage: :step(0), fault: :hung } }
+  expect Kernel.end_process called
+}
+
+test "a garbled answer is a crash" with Kernel = HangsInLock {} {
+  sim.allow_panics(1)
+  Kernel.start.answer_next(:malformed)
+  expect run_on("correct", chain) == Findings { crash: Crash { stage: :setup, fault: :garbled } }
+}
+
 type FewPriorities = Int where 0 <= it <= 3
 type FewTasks = Int where 0 <= it < 6
 type FewMutexes = Int where 0 <= it < 4
@@ -87,5 +154,5 @@ test "the correct kernel passes any script" (
     text.add("{action.name} t{task} m{mutex}\n")
   }
 
-  expect run(Driver.open("correct"), parsed(text)).mismatch is none
+  expect run(Driver.open("correct", 1m), parsed(text)).mismatch is none
 }

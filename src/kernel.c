@@ -6,18 +6,27 @@
 #include "rtk.h"
 #include "stet.h"
 
-// There's no lock, since the harness makes one call at a time.
+// There's no lock, since the only call that can overlap another is end_process.
 struct Scheduler {
   rtk_scheduler *instance;  // This is NULL between scripts.
   size_t task_count;
   char build[];
 };
 
+// If the process died between two calls, the handle was reopened with no scheduler in it. Dying
+// again has that crash recorded against the script, whichever call comes next.
+static rtk_scheduler *instance_of(Scheduler *self) {
+  if (!self->instance) abort();
+  return self->instance;
+}
+
 static TextList kernel_builds(void) {
   TextList names = {0};
   for (const char *const *name = rtk_builds; *name; name++) stet_push(&names, stet_string(*name));
   return names;
 }
+
+static void kernel_end_process(void) { _Exit(EXIT_FAILURE); }
 
 static Scheduler *kernel_Scheduler_open(Text build) {
   Scheduler *self = calloc(1, sizeof *self + build.size + 1);
@@ -50,22 +59,23 @@ static bool kernel_Scheduler_start(Scheduler *self, int64_t lowest, int64_t high
 }
 
 static void kernel_Scheduler_lock(Scheduler *self, int64_t task, int64_t mutex) {
-  rtk_lock(self->instance, (size_t)task, (size_t)mutex);
+  rtk_lock(instance_of(self), (size_t)task, (size_t)mutex);
 }
 
 static void kernel_Scheduler_unlock(Scheduler *self, int64_t task, int64_t mutex) {
-  rtk_unlock(self->instance, (size_t)task, (size_t)mutex);
+  rtk_unlock(instance_of(self), (size_t)task, (size_t)mutex);
 }
 
 static IntList kernel_Scheduler_priorities(Scheduler *self) {
+  rtk_scheduler *instance = instance_of(self);
   IntList priorities = {stet_allocate(self->task_count * sizeof(int64_t)), self->task_count};
   for (size_t task = 0; task < priorities.size; task++) {
-    priorities.data[task] = rtk_priority(self->instance, task);
+    priorities.data[task] = rtk_priority(instance, task);
   }
   return priorities;
 }
 
 static void kernel_Scheduler_stop(Scheduler *self) {
-  rtk_destroy(self->instance);
+  rtk_destroy(instance_of(self));
   self->instance = NULL;
 }

@@ -9,7 +9,10 @@ pub foreign type Scheduler
 pub port Kernel {
   builds() readonly -> List<Text>
 
-  // This runs none of the kernel's code.
+  // Ends the library's process at once, even if another call is still running.
+  end_process()
+
+  // This runs none of the kernel's code, so it's safe to repeat after a crash.
   Scheduler.open(build: Str) -> Scheduler
     require not build.has(0)
 
