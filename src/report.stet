@@ -1,0 +1,115 @@
+// Words what happened to each script, and the table at the end of a suite.
+import unicode
+import ./harness { Difference, Findings, Stage }
+import ./model { Link }
+import ./script { Script }
+
+// A run exits with the highest code among its scripts.
+pub table Verdict | exit_code: u8 | total: Str {
+  pass            | 0             | "passed"
+  mismatch        | 1             | "mismatched"
+  crash           | 1             | "crashed"
+  rejected        | 2             | "rejected"
+}
+
+// `details` are the lines to print as soon as the script has run. `summary` goes in the table.
+pub data Report { name: Text, verdict: Verdict, summary: Text, details: List<Text> }
+
+pub fn Report.rejected(name: Str, reason: Str) -> Report {
+  Report { name, verdict: :rejected, summary: reason, details: ["{name}: rejected: {reason}"] }
+}
+
+pub fn Report.of(name: Str, script: Script, findings: Findings) -> Report {
+  claim (result.verdict == :pass) == (findings.mismatch is none and findings.crash is none)
+  claim (result.verdict == :crash) == (findings.crash is not none)
+
+  var details = List<Text>(), events = List<Text>()
+  for deadlock in findings.deadlocks {
+    details.push("{name}: deadlock at {describe_stage(script, deadlock.stage)}")
+    for link in deadlock.cycle { details.push("  {describe_link(script, link)}") }
+  }
+
+  if findings.deadlocks.size > 0 {
+    events.push(findings.deadlocks.size.with_noun("deadlock", "deadlocks"))
+  }
+
+  if findings.mismatch is some(mismatch) {
+    events.push("differs at {stage_name(mismatch.stage)}")
+    details.push("{name}: mismatch at {describe_stage(script, mismatch.stage)}")
+    for difference in mismatch.differences { details.append(explain(script, difference)) }
+  }
+
+  if findings.crash is some(crash) {
+    events.push("{crash.fault.name} at {stage_name(crash.stage)}")
+    details.push("{name}: crash at {describe_stage(script, crash.stage)}")
+    details.push("  {crash.fault.message}")
+  }
+
+  verdict = verdict_of(findings.mismatch is not none, findings.crash is not none)
+  if verdict == :pass {
+    events.insert(0, script.steps.size.with_noun("step", "steps"))
+  }
+
+  Report { name, verdict, summary: events.join(", "), details }
+}
+
+table verdict_of(has_mismatch: Bool, has_crash: Bool) -> Verdict {
+  _     | true  => :crash
+  true  | false => :mismatch
+  false | false => :pass
+}
+
+fn stage_name(stage: Stage) -> Text {
+  match stage {
+    :setup => "setup"
+    :step(index) => "step {index + 1}"
+    :teardown => "teardown"
+  }
+}
+
+fn describe_stage(script: Script, stage: Stage) -> Text {
+  :step(index) = stage else return stage_name(stage)
+  step = script.steps[index]
+  statement = "{step.action.name} {script.tasks[step.task].name} {script.mutexes[step.mutex]}"
+  "{stage_name(stage)} (line {step.line}: {statement})"
+}
+
+fn describe_link(script: Script, link: Link) -> Text {
+  waiter = script.tasks[link.waiter]
+  holder = script.tasks[link.holder]
+  "{waiter.name} (base {waiter.base}) is blocked on {script.mutexes[link.mutex]}, held by {holder.name}"
+}
+
+fn explain(script: Script, difference: Difference) -> List<Text> {
+  task = script.tasks[difference.task]
+  var lines: List<Text> = [
+    "  {task.name}: expected {difference.expected}, but the library reports {difference.reported}",
+  ]
+  for link in difference.chain { lines.push("    {describe_link(script, link)}") }
+  if difference.chain.is_empty() {
+    lines.push("    {task.base} is its base priority, and no more urgent task is blocked behind it")
+  }
+
+  lines
+}
+
+// The table of results, with a row for each script, and then the totals.
+pub fn table_of(reports: [Report]) -> List<Text> {
+  var rows: List<List<Text>> = [["script", "result", "detail"]]
+  for report in reports {
+    rows.push([report.name, report.verdict.name, report.summary])
+  }
+
+  totals = Verdict.all.map(
+    verdict => "{reports.count(report => report.verdict == verdict)} {verdict.total}"
+  )
+  unicode.format_table(rows, []).lines().map(line => "{line}") + ["", totals.join(", ")]
+}
+
+pub fn exit_code(reports: [Report]) -> u8 {
+  claim (result == 0) == every report in reports { report.verdict == :pass }
+
+  var code: u8 = 0
+  for report in reports { code = max(code, report.verdict.exit_code) }
+  code
+}

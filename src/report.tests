@@ -1,0 +1,65 @@
+import ./harness { Crash, Deadlock, Mismatch }
+import ./script { PriorityRange }
+
+fn report_of(findings: Findings) -> Report {
+  text = "task low 1\ntask high 9\nmutex a\nlock low a\nlock high a\nlock low a"
+  Report.of("s", Script.parse(text, PriorityRange { lowest: 0, highest: 9 }), findings)
+}
+
+expect report_of(Findings {})
+  == Report { name: "s", verdict: :pass, summary: "3 steps", details: [] }
+
+test "a deadlock is shown, and doesn't fail the script" {
+  deadlock = Deadlock { stage: :step(2), cycle: [Link { waiter: 0, mutex: 0, holder: 0 }] }
+  report = report_of(Findings { deadlocks: [deadlock] })
+  expect report.verdict == :pass and report.summary == "3 steps, 1 deadlock"
+  expect report.details
+    == ["s: deadlock at step 3 (line 6: lock low a)", "  low (base 1) is blocked on a, held by low"]
+}
+
+test "a mismatch and a crash after it are both shown" {
+  differences: List<Difference> = [
+    Difference {
+      task: 0,
+      expected: 9,
+      reported: 1,
+      chain: [Link { waiter: 1, mutex: 0, holder: 0 }],
+    },
+    Difference { task: 1, expected: 9, reported: 1, chain: [] },
+  ]
+  report = report_of(Findings {
+    mismatch: Mismatch { stage: :step(1), differences },
+    crash: Crash { stage: :teardown, fault: :hung },
+  })
+
+  expect report.verdict == :crash and report.summary == "differs at step 2, hung at teardown"
+  expect report.details == [
+    "s: mismatch at step 2 (line 5: lock high a)",
+    "  low: expected 9, but the library reports 1",
+    "    high (base 9) is blocked on a, held by low",
+    "  high: expected 9, but the library reports 1",
+    "    9 is its base priority, and no more urgent task is blocked behind it",
+    "s: crash at teardown",
+    "  the library didn't answer in time",
+  ]
+}
+
+test "the table has a row for each script, and counts each once" {
+  crashed = report_of(Findings { crash: Crash { stage: :step(0), fault: :died } })
+  reports = [
+    crashed,
+    report_of(Findings {}),
+    crashed,
+    Report.rejected("misspelled", "line 1: oops"),
+  ]
+  expect table_of(reports) == [
+    "script      result    detail",
+    "s           crash     died at step 1",
+    "s           pass      3 steps",
+    "s           crash     died at step 1",
+    "misspelled  rejected  line 1: oops",
+    "",
+    "1 passed, 0 mismatched, 2 crashed, 1 rejected",
+  ]
+  expect exit_code(reports[1..2]) == 0 and exit_code(reports[..2]) == 1 and exit_code(reports) == 2
+}
