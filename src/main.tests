@@ -1,0 +1,92 @@
+// These tests run main on a fake disk, with the sample kernel's real C code.
+import system { FakeDisk, FakeEnv, FakeLog, FakeStdout }
+import ./kernel { Kernel }
+
+const suite = embed "../suite/"
+
+fn scripts() -> FakeDisk {
+  var disk = FakeDisk.new()
+  for (name, bytes) in suite { disk.files[name] = bytes }
+  disk.files["typo"] = concat(["task t 1\nmutex m\nlock t m\nunlock t \x1b[2Jn\n"])
+  disk.files["binary"] = [0xff]
+  disk
+}
+
+with Env = FakeEnv.new(),
+  Fs, Disk = scripts(),
+  Log = FakeLog.new(),
+  Stdout, Console = FakeStdout.new()
+
+fn exit_code_of(command: Str) -> u8 {
+  Env.arguments = command.words().map(word => "{word}")
+  main()
+}
+
+test "the correct build passes the suite, and its deadlock is reported" {
+  expect exit_code_of("chain.tasks deadlock.tasks nested.tasks out-of-order.tasks") == 0
+  expect Stdout.out == """
+    deadlock.tasks: deadlock at step 4 (line 11: lock right a)
+      right (base 4) is blocked on a, held by left
+      left (base 2) is blocked on b, held by right
+
+    script              result  detail
+    chain.tasks         pass    8 steps
+    deadlock.tasks      pass    5 steps, 1 deadlock
+    nested.tasks        pass    8 steps
+    out-of-order.tasks  pass    6 steps
+
+    4 passed, 0 mismatched, 0 crashed, 0 rejected
+
+    """
+}
+
+test "a mismatch is shown with its chain, and the suite goes on" {
+  expect exit_code_of("--build shallow-boost chain.tasks nested.tasks") == 1
+  expect Stdout.out == """
+    chain.tasks: mismatch at step 4 (line 11: lock high b)
+      low: expected 9, but the library reports 5
+        high (base 9) is blocked on b, held by mid
+        mid (base 5) is blocked on a, held by low
+
+    script        result    detail
+    chain.tasks   mismatch  differs at step 4
+    nested.tasks  pass      8 steps
+
+    1 passed, 1 mismatched, 0 crashed, 0 rejected
+
+    """
+}
+
+test "an unknown name on the last line keeps the whole script from the library" {
+  expect exit_code_of("typo") == 2
+  expect Stdout.out.starts_with("typo: rejected: line 4: unknown mutex \u{fffd}[2Jn\n")
+  expect Kernel.start never called and Kernel.lock never called
+}
+
+test "a script that's rejected doesn't stop the others" {
+  expect exit_code_of("{each("typo", "missing", "binary")} chain.tasks") == 2
+  expect Stdout.out.ends_with("1 passed, 0 mismatched, 0 crashed, 1 rejected\n")
+}
+
+test "a script that the library has no scheduler for is rejected" {
+  Kernel.start.answer_next(:ok(false))
+  expect exit_code_of("chain.tasks nested.tasks") == 2
+  expect Stdout.out.starts_with("chain.tasks: rejected: the library couldn't make a scheduler")
+  expect Stdout.out.ends_with("1 passed, 0 mismatched, 0 crashed, 1 rejected\n")
+}
+
+test "the priority range is the kernel's" {
+  expect exit_code_of("--min-priority -4 --max-priority 8 chain.tasks") == 2
+  expect Stdout.out.contains("line 4: the priority 9 isn't a whole number from -4 to 8")
+}
+
+test "a wrong command line runs nothing" {
+  command = each(
+    "",
+    "--build nightly chain.tasks",
+    "--min-priority 9 --max-priority 1 chain.tasks",
+    "--max-priority 2147483648 chain.tasks",
+    "--timeout 0s chain.tasks",
+  )
+  expect exit_code_of(command) == 2 and Stdout.out == "" and Kernel.start never called
+}

@@ -1,0 +1,44 @@
+#!/bin/sh
+# Runs the built program on each build of the sample kernel, whose crashes and hangs are real.
+set -eu
+cp "$(dirname "$0")"/../suite/*.tasks .
+
+# The suite runs twice, so that every crash has scripts after it, and is itself repeated.
+suite='chain.tasks deadlock.tasks nested.tasks out-of-order.tasks'
+
+# Checks a build's exit code, and its row of the table for each script, in both rounds.
+expect_rows() {
+  build=$1 expected_code=$2
+  shift 2
+  code=0
+  "$PROGRAM" --build "$build" --timeout 3s $suite $suite > out 2> err || code=$?
+  printf '%s\n' "$@" "$@" > expected
+  sed -n '/^script  /,/^$/s/^[a-z-]*\.tasks  *//p' out | tr -s ' ' > rows
+  if [ "$code" != "$expected_code" ] || ! diff expected rows; then
+    echo "$build: exit code $code"
+    cat out err
+    exit 1
+  fi
+}
+
+expect_line() {
+  grep -qxF -- "$1" out || { echo "expected '$1' in: $(cat out)"; exit 1; }
+}
+
+chain='pass 8 steps' deadlock='pass 5 steps, 1 deadlock' nested='pass 8 steps' order='pass 6 steps'
+
+expect_rows correct 0 "$chain" "$deadlock" "$nested" "$order"
+test ! -s err
+
+expect_rows shallow-boost 1 'mismatch differs at step 4' 'mismatch 1 deadlock, differs at step 5' "$nested" "$order"
+expect_rows drop-to-base 1 'mismatch differs at step 6' "$deadlock" 'mismatch differs at step 5' 'mismatch differs at step 4'
+expect_rows sticky-boost 1 "$chain" "$deadlock" 'mismatch differs at step 5' "$order"
+
+expect_rows unlock-crash 1 "$chain" "$deadlock" "$nested" 'crash died at step 4'
+expect_line 'out-of-order.tasks: crash at step 4 (line 10: unlock low outer)'
+expect_line '6 passed, 0 mismatched, 2 crashed, 0 rejected'
+
+expect_rows destroy-crash 1 "$chain" 'crash 1 deadlock, died at teardown' "$nested" "$order"
+
+expect_rows cycle-hang 1 "$chain" 'crash 1 deadlock, hung at step 4' "$nested" "$order"
+expect_line "  the library didn't answer in time"
