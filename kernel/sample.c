@@ -13,7 +13,9 @@ typedef enum {
   STICKY_BOOST,   // A boost lasts until the task's last mutex is released.
   UNLOCK_CRASH,   // It crashes unless mutexes are released in the reverse of the order they were taken.
   DESTROY_CRASH,  // It crashes if it's destroyed while a task is blocked.
+  READ_CRASH,     // It crashes if it's asked for the priority of a blocked task that holds a mutex.
   CYCLE_HANG,     // A boost goes round a deadlock forever.
+  WILD_PRIORITY,  // A boosted task's last unlock leaves it far below the configured range.
   BUILD_COUNT
 } Build;
 
@@ -24,7 +26,9 @@ const char *const rtk_builds[BUILD_COUNT + 1] = {
   [STICKY_BOOST] = "sticky-boost",
   [UNLOCK_CRASH] = "unlock-crash",
   [DESTROY_CRASH] = "destroy-crash",
+  [READ_CRASH] = "read-crash",
   [CYCLE_HANG] = "cycle-hang",
+  [WILD_PRIORITY] = "wild-priority",
 };
 
 typedef struct Task Task;
@@ -123,6 +127,7 @@ static Task **top_waiter(Mutex *mutex) {
 
 static int32_t residual_priority(Build build, Task *task) {
   if (build == DROP_TO_BASE) return task->base;
+  if (build == WILD_PRIORITY && !task->held && task->priority > task->base) return INT32_MIN;
   if (build == STICKY_BOOST && task->held) return task->priority;
 
   int32_t priority = task->base;
@@ -166,6 +171,8 @@ void rtk_unlock(rtk_scheduler *scheduler, size_t task_number, size_t mutex_numbe
   task->priority = residual_priority(scheduler->build, task);
 }
 
-int32_t rtk_priority(rtk_scheduler *scheduler, size_t task) {
-  return scheduler->tasks[task].priority;
+int32_t rtk_priority(rtk_scheduler *scheduler, size_t task_number) {
+  Task *task = &scheduler->tasks[task_number];
+  if (scheduler->build == READ_CRASH && task->blocked_on && task->held) raise(SIGSEGV);
+  return task->priority;
 }

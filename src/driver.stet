@@ -4,7 +4,7 @@ import reopen
 import tasks
 import ./inheritance { Priority }
 import ./kernel { Kernel, Scheduler }
-import ./script { Script }
+import ./script { PriorityRange, Script }
 
 // `timeout` is how long the library has for each call.
 pub type Driver { scheduler: Scheduler, timeout: Duration }
@@ -13,6 +13,10 @@ pub data UnknownBuild { known: List<Text> }
 
 // The library couldn't make a scheduler for the script, as when it has too many tasks.
 pub data NoScheduler {}
+
+// The library reported a priority outside the configured range. That's most likely damaged memory,
+// so its process has been ended, to keep the damage from the next script.
+pub data OutOfRange { reported: List<Priority> }
 
 // After any of these, the process that had the script's scheduler is gone.
 pub table Fault | message: Str {
@@ -63,10 +67,25 @@ pub fn Driver.send(self, script: Script, index: Size) {
   })
 }
 
-pub fn Driver.priorities(self) -> List<Priority> {
+pub fn Driver.priorities(self, range: PriorityRange) -> List<Priority> {
   @contained(() => {
-    :ok(reported) = @scheduler.priorities() else fail NoAnswer {}
+    :ok(reported) = @scheduler.priorities(range.lowest, range.highest) else fail NoAnswer {}
     reported
+  }) catch fault {
+    // An answer that the guarded claim refuses is a panic, as a crash is. But only then does the
+    // process live on, and still have that answer.
+    refused = @last_reading()
+    if refused.all(priority => range.has(priority)) { fail fault }
+
+    end_process()
+    fail OutOfRange { reported: refused }
+  }
+}
+
+fn Driver.last_reading(self) -> List<Priority> {
+  @contained(() => {
+    :ok(reading) = @scheduler.last_reading() else fail NoAnswer {}
+    reading
   })
 }
 

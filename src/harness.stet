@@ -1,5 +1,5 @@
 // Runs one script on both the library and the model, and compares them after every step.
-import ./driver { Driver, Fault }
+import ./driver { Driver, Fault, NoScheduler, OutOfRange }
 import ./inheritance { Priority, TaskId }
 import ./model { Link, Model }
 import ./script { Script }
@@ -22,20 +22,30 @@ pub data Findings {
 }
 
 pub fn run(driver: Driver, script: Script) -> Findings {
-  var findings = Findings {}, stage = Stage.setup
-  play(driver, script, edit stage, edit findings) catch Fault(fault) {
-    findings.crash = Crash { stage, fault }
+  var findings = Findings {}, stage = Stage.setup, model = script.starting_model()
+  play(driver, script, edit stage, edit model, edit findings) catch failure {
+    match failure {
+      Fault(fault) => findings.crash = Crash { stage, fault }
+      OutOfRange(reading) => findings.mismatch =
+        compare(stage, model, reading.reported) else panic("the model's priorities are in range")
+      NoScheduler(refusal) => fail refusal
+    }
   }
 
   findings
 }
 
-// Stops at the first mismatch, since the library's later answers would only follow from it. If the
-// library crashes, `stage` says where.
-fn play(driver: Driver, script: Script, edit stage: Stage, edit findings: Findings) {
-  var model = script.starting_model()
+// Stops at the first mismatch, since the library's later answers would only follow from it. If this
+// fails, `stage` and `model` say how far it got.
+fn play(
+  driver: Driver,
+  script: Script,
+  edit stage: Stage,
+  edit model: Model,
+  edit findings: Findings,
+) {
   driver.start(script)
-  findings.mismatch = compare(stage, model, driver.priorities())
+  findings.mismatch = compare(stage, model, driver.priorities(script.range))
   for index, step in script.steps {
     if findings.mismatch is not none { break }
 
@@ -48,7 +58,7 @@ fn play(driver: Driver, script: Script, edit stage: Stage, edit findings: Findin
     }
 
     driver.send(script, index)
-    findings.mismatch = compare(stage, model, driver.priorities())
+    findings.mismatch = compare(stage, model, driver.priorities(script.range))
   }
 
   // Left until the next script began, a crash here would be blamed on that one.

@@ -76,7 +76,7 @@ test "a deadlock is reported once, and the script goes on" {
 type DiesInUnlock {}
 
 DiesInUnlock is Kernel {
-  forward builds, end_process, open, start, lock, priorities, stop
+  forward builds, end_process, open, start, lock, priorities, last_reading, stop
 
   fn unlock(self, _scheduler: Scheduler, _task: TaskId, _mutex: MutexId) -> Kernel.unlock {
     panic("the process died")
@@ -86,7 +86,7 @@ DiesInUnlock is Kernel {
 type DiesInStop {}
 
 DiesInStop is Kernel {
-  forward builds, end_process, open, start, lock, unlock, priorities
+  forward builds, end_process, open, start, lock, unlock, priorities, last_reading
 
   fn stop(self, _scheduler: Scheduler) -> Kernel.stop { panic("the process died") }
 }
@@ -94,7 +94,7 @@ DiesInStop is Kernel {
 type HangsInLock {}
 
 HangsInLock is Kernel {
-  forward builds, open, start, unlock, priorities, stop
+  forward builds, open, start, unlock, priorities, last_reading, stop
 
   fn end_process(self) { panic("the process died") }
 
@@ -134,6 +134,27 @@ test "a garbled answer is a crash" with Kernel = HangsInLock {} {
   sim.allow_panics(1)
   Kernel.start.answer_next(:malformed)
   expect run_on("correct", chain) == Findings { crash: Crash { stage: :setup, fault: :garbled } }
+}
+
+type NeverEnds {}
+
+NeverEnds is Kernel {
+  forward builds, open, start, lock, unlock, priorities, last_reading, stop
+
+  fn end_process(self) {}
+}
+
+test "a priority outside the range is a mismatch, and its process isn't used again"
+    with Kernel = NeverEnds {} {
+  sim.allow_panics(1)
+  difference = Difference { task: 0, expected: 1, reported: -2_147_483_648, chain: [] }
+  expect run_on("wild-priority", nested)
+    == Findings { mismatch: Mismatch { stage: :step(5), differences: [difference] } }
+  expect Kernel.end_process called and Kernel.stop never called
+}
+
+test "both ends of the range are in it" {
+  expect run_on("correct", "task idle 0\ntask top 255\nlock low a\nlock top a") == Findings {}
 }
 
 type FewPriorities = Int where 0 <= it <= 3

@@ -9,7 +9,7 @@
 // There's no lock, since the only call that can overlap another is end_process.
 struct Scheduler {
   rtk_scheduler *instance;  // This is NULL between scripts.
-  size_t task_count;
+  IntList reading;          // It has a place for each task.
   char build[];
 };
 
@@ -37,6 +37,7 @@ static Scheduler *kernel_Scheduler_open(Text build) {
 
 static void kernel_free_Scheduler(Scheduler *self) {
   if (self->instance) rtk_destroy(self->instance);
+  free(self->reading.data);
   free(self);
 }
 
@@ -46,7 +47,10 @@ static bool kernel_Scheduler_start(Scheduler *self, int64_t lowest, int64_t high
   int32_t *base_priorities = stet_allocate(bases.size * sizeof *base_priorities);
   for (size_t task = 0; task < bases.size; task++) base_priorities[task] = (int32_t)bases.data[task];
 
-  self->task_count = bases.size;
+  free(self->reading.data);
+  self->reading = (IntList){calloc(bases.size + 1, sizeof(int64_t)), bases.size};
+  if (!self->reading.data) abort();
+
   self->instance = rtk_create(&(rtk_config){
     .build = self->build,
     .lowest_priority = (int32_t)lowest,
@@ -66,14 +70,17 @@ static void kernel_Scheduler_unlock(Scheduler *self, int64_t task, int64_t mutex
   rtk_unlock(instance_of(self), (size_t)task, (size_t)mutex);
 }
 
-static IntList kernel_Scheduler_priorities(Scheduler *self) {
+// The range is only for the operation's guarded claim.
+static IntList kernel_Scheduler_priorities(Scheduler *self, int64_t lowest, int64_t highest) {
+  (void)lowest, (void)highest;
   rtk_scheduler *instance = instance_of(self);
-  IntList priorities = {stet_allocate(self->task_count * sizeof(int64_t)), self->task_count};
-  for (size_t task = 0; task < priorities.size; task++) {
-    priorities.data[task] = rtk_priority(instance, task);
+  for (size_t task = 0; task < self->reading.size; task++) {
+    self->reading.data[task] = rtk_priority(instance, task);
   }
-  return priorities;
+  return self->reading;
 }
+
+static IntList kernel_Scheduler_last_reading(Scheduler *self) { return self->reading; }
 
 static void kernel_Scheduler_stop(Scheduler *self) {
   rtk_destroy(instance_of(self));

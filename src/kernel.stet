@@ -29,6 +29,13 @@ pub port Kernel {
   Scheduler.unlock(self, task: TaskId, mutex: MutexId) within forever
 
   // Returns the effective priority of each task.
-  Scheduler.priorities(self) within forever -> List<Priority>
+  Scheduler.priorities(self, lowest: Priority, highest: Priority) within forever -> List<Priority>
+    guarded claim if result is :ok(reported) {
+      reported.all(priority => lowest <= priority <= highest)
+    }
+
+  // Returns what `priorities` last read, even if its claim refused that. It's empty after a crash.
+  Scheduler.last_reading(self) within forever -> List<Priority>
+
   Scheduler.stop(self) within forever
 }

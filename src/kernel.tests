@@ -6,12 +6,12 @@ test "the library keeps its tasks and mutexes from one call to the next" {
   scheduler = Scheduler.open("correct")
   expect scheduler.start(0, 9, [1, 9], 1) == :ok(true)
   expect scheduler.lock(0, 0) is :ok and scheduler.lock(1, 0) is :ok
-  expect scheduler.priorities() == :ok([9, 9])
+  expect scheduler.priorities(0, 9) == :ok([9, 9])
   expect scheduler.unlock(0, 0) is :ok
-  expect scheduler.priorities() == :ok([1, 9])
+  expect scheduler.priorities(0, 9) == :ok([1, 9])
   expect scheduler.stop() is :ok
 
-  expect scheduler.start(0, 9, [], 0) == :ok(true) and scheduler.priorities() == :ok([])
+  expect scheduler.start(0, 9, [], 0) == :ok(true) and scheduler.priorities(0, 9) == :ok([])
 }
 
 test "the library makes no scheduler for a build that it doesn't have" {

@@ -85,6 +85,10 @@ fn explain(script: Script, difference: Difference) -> List<Text> {
   var lines: List<Text> = [
     "  {task.name}: expected {difference.expected}, but the library reports {difference.reported}",
   ]
+  if not script.range.has(difference.reported) {
+    lines[0].add(", which is outside the range {script.range}")
+  }
+
   for link in difference.chain { lines.push("    {describe_link(script, link)}") }
   if difference.chain.is_empty() {
     lines.push("    {task.base} is its base priority, and no more urgent task is blocked behind it")

@@ -42,3 +42,9 @@ expect_rows destroy-crash 1 "$chain" 'crash 1 deadlock, died at teardown' "$nest
 
 expect_rows cycle-hang 1 "$chain" 'crash 1 deadlock, hung at step 4' "$nested" "$order"
 expect_line "  the library didn't answer in time"
+
+expect_rows wild-priority 1 'mismatch differs at step 5' "$deadlock" 'mismatch differs at step 6' 'mismatch differs at step 5'
+expect_line '  low: expected 1, but the library reports -2147483648, which is outside the range 0 to 255'
+
+# A crash while the priorities are being read mustn't be taken for one that's out of range.
+expect_rows read-crash 1 'crash died at step 3' 'crash died at step 3' "$nested" "$order"
