@@ -161,7 +161,7 @@ type FewPriorities = Int where 0 <= it <= 3
 type FewTasks = Int where 0 <= it < 6
 type FewMutexes = Int where 0 <= it < 4
 
-test "the correct kernel passes any script" (
+test "the correct kernel passes any script, and each deadlocked task is reported once" (
   bases: [FewPriorities; 6],
   steps: List<(Action, FewTasks, FewMutexes)>,
 ) {
@@ -175,5 +175,12 @@ test "the correct kernel passes any script" (
     text.add("{action.name} t{task} m{mutex}\n")
   }
 
-  expect run(Driver.open("correct", 1m), parsed(text)).mismatch is none
+  findings = run(Driver.open("correct", 1m), parsed(text))
+  expect findings.mismatch is none and findings.crash is none
+
+  links = findings.deadlocks.flat_map(deadlock => deadlock.cycle)
+  for task in 0..6 {
+    expect links.count(link => link.waiter == task)
+      == if model.deadlock_of(task) is none { 0 } else { 1 }
+  }
 }

@@ -1,0 +1,32 @@
+#!/bin/sh
+# Runs the built program on far more tasks, steps and scripts than a small kernel's suite has.
+set -eu
+
+expect_line() {
+  grep -qxF -- "$1" out || { echo "expected '$1' in: $(tail out)"; exit 1; }
+}
+
+# Each task takes its own mutex, and then blocks on the one before, which boosts the whole chain.
+awk 'BEGIN {
+  for (i = 0; i < 2000; i++) print "task t" i, i "\nmutex m" i "\nlock t" i, "m" i
+  for (i = 1; i < 2000; i++) print "lock t" i, "m" i - 1
+}' > chain
+{ cat chain; echo 'lock t0 m1999'; } > ring
+awk 'BEGIN { for (i = 0; i < 2000; i++) print "unlock t" i, "m" i }' >> chain
+awk 'BEGIN {
+  print "task a 1\ntask b 2\nmutex m\nlock a m"
+  for (i = 0; i < 5000; i++) print "lock b m\nunlock a m\nlock a m\nunlock b m"
+}' > long
+
+"$PROGRAM" --max-priority 1999 --timeout 1m chain ring long > out
+expect_line 'chain   pass    5,999 steps'
+expect_line 'ring    pass    4,000 steps, 1 deadlock'
+expect_line 'long    pass    20,001 steps'
+test "$(grep -c 'is blocked on' out)" = 2000
+
+printf 'task t 1\nmutex a\nmutex b\nlock t a\nlock t b\nunlock t a\n' > crashes
+printf 'task t 1\nmutex a\nlock t a\nunlock t a\n' > passes
+code=0
+"$PROGRAM" --build unlock-crash --timeout 1m $(yes crashes passes | head -n 200) > out 2> err || code=$?
+test "$code" = 1
+expect_line '200 passed, 0 mismatched, 200 crashed, 0 rejected'
