@@ -4,7 +4,7 @@ import reopen
 import tasks
 import ./inheritance { Priority }
 import ./kernel { Kernel, Scheduler }
-import ./script { PriorityRange, Script }
+import ./script { Script }
 
 // `timeout` is how long the library has for each call.
 pub type Driver { scheduler: Scheduler, timeout: Duration }
@@ -67,15 +67,21 @@ pub fn Driver.send(self, script: Script, index: Size) {
   })
 }
 
-pub fn Driver.priorities(self, range: PriorityRange) -> List<Priority> {
+pub fn Driver.priorities(self, script: Script) -> List<Priority> {
+  range = script.range
   @contained(() => {
     :ok(reported) = @scheduler.priorities(range.lowest, range.highest) else fail NoAnswer {}
+
+    // The glue's count of the tasks is in memory that a buggy kernel can overwrite.
+    if reported.size != script.tasks.size { fail NoAnswer {} }
     reported
   }) catch fault {
     // An answer that the guarded claim refuses is a panic, as a crash is. But only then does the
     // process live on, and still have that answer.
     refused = @last_reading()
-    if refused.all(priority => range.has(priority)) { fail fault }
+    if refused.size != script.tasks.size or refused.all(priority => range.has(priority)) {
+      fail fault
+    }
 
     end_process()
     fail OutOfRange { reported: refused }

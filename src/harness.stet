@@ -45,7 +45,7 @@ fn play(
   edit findings: Findings,
 ) {
   driver.start(script)
-  findings.mismatch = compare(stage, model, driver.priorities(script.range))
+  findings.mismatch = compare(stage, model, driver.priorities(script))
   for index, step in script.steps {
     if findings.mismatch is not none { break }
 
@@ -58,7 +58,7 @@ fn play(
     }
 
     driver.send(script, index)
-    findings.mismatch = compare(stage, model, driver.priorities(script.range))
+    findings.mismatch = compare(stage, model, driver.priorities(script))
   }
 
   // Left until the next script began, a crash here would be blamed on that one.

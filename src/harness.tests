@@ -153,6 +153,12 @@ test "a priority outside the range is a mismatch, and its process isn't used aga
   expect Kernel.end_process called and Kernel.stop never called
 }
 
+test "a reading with too few or too many tasks is a crash" with Kernel = NeverEnds {} {
+  Kernel.priorities.answer_next(:ok(List.filled(each(0, 2, 4), Priority(1))))
+  expect run_on("correct", chain) == Findings { crash: Crash { stage: :setup, fault: :garbled } }
+  expect Kernel.end_process called
+}
+
 test "both ends of the range are in it" {
   expect run_on("correct", "task idle 0\ntask top 255\nlock low a\nlock top a") == Findings {}
 }
