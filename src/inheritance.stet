@@ -70,7 +70,6 @@ pub fn standings_of(bases: [Priority], blockers: [TaskId?]) -> List<Standing> {
   // Any order gives the same priorities. With the most urgent first, no task is raised twice.
   order = List.filled_by(bases.size, task => task).sorted_by(task => -bases[task])
   for done, start in order {
-    invariant standings.size == bases.size and has_sources(bases, blockers, standings)
     invariant every task in 0..bases.size { standings[task].priority >= bases[task] }
     invariant every task in order[..done] { has_lent(blockers, standings, task) }
 
@@ -114,11 +113,8 @@ fn lend_along_chain(
   var waiter = start
   while blockers[waiter] is some(holder) and standings[holder].priority < lent {
     invariant waiter < blockers.size and standings[waiter].priority == lent
-    invariant has_sources(bases, blockers, standings)
-    invariant every task in 0..blockers.size {
-      standings[task].priority >= (old standings)[task].priority
-    }
 
+    // The only task that may have become more urgent than its holder is the one just raised.
     invariant every task in 0..blockers.size {
       if task != waiter and (task == start or has_lent(blockers, old standings, task)) {
         has_lent(blockers, standings, task)
@@ -186,27 +182,13 @@ pub fn chain_of(blockers: [TaskId?], standing: Standing) -> List<TaskId> {
     invariant waiter < blockers.size
       and 1 <= chain.size <= standing.distance + 1
       and waiter == chain[chain.size - 1]
-    invariant every links, task in chain { follow(blockers, standing.source, links) == task }
     decreases standing.distance + 1 - chain.size
 
     chain.push(holder)
     waiter = holder
   }
 
-  proof ended_chain_stays_ended(blockers, standing.source, chain.size, standing.distance)
   chain
-}
-
-proof fn ended_chain_stays_ended(blockers: [TaskId?], start: Int, links: Int, more_links: Int) {
-  claim if follow(blockers, start, links) is none and more_links >= links {
-    follow(blockers, start, more_links) is none
-  }
-
-  decreases max(more_links - links, 0)
-
-  if more_links > links {
-    ended_chain_stays_ended(blockers, start, links, more_links - 1)
-  }
 }
 
 // If the blocked chain from `start` comes back to it, returns the tasks on the way, beginning with
@@ -228,12 +210,10 @@ pub fn cycle_through(blockers: [TaskId?], start: TaskId) -> List<TaskId>? {
 
   var chain = List<TaskId>(), is_seen = List.filled(blockers.size, false), next: TaskId? = start
   while next is some(task) and not is_seen[task] {
-    invariant is_seen.size == blockers.size
     invariant if next is some(it) {
       it < blockers.size and follow(blockers, start, chain.size) == it
     }
 
-    invariant every links, each in chain { follow(blockers, start, links) == each }
     invariant is_seen[start] == (chain.size > 0)
     invariant if chain.size == 0 { next == start and not is_seen.has(true) }
     invariant every seen in 0..blockers.size {

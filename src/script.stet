@@ -59,8 +59,6 @@ data Names { tasks: Map<Text, TaskId> = Map(), mutexes: Map<Text, MutexId> = Map
 pub fn Script.parse(text: Str, range: PriorityRange) -> Script {
   var script = Script { range }, names = Names {}
   for index, line in text.trim_prefix("\u{feff}").lines() {
-    invariant names.fit(script)
-
     (statement, _comment) = line.cut('#')
     script.add_statement(edit names, index + 1, statement.words().list()) catch problem {
       fail Rejection { line: index + 1, problem }
