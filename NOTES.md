@@ -15,3 +15,13 @@ The spec is silent on these. Each has the answer that the harness uses today.
 4. A script that names an unknown task or mutex never reaches my kernel.
 5. A script passes only if my kernel agreed with the model after every step. Otherwise I see the first step that differed, and the chain that explains it.
 6. A crash is recorded against the script that was running, and the rest of the suite still runs, on a fresh scheduler.
+
+## Other rules
+- Priorities are also compared before the first step, and a difference there is "at setup". Only priorities are compared, and not who holds each mutex.
+- A script stops at its first mismatch or crash, so a deadlock later in it isn't reported. Every task that differs at that step is shown.
+- A priority outside the range is a mismatch. The library's process is then replaced, with no teardown.
+- A hang, an exit or a garbled answer counts as a crash. So does a crash in the teardown, even after a mismatch, and then both are shown.
+- Each script gets a fresh scheduler, but scripts share the library's process until it's replaced. So memory that a kernel damages unnoticed can crash a later script. Running that script alone tells which it was.
+- A script that can't be read, isn't UTF-8, or that the library can't make a scheduler for, is rejected. The others still run.
+- A script may end with mutexes held and tasks blocked. One with no steps passes, if the priorities agree at setup.
+- Names are case-sensitive, and a task and a mutex may share one. Priorities are 32-bit signed numbers.
