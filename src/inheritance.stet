@@ -29,11 +29,13 @@ pub spec fn follow(blockers: [TaskId?], start: Int, links: Int) -> Int? {
 
 // Each priority is the base priority of the task itself, or of one whose chain leads to it. So
 // the tasks of a cycle can't keep each other boosted to a priority that none of them was given.
+// A task is its own source unless it has been boosted.
 pub spec fn has_sources(bases: [Priority], blockers: [TaskId?], standings: [Standing]) -> Bool {
-  every task in 0..standings.size {
+  bases.size == standings.size and every task in 0..standings.size {
     standings[task].source < bases.size
       and standings[task].priority == bases[standings[task].source]
       and standings[task].distance >= 0
+      and (standings[task].distance == 0 or standings[task].priority > bases[task])
       and follow(blockers, standings[task].source, standings[task].distance) == task
   }
 }

@@ -195,6 +195,32 @@ spec fn Model.waits_on_holder(self, waiter: Int, holder: Int) -> Bool {
 // One link of a blocked chain.
 pub data Link { waiter: TaskId, mutex: MutexId, holder: TaskId }
 
+// Each link's waiter really waits for its mutex, which its holder really holds. The first waiter is
+// `from`, each holder is the next waiter, and the last holder is `to`.
+pub spec fn Model.is_chain(self, links: [Link], from: Int, to: Int) -> Bool {
+  (every link in links {
+    link.waiter < @waits.size
+      and @waits_for(link.waiter, link.mutex)
+      and @holders[link.mutex] == link.holder
+  })
+    and (every at in 1..links.size { links[at - 1].holder == links[at].waiter })
+    and if links.is_empty() {
+      from == to
+    } else {
+      links[0].waiter == from and links[links.size - 1].holder == to
+    }
+}
+
+// The links lead to `task` from one whose base priority is the priority that `task` has. There are
+// none just when that's its own base priority.
+pub spec fn Model.explains(self, links: [Link], task: Int) -> Bool {
+  source = if links.is_empty() { task } else { links[0].waiter }
+  0 <= task < @bases.size
+    and @is_chain(links, source, task)
+    and @bases[source] == @standings[task].priority
+    and links.is_empty() == (@standings[task].priority == @bases[task])
+}
+
 fn Model.link_from(self, waiter: TaskId) -> Link {
   wait = @waits[waiter] else panic("a task in the middle of a chain is blocked")
   holder = @blockers[waiter] else panic("a mutex that's waited for has a holder")
@@ -205,6 +231,7 @@ fn Model.link_from(self, waiter: TaskId) -> Link {
 pub fn Model.chain_to(self, task: TaskId) -> List<Link> {
   require task < @bases.size
   claim terminates
+  claim @explains(result, task)
 
   chain = inheritance.chain_of(@blockers, @standings[task])
   chain[..chain.size - 1].map(waiter => @link_from(waiter))
@@ -217,6 +244,8 @@ pub fn Model.deadlock_of(self, task: TaskId) -> List<Link>? {
   claim (result is not none) == any links: Int {
     links > 0 and inheritance.follow(@blockers, task, links) == task
   }
+
+  claim if result is some(links) { links.size > 0 and @is_chain(links, task, task) }
 
   cycle = try inheritance.cycle_through(@blockers, task)
   cycle.map(waiter => @link_from(waiter))
