@@ -68,11 +68,9 @@ fn play(
 
 fn compare(stage: Stage, model: Model, reported: [Priority]) -> Mismatch? {
   require reported.size == model.bases.size
-  claim (result is none)
-    == every task in 0..reported.size { reported[task] == model.priority(task) }
+  claim (result is none) == agrees(model, reported)
   claim if result is some(mismatch) {
-    mismatch.stage == stage
-      and every difference in mismatch.differences { is_real(difference, model, reported) }
+    mismatch.stage == stage and are_differences(mismatch.differences, model, reported)
   }
 
   var differences = List<Difference>()
@@ -91,10 +89,28 @@ fn compare(stage: Stage, model: Model, reported: [Priority]) -> Mismatch? {
   if differences.is_empty() { none } else { Mismatch { stage, differences } }
 }
 
+spec fn agrees(model: Model, reported: [Priority]) -> Bool {
+  reported.size == model.standings.size
+    and every task in 0..reported.size { reported[task] == model.standings[task].priority }
+}
+
+// Each task that differs is listed once, in order, with both priorities and the chain that explains
+// the expected one. No other task is listed.
+spec fn are_differences(differences: [Difference], model: Model, reported: [Priority]) -> Bool {
+  reported.size == model.standings.size
+    and (every difference in differences { is_real(difference, model, reported) })
+    and (every at in 1..differences.size { differences[at - 1].task < differences[at].task })
+    and every task in 0..reported.size {
+      reported[task] == model.standings[task].priority
+        or any difference in differences { difference.task == task }
+    }
+}
+
 spec fn is_real(difference: Difference, model: Model, reported: [Priority]) -> Bool {
   difference.task < reported.size
     and difference.task < model.standings.size
     and difference.reported == reported[difference.task]
     and difference.expected == model.standings[difference.task].priority
     and difference.reported != difference.expected
+    and model.explains(difference.chain, difference.task)
 }

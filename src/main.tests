@@ -57,6 +57,33 @@ test "a mismatch is shown with its chain, and the suite goes on" {
     """
 }
 
+test "every task that differs is shown, each with its own chain" {
+  Fs.files["ladder"] = concat([
+    "task t0 0\ntask t1 1\ntask t2 2\ntask t3 3\ntask top 9\n",
+    "mutex m0\nmutex m1\nmutex m2\nmutex m3\n",
+    "lock t0 m0\nlock t1 m1\nlock t2 m2\nlock t3 m3\n",
+    "lock t3 m2\nlock t2 m1\nlock t1 m0\nlock top m3\n",
+  ])
+  expect exit_code_of("--build shallow-boost ladder") == 1
+  expect Stdout.out.starts_with("""
+    ladder: mismatch at step 8 (line 17: lock top m3)
+      t0: expected 9, but the library reports 3
+        top (base 9) is blocked on m3, held by t3
+        t3 (base 3) is blocked on m2, held by t2
+        t2 (base 2) is blocked on m1, held by t1
+        t1 (base 1) is blocked on m0, held by t0
+      t1: expected 9, but the library reports 3
+        top (base 9) is blocked on m3, held by t3
+        t3 (base 3) is blocked on m2, held by t2
+        t2 (base 2) is blocked on m1, held by t1
+      t2: expected 9, but the library reports 3
+        top (base 9) is blocked on m3, held by t3
+        t3 (base 3) is blocked on m2, held by t2
+
+    script
+    """)
+}
+
 test "an unknown name on the last line keeps the whole script from the library" {
   expect exit_code_of("typo") == 2
   expect Stdout.out.starts_with("typo: rejected: line 4: unknown mutex \u{fffd}[2Jn\n")
