@@ -59,6 +59,11 @@ rtk_scheduler *rtk_create(const rtk_config *config) {
   while (build < BUILD_COUNT && strcmp(rtk_builds[build], config->build) != 0) build++;
   if (build == BUILD_COUNT) return NULL;
 
+  for (size_t task = 0; task < config->task_count; task++) {
+    int32_t base = config->base_priorities[task];
+    if (base < config->lowest_priority || base > config->highest_priority) return NULL;
+  }
+
   // calloc may return NULL for no items, so each table has a spare.
   rtk_scheduler *scheduler = malloc(sizeof *scheduler);
   Task *tasks = calloc(config->task_count + 1, sizeof *tasks);

@@ -27,6 +27,9 @@ pub table Fault | message: Str {
 
 // With no name, this takes the library's first build. Only main's own task may call it.
 pub fn Driver.open(build: Str?, timeout: Duration) -> Driver {
+  claim if succeeds { result.timeout == timeout }
+  claim before Kernel.open(name) { build is none or name == build }
+
   known = Kernel.builds()
   chosen = known.first_where(name => build is none or name == build)
     else fail UnknownBuild { known }
@@ -35,6 +38,16 @@ pub fn Driver.open(build: Str?, timeout: Duration) -> Driver {
 
 // Makes a fresh scheduler with the script's tasks and mutexes.
 pub fn Driver.start(self, script: Script) {
+  claim before Kernel.start(_, lowest, highest, priorities, mutex_count) {
+    lowest == script.range.lowest
+      and highest == script.range.highest
+      and priorities == script.tasks.map(task => task.base)
+      and mutex_count == script.mutexes.size
+  }
+
+  claim Kernel.start.calls.size <= 1
+  claim if succeeds { Kernel.start returned :ok(true) }
+
   bases = script.tasks.map(task => task.base)
   range = script.range
   is_started = @contained(() => {
@@ -56,6 +69,12 @@ pub fn Driver.send(self, script: Script, index: Size) {
     task < script.tasks.size and mutex < script.mutexes.size
   }
 
+  // The library gets this step, once, and no other.
+  claim before Kernel.lock(_, task, mutex) { script.steps[index].says(:lock, task, mutex) }
+  claim before Kernel.unlock(_, task, mutex) { script.steps[index].says(:unlock, task, mutex) }
+  claim Kernel.lock.calls.size + Kernel.unlock.calls.size <= 1
+  claim if succeeds { Kernel.lock returned :ok or Kernel.unlock returned :ok }
+
   step = script.steps[index]
   @contained(() => {
     is_answered = match step.action {
@@ -68,6 +87,16 @@ pub fn Driver.send(self, script: Script, index: Size) {
 }
 
 pub fn Driver.priorities(self, script: Script) -> List<Priority> {
+  claim before Kernel.priorities(_, lowest, highest) {
+    lowest == script.range.lowest and highest == script.range.highest
+  }
+
+  // The result is a fresh reading, just as the library gave it.
+  claim Kernel.priorities.calls.size <= 1
+  claim if succeeds {
+    Kernel.priorities returned :ok(result) and result.size == script.tasks.size
+  }
+
   range = script.range
   @contained(() => {
     :ok(reported) = @scheduler.priorities(range.lowest, range.highest) else fail NoAnswer {}
@@ -96,6 +125,8 @@ fn Driver.last_reading(self) -> List<Priority> {
 }
 
 pub fn Driver.stop(self) {
+  claim if succeeds { Kernel.stop returned :ok }
+
   @contained(() => {
     if @scheduler.stop() is not :ok { fail NoAnswer {} }
   })

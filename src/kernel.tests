@@ -17,3 +17,17 @@ test "the library keeps its tasks and mutexes from one call to the next" {
 test "the library makes no scheduler for a build that it doesn't have" {
   expect Scheduler.open("nightly").start(0, 9, [1], 1) == :ok(false)
 }
+
+// The sample kernel refuses a base priority outside its range, which shows what range it was given.
+test "the library gets both ends of the range" {
+  (base, is_started) = each((-4, false), (-3, true), (8, true), (9, false))
+  expect Scheduler.open("correct").start(-3, 8, [base], 1) == :ok(is_started)
+}
+
+test "the widest priorities cross to the library and back" {
+  lowest = -2_147_483_648
+  highest = 2_147_483_647
+  scheduler = Scheduler.open("correct")
+  expect scheduler.start(lowest, highest, [highest, lowest], 0) == :ok(true)
+  expect scheduler.priorities(lowest, highest) == :ok([highest, lowest])
+}

@@ -107,6 +107,12 @@ test "the priority range is the kernel's" {
   expect Stdout.out.contains("line 4: the priority 9 isn't a whole number from -4 to 8")
 }
 
+test "the library is given the priority range" {
+  (options, lowest, highest) = each(("", 0, 255), ("--min-priority -4 --max-priority 9", -4, 9))
+  expect exit_code_of("{options} chain.tasks") == 0
+  expect Kernel.start(lowest: lowest, highest: highest) called
+}
+
 test "a wrong command line runs nothing" {
   command = each(
     "",

@@ -15,6 +15,10 @@ pub PriorityRange is Shown {
 pub data Task { name: Text, base: Priority }
 pub data Step { line: Int, action: Action, task: TaskId, mutex: MutexId }
 
+pub spec fn Step.says(self, action: Action, task: Int, mutex: Int) -> Bool {
+  @action == action and @task == task and @mutex == mutex
+}
+
 pub type Script {
   pub readonly range: PriorityRange,
   pub readonly tasks: List<Task> = [],
