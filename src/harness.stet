@@ -22,6 +22,38 @@ pub data Findings {
 }
 
 pub fn run(driver: Driver, script: Script) -> Findings {
+  // The library is started, and read. Then each step is sent in order, and followed by one reading.
+  claim before Driver.start(_, started) { started == script and Driver.start never called }
+  claim before Driver.priorities(_, read) {
+    read == script and Driver.start returned _ and Driver.priorities.calls.size == steps_sent()
+  }
+
+  claim before Driver.send(_, sent, index) {
+    sent == script
+      and index == steps_sent()
+      and agreed_until(script, index + 1)
+      and Driver.priorities.calls.size == index + 1
+  }
+
+  // **A pass.** Every step was sent, and every reading agreed with the model.
+  claim if succeeds and result.mismatch is none and result.crash is none {
+    steps_sent() == script.steps.size
+      and agreed_until(script, script.steps.size + 1)
+      and Driver.stop returned _
+  }
+
+  // **A mismatch** is about the last reading, which is the first that differed.
+  claim if succeeds and result.mismatch is some(mismatch) {
+    mismatch.stage.is_after(steps_sent())
+      and agreed_until(script, steps_sent())
+      and mismatch.differences.size > 0
+      and ((last Driver.priorities returned reading
+          and are_differences(mismatch.differences, script.model_after(steps_sent()), reading))
+        or any Driver.priorities failed OutOfRange(reading) {
+          are_differences(mismatch.differences, script.model_after(steps_sent()), reading.reported)
+        })
+  }
+
   var findings = Findings {}, stage = Stage.setup, model = script.starting_model()
   play(driver, script, edit stage, edit model, edit findings) catch failure {
     match failure {
@@ -35,6 +67,20 @@ pub fn run(driver: Driver, script: Script) -> Findings {
   findings
 }
 
+spec fn steps_sent() -> Int { Driver.send.calls.size }
+
+// Each of the first `count` readings agreed with the model, as it was after the steps before it.
+spec fn agreed_until(script: Script, count: Int) -> Bool {
+  count <= Driver.priorities.calls.size and every steps in 0..count {
+    Driver.priorities.calls[steps].result is some(reading)
+      and agrees(script.model_after(steps), reading)
+  }
+}
+
+spec fn Stage.is_after(self, steps: Int) -> Bool {
+  if steps == 0 { self is :setup } else { self is :step(index) and index == steps - 1 }
+}
+
 // Stops at the first mismatch, since the library's later answers would only follow from it. If this
 // fails, `stage` and `model` say how far it got.
 fn play(
@@ -44,9 +90,23 @@ fn play(
   edit model: Model,
   edit findings: Findings,
 ) {
+  proved require stage == :setup and identical(model, script.starting_model())
+
   driver.start(script)
   findings.mismatch = compare(stage, model, driver.priorities(script))
   for index, step in script.steps {
+    invariant steps_sent() == index and Driver.priorities.calls.size == index + 1
+    invariant stage.is_after(steps_sent()) and identical(model, script.model_after(index))
+    invariant agreed_until(script, index)
+    invariant if findings.mismatch is some(mismatch) {
+      mismatch.stage == stage
+        and mismatch.differences.size > 0
+        and last Driver.priorities returned reading
+        and are_differences(mismatch.differences, model, reading)
+    } else {
+      agreed_until(script, index + 1)
+    }
+
     if findings.mismatch is not none { break }
 
     stage = :step(index)

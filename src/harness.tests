@@ -61,6 +61,12 @@ test "a wrong priority is found wherever it first comes, from the setup to the l
   expect mismatch.differences.map(difference => difference.task) == [0, 2]
 }
 
+test "a kernel that only goes wrong late in a long script is caught there" {
+  findings = run_on("shallow-boost", "lock low a\nunlock low a\n".repeat(150) + chain)
+  expect findings.mismatch?.stage == Stage.step(303)
+  expect Kernel.priorities.calls.size == 305
+}
+
 test "a deadlock is reported once, and the script goes on" {
   links: List<Link> = [
     Link { waiter: 1, mutex: 0, holder: 0 },

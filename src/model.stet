@@ -74,11 +74,23 @@ pub fn Model.apply(edit self, action: Action, task: TaskId, mutex: MutexId) {
   require task < @bases.size and mutex < @holders.size
   claim terminates
   claim @bases == old @bases and @holders.size == old @holders.size
+  claim fails == not (old self).allows(action, task, mutex)
+  claim if succeeds {
+    (action == :lock) == (@holders[mutex] == task or @waits_for(task, mutex))
+  }
 
   match action {
     :lock => @lock(task, mutex)
     :unlock => @unlock(task, mutex)
   }
+}
+
+// A blocked task can do nothing, and only a mutex's holder can unlock it.
+pub spec fn Model.allows(self, action: Action, task: Int, mutex: Int) -> Bool {
+  0 <= task < @waits.size
+    and 0 <= mutex < @holders.size
+    and @waits[task] is none
+    and (action == :lock or @holders[mutex] == task)
 }
 
 // Takes the mutex if it's free. Otherwise the task blocks, even if it's the holder itself.

@@ -128,5 +128,21 @@ fn Script.rehearse(self) {
 }
 
 pub fn Script.starting_model(self) -> Model {
+  claim result.bases == @tasks.map(task => task.base) and result.holders.size == @mutexes.size
+  claim every holder in result.holders { holder is none }
+
   Model.new(@tasks.map(task => task.base), @mutexes.size)
+}
+
+// The model once the first `count` steps have been taken.
+pub spec fn Script.model_after(self, count: Int) -> Model {
+  if count <= 0 or count > @steps.size { return @starting_model() }
+  stepped(@model_after(count - 1), @steps[count - 1])
+}
+
+// This is only for `model_after`, since a spec function can't call a method that edits.
+fn stepped(model: Model, step: Step) -> Model {
+  var next = copy model
+  next.apply(step.action, step.task, step.mutex) catch _ {}
+  next
 }

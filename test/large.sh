@@ -24,6 +24,13 @@ expect_line 'ring    pass    4,000 steps, 1 deadlock'
 expect_line 'long    pass    20,001 steps'
 test "$(grep -c 'is blocked on' out)" = 2000
 
+# This build only goes wrong at the very last step.
+{ cat long; printf 'mutex n\nlock a n\nlock b m\nunlock a n\n'; } > late
+code=0
+"$PROGRAM" --build drop-to-base --timeout 1m late > out || code=$?
+test "$code" = 1
+expect_line 'late    mismatch  differs at step 20004'
+
 printf 'task t 1\nmutex a\nmutex b\nlock t a\nlock t b\nunlock t a\n' > crashes
 printf 'task t 1\nmutex a\nlock t a\nunlock t a\n' > passes
 code=0
