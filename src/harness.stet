@@ -54,6 +54,10 @@ pub fn run(driver: Driver, script: Script) -> Findings {
         })
   }
 
+  // **Deadlocks.** Each is reported at the step that closes it, even if the library crashes there.
+  claim if succeeds { has_every_deadlock(result.deadlocks, script, steps_sent()) }
+  claim if succeeds { are_real_deadlocks(result.deadlocks, script, steps_sent()) }
+
   var findings = Findings {}, stage = Stage.setup, model = script.starting_model()
   play(driver, script, edit stage, edit model, edit findings) catch failure {
     match failure {
@@ -77,6 +81,40 @@ spec fn agreed_until(script: Script, count: Int) -> Bool {
   }
 }
 
+// A task that one of the first `count` steps deadlocks is in a cycle that's reported at that step.
+spec fn has_every_deadlock(deadlocks: [Deadlock], script: Script, count: Int) -> Bool {
+  every index in 0..count {
+    every task in 0..script.tasks.size {
+      if is_closed_at(script, index, task) {
+        any deadlock in deadlocks {
+          deadlock.stage.is_after(index + 1) and any link in deadlock.cycle { link.waiter == task }
+        }
+      }
+    }
+  }
+}
+
+// Each report is of a real cycle, which its step closed. They're in order, and no step has two.
+spec fn are_real_deadlocks(deadlocks: [Deadlock], script: Script, count: Int) -> Bool {
+  (every deadlock in deadlocks {
+    deadlock.stage is :step(index)
+      and index < count
+      and deadlock.cycle.first() is some(first)
+      and is_closed_at(script, index, first.waiter)
+      and script.model_after(index + 1).is_chain(deadlock.cycle, first.waiter, first.waiter)
+  })
+    and every at in 1..deadlocks.size {
+      deadlocks[at - 1].stage is :step(earlier)
+        and deadlocks[at].stage is :step(later)
+        and earlier < later
+    }
+}
+
+spec fn is_closed_at(script: Script, index: Int, task: Int) -> Bool {
+  script.model_after(index + 1).is_deadlocked(task)
+    and not script.model_after(index).is_deadlocked(task)
+}
+
 spec fn Stage.is_after(self, steps: Int) -> Bool {
   if steps == 0 { self is :setup } else { self is :step(index) and index == steps - 1 }
 }
@@ -91,6 +129,7 @@ fn play(
   edit findings: Findings,
 ) {
   proved require stage == :setup and identical(model, script.starting_model())
+  proved require findings == Findings {}
 
   driver.start(script)
   findings.mismatch = compare(stage, model, driver.priorities(script))
@@ -98,6 +137,8 @@ fn play(
     invariant steps_sent() == index and Driver.priorities.calls.size == index + 1
     invariant stage.is_after(steps_sent()) and identical(model, script.model_after(index))
     invariant agreed_until(script, index)
+    invariant has_every_deadlock(findings.deadlocks, script, index)
+    invariant are_real_deadlocks(findings.deadlocks, script, index)
     invariant if findings.mismatch is some(mismatch) {
       mismatch.stage == stage
         and mismatch.differences.size > 0

@@ -1,5 +1,6 @@
 // Priority inheritance over the graph of who is blocked on whom. A task is blocked on at most one
 // other, so `blockers[task]` is the task that holds the mutex it waits for, or none if it can run.
+part proofs/cycles
 
 // These are the values of a C `int32_t`. A larger one is more urgent.
 pub type Priority = Int where -2_147_483_648 <= it <= 2_147_483_647
@@ -25,6 +26,11 @@ pub spec fn follow(blockers: [TaskId?], start: Int, links: Int) -> Int? {
   if links <= 0 { return start }
   previous = try follow(blockers, start, links - 1)
   if 0 <= previous < blockers.size and blockers[previous] is some(holder) { holder } else { none }
+}
+
+// The blocked chain from `start` reaches `end`. If they're the same task, it's deadlocked.
+pub spec fn leads_to(blockers: [TaskId?], start: Int, end: Int) -> Bool {
+  any links: Int { links > 0 and follow(blockers, start, links) == end }
 }
 
 // Each priority is the base priority of the task itself, or of one whose chain leads to it. So
@@ -204,6 +210,10 @@ pub fn cycle_through(blockers: [TaskId?], start: TaskId) -> List<TaskId>? {
       and every links, task in cycle { follow(blockers, start, links) == task }
   }
 
+  claim every other in 0..blockers.size {
+    if result is some(cycle) and leads_to(blockers, start, other) { cycle.has(other) }
+  }
+
   claim if result is none {
     every links: Int {
       if links > 0 { follow(blockers, start, links) != start }
@@ -231,7 +241,17 @@ pub fn cycle_through(blockers: [TaskId?], start: TaskId) -> List<TaskId>? {
     next = blockers[task]
   }
 
-  if next == start { return chain }
+  if next == start {
+    prove every links: Int {
+      if follow(blockers, start, links) is some(task) {
+        any member in chain { member == task }
+      }
+    } by {
+      chain_stays_in_cycle(blockers, chain, start, links)
+    }
+
+    return chain
+  }
 
   prove every links: Int {
     if links > 0 { follow(blockers, start, links) != start }

@@ -40,6 +40,32 @@ test "the correct build passes the suite, and its deadlock is reported" {
     """
 }
 
+test "each of a script's deadlocks is shown at its own step" {
+  Fs.files["knots"] = concat([
+    "task a 1\ntask b 2\ntask c 3\ntask d 4\ntask e 5\n",
+    "mutex v\nmutex w\nmutex x\nmutex y\nmutex z\n",
+    "lock a v\nlock b w\nlock c x\nlock d y\nlock e z\n",
+    "lock a w\nlock d y\nlock b x\nlock c v\nlock e z\n",
+  ])
+  expect exit_code_of("knots") == 0
+  expect Stdout.out == """
+    knots: deadlock at step 7 (line 17: lock d y)
+      d (base 4) is blocked on y, held by d
+    knots: deadlock at step 9 (line 19: lock c v)
+      c (base 3) is blocked on v, held by a
+      a (base 1) is blocked on w, held by b
+      b (base 2) is blocked on x, held by c
+    knots: deadlock at step 10 (line 20: lock e z)
+      e (base 5) is blocked on z, held by e
+
+    script  result  detail
+    knots   pass    10 steps, 3 deadlocks
+
+    1 passed, 0 mismatched, 0 crashed, 0 rejected
+
+    """
+}
+
 test "a mismatch is shown with its chain, and the suite goes on" {
   expect exit_code_of("--build shallow-boost chain.tasks nested.tasks") == 1
   expect Stdout.out == """

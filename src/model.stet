@@ -79,6 +79,19 @@ pub fn Model.apply(edit self, action: Action, task: TaskId, mutex: MutexId) {
     (action == :lock) == (@holders[mutex] == task or @waits_for(task, mutex))
   }
 
+  // A step can only deadlock the task that takes it, and the others in that task's cycle.
+  claim every other in 0..@bases.size {
+    if @is_deadlocked(other) and not (old self).is_deadlocked(other) {
+      @is_deadlocked(task) and inheritance.leads_to(@blockers, task, other)
+    }
+  } by {
+    inheritance.new_cycles_pass_through(old @blockers, @blockers, task, other)
+  }
+
+  claim if succeeds { not (old self).is_deadlocked(task) } by {
+    inheritance.free_tasks_lead_nowhere(old @blockers, task, task)
+  }
+
   match action {
     :lock => @lock(task, mutex)
     :unlock => @unlock(task, mutex)
@@ -249,15 +262,21 @@ pub fn Model.chain_to(self, task: TaskId) -> List<Link> {
   chain[..chain.size - 1].map(waiter => @link_from(waiter))
 }
 
+pub spec fn Model.is_deadlocked(self, task: Int) -> Bool {
+  inheritance.leads_to(@blockers, task, task)
+}
+
 // The cycle that a task is part of, if it's in one.
 pub fn Model.deadlock_of(self, task: TaskId) -> List<Link>? {
   require task < @bases.size
   claim terminates
-  claim (result is not none) == any links: Int {
-    links > 0 and inheritance.follow(@blockers, task, links) == task
-  }
-
+  claim (result is not none) == @is_deadlocked(task)
   claim if result is some(links) { links.size > 0 and @is_chain(links, task, task) }
+  claim every other in 0..@bases.size {
+    if result is some(links) and inheritance.leads_to(@blockers, task, other) {
+      any link in links { link.waiter == other }
+    }
+  }
 
   cycle = try inheritance.cycle_through(@blockers, task)
   cycle.map(waiter => @link_from(waiter))
