@@ -58,6 +58,21 @@ pub fn run(driver: Driver, script: Script) -> Findings {
   claim if succeeds { has_every_deadlock(result.deadlocks, script, steps_sent()) }
   claim if succeeds { are_real_deadlocks(result.deadlocks, script, steps_sent()) }
 
+  // **Crashes.** Each is recorded with its kind and its stage, and none is made up.
+  claim fails == (Driver.start failed NoScheduler(_))
+  claim if succeeds {
+    if result.crash is some(crash) {
+      has_failed_with(crash.fault)
+        and if Driver.stop called {
+          crash.stage is :teardown
+        } else {
+          crash.stage.is_after(steps_sent())
+        }
+    } else {
+      Fault.all.all(fault => not has_failed_with(fault))
+    }
+  }
+
   var findings = Findings {}, stage = Stage.setup, model = script.starting_model()
   play(driver, script, edit stage, edit model, edit findings) catch failure {
     match failure {
@@ -113,6 +128,13 @@ spec fn are_real_deadlocks(deadlocks: [Deadlock], script: Script, count: Int) ->
 spec fn is_closed_at(script: Script, index: Int, task: Int) -> Bool {
   script.model_after(index + 1).is_deadlocked(task)
     and not script.model_after(index).is_deadlocked(task)
+}
+
+spec fn has_failed_with(fault: Fault) -> Bool {
+  Driver.start failed Fault(fault)
+    or Driver.send failed Fault(fault)
+    or Driver.priorities failed Fault(fault)
+    or Driver.stop failed Fault(fault)
 }
 
 spec fn Stage.is_after(self, steps: Int) -> Bool {
