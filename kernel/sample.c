@@ -3,6 +3,7 @@
 #include "rtk.h"
 
 #include <signal.h>
+#include <stdio.h>
 #include <stdlib.h>
 #include <string.h>
 
@@ -16,6 +17,11 @@ typedef enum {
   READ_CRASH,     // It crashes if it's asked for the priority of a blocked task that holds a mutex.
   CYCLE_HANG,     // A boost goes round a deadlock forever.
   WILD_PRIORITY,  // A boosted task's last unlock leaves it far below the configured range.
+  CREATE_CRASH,   // It crashes if it's asked for a scheduler with fewer than three tasks.
+  CREATE_HANG,    // It hangs there instead.
+  READ_HANG,      // It hangs where READ_CRASH crashes.
+  DESTROY_HANG,   // It hangs where DESTROY_CRASH crashes.
+  UNLOCK_EXIT,    // It prints a message and calls exit(0) where UNLOCK_CRASH crashes.
   BUILD_COUNT
 } Build;
 
@@ -29,6 +35,11 @@ const char *const rtk_builds[BUILD_COUNT + 1] = {
   [READ_CRASH] = "read-crash",
   [CYCLE_HANG] = "cycle-hang",
   [WILD_PRIORITY] = "wild-priority",
+  [CREATE_CRASH] = "create-crash",
+  [CREATE_HANG] = "create-hang",
+  [READ_HANG] = "read-hang",
+  [DESTROY_HANG] = "destroy-hang",
+  [UNLOCK_EXIT] = "unlock-exit",
 };
 
 typedef struct Task Task;
@@ -54,6 +65,10 @@ struct rtk_scheduler {
   Mutex *mutexes;
 };
 
+static void hang(void) {
+  while (1) {}
+}
+
 rtk_scheduler *rtk_create(const rtk_config *config) {
   Build build = CORRECT;
   while (build < BUILD_COUNT && strcmp(rtk_builds[build], config->build) != 0) build++;
@@ -63,6 +78,9 @@ rtk_scheduler *rtk_create(const rtk_config *config) {
     int32_t base = config->base_priorities[task];
     if (base < config->lowest_priority || base > config->highest_priority) return NULL;
   }
+
+  if (build == CREATE_CRASH && config->task_count < 3) raise(SIGSEGV);
+  if (build == CREATE_HANG && config->task_count < 3) hang();
 
   // calloc may return NULL for no items, so each table has a spare.
   rtk_scheduler *scheduler = malloc(sizeof *scheduler);
@@ -85,6 +103,7 @@ rtk_scheduler *rtk_create(const rtk_config *config) {
 void rtk_destroy(rtk_scheduler *scheduler) {
   for (size_t task = 0; task < scheduler->task_count; task++) {
     if (scheduler->build == DESTROY_CRASH && scheduler->tasks[task].blocked_on) abort();
+    if (scheduler->build == DESTROY_HANG && scheduler->tasks[task].blocked_on) hang();
   }
   free(scheduler->tasks);
   free(scheduler->mutexes);
@@ -163,6 +182,10 @@ void rtk_unlock(rtk_scheduler *scheduler, size_t task_number, size_t mutex_numbe
   Task *task = &scheduler->tasks[task_number];
   Mutex *mutex = &scheduler->mutexes[mutex_number];
   if (scheduler->build == UNLOCK_CRASH && task->held != mutex) raise(SIGSEGV);
+  if (scheduler->build == UNLOCK_EXIT && task->held != mutex) {
+    puts("rtk: halted");
+    exit(0);
+  }
   release(task, mutex);
 
   // The successor is the most urgent waiter, so those that stay behind can't boost it.
@@ -179,5 +202,6 @@ void rtk_unlock(rtk_scheduler *scheduler, size_t task_number, size_t mutex_numbe
 int32_t rtk_priority(rtk_scheduler *scheduler, size_t task_number) {
   Task *task = &scheduler->tasks[task_number];
   if (scheduler->build == READ_CRASH && task->blocked_on && task->held) raise(SIGSEGV);
+  if (scheduler->build == READ_HANG && task->blocked_on && task->held) hang();
   return task->priority;
 }

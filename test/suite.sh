@@ -48,3 +48,11 @@ expect_line '  low: expected 1, but the library reports -2147483648, which is ou
 
 # A crash while the priorities are being read mustn't be taken for one that's out of range.
 expect_rows read-crash 1 'crash died at step 3' 'crash died at step 3' "$nested" "$order"
+
+expect_rows create-crash 1 "$chain" "$deadlock" "$nested" 'crash died at setup'
+expect_line 'out-of-order.tasks: crash at setup'
+
+# The kernel's exit code of 0 mustn't become the harness's, nor its message part of the report.
+expect_rows unlock-exit 1 "$chain" "$deadlock" "$nested" 'crash died at step 4'
+test "$(grep -c 'rtk: halted' out)" = 0
+test "$(grep -c 'rtk: halted' err)" = 2
