@@ -97,6 +97,14 @@ pub fn Driver.priorities(self, script: Script) -> List<Priority> {
     Kernel.priorities returned :ok(result) and result.size == script.tasks.size
   }
 
+  // A reading that's called out of range really is, and the next script won't get its process.
+  claim if fails OutOfRange(reading) {
+    Kernel.last_reading returned :ok(reading.reported)
+      and reading.reported.size == script.tasks.size
+      and reading.reported.any(priority => not script.range.has(priority))
+      and end_process called
+  }
+
   range = script.range
   @contained(() => {
     :ok(reported) = @scheduler.priorities(range.lowest, range.highest) else fail NoAnswer {}
@@ -108,11 +116,10 @@ pub fn Driver.priorities(self, script: Script) -> List<Priority> {
     // An answer that the guarded claim refuses is a panic, as a crash is. But only then does the
     // process live on, and still have that answer.
     refused = @last_reading()
-    if refused.size != script.tasks.size or refused.all(priority => range.has(priority)) {
-      fail fault
-    }
+    if refused.all(priority => range.has(priority)) { fail fault }
 
     end_process()
+    if refused.size != script.tasks.size { fail Fault.garbled }
     fail OutOfRange { reported: refused }
   }
 }

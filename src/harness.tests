@@ -159,8 +159,49 @@ test "a priority outside the range is a mismatch, and its process isn't used aga
   expect Kernel.end_process called and Kernel.stop never called
 }
 
+test "a garbled answer to any later call is a crash at that stage" with Kernel = NeverEnds {} {
+  stage = each(Stage.setup, Stage.step(0), Stage.step(4), Stage.teardown)
+  match stage {
+    :setup => Kernel.priorities.answer_next(:malformed)
+    :step(0) => Kernel.lock.answer_next(:malformed)
+    :step(_) => Kernel.unlock.answer_next(:malformed)
+    :teardown => Kernel.stop.answer_next(:malformed)
+  }
+
+  expect run_on("correct", chain) == Findings { crash: Crash { stage, fault: :garbled } }
+  expect Kernel.end_process.calls.size == 1
+}
+
 test "a reading with too few or too many tasks is a crash" with Kernel = NeverEnds {} {
   Kernel.priorities.answer_next(:ok(List.filled(each(0, 2, 4), Priority(1))))
+  expect run_on("correct", chain) == Findings { crash: Crash { stage: :setup, fault: :garbled } }
+  expect Kernel.end_process called
+}
+
+// A kernel has overwritten the glue's count of the tasks, so the reading runs on into other memory,
+// and the guarded claim refuses it.
+type ReadsTooFar {}
+
+ReadsTooFar is Kernel {
+  forward builds, open, start, lock, unlock, stop
+
+  fn end_process(self) {}
+
+  fn priorities(
+    self,
+    _scheduler: Scheduler,
+    _lowest: Priority,
+    _highest: Priority,
+  ) -> Kernel.priorities {
+    panic("the guarded claim refused the reading")
+  }
+
+  fn last_reading(self, _scheduler: Scheduler) -> Kernel.last_reading { :ok([1, 5, 9, -77]) }
+}
+
+test "a reading that's both too long and out of range has its process ended"
+    with Kernel = ReadsTooFar {} {
+  sim.allow_panics(1)
   expect run_on("correct", chain) == Findings { crash: Crash { stage: :setup, fault: :garbled } }
   expect Kernel.end_process called
 }
