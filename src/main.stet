@@ -8,6 +8,7 @@ import system
 import ./driver { Driver, NoScheduler }
 import ./harness
 import ./inheritance { Priority }
+import ./kernel { Kernel }
 import ./report { Report }
 import ./script { PriorityRange, Script }
 
@@ -25,9 +26,25 @@ data Options {
 
 Options is cli.Cli { scripts as "SCRIPT", build as "--build NAME" }
 
+// The kernel is only driven by `check_script`, and only through the functions whose claims say how.
+claim never uses Kernel.start except [Driver.start]
+claim never uses Kernel.lock except [Driver.send]
+claim never uses Kernel.unlock except [Driver.send]
+claim never uses Driver.start except [harness.run]
+claim never uses Driver.send except [harness.run]
+claim never uses harness.run except [check_script]
+
 fn check_script(driver: Driver, range: PriorityRange, file: cli.File) -> Report {
   // Nothing is sent to the library until the whole script has been accepted.
-  claim before Driver.start(_, _) { Script.parse returned _ }
+  claim before Driver.start(_, started) { Script.parse(range: range) returned started }
+  claim before Script.parse(parsed, _) {
+    any io.read_text(path) returned whole { path == file.path() and parsed == whole }
+  }
+
+  // A script's verdict is what its run found. One that wasn't run is rejected.
+  claim harness.run.calls.size <= 1
+  claim (result.verdict == :rejected) == not harness.run returned _
+  claim every harness.run(_, _) returned findings { report.is_verdict(result.verdict, findings) }
 
   name = file.text()
   text = io.read_text(file.path()) catch e { return Report.rejected(name, "{e.reason}") }
@@ -48,6 +65,30 @@ fn print_lines(lines: [Text]) {
 }
 
 fn main() -> u8 {
+  // Each script is checked in turn, with the options that were given.
+  claim before Driver.open(build, timeout) {
+    any cli.read<Options>(_, _, _, _, _) returned given {
+      build == given.build and timeout == given.timeout
+    }
+  }
+
+  claim before check_script(_, checked_range, checked_file) {
+    any cli.read<Options>(_, _, _, _, _) returned given {
+      checked_range.lowest == given.min_priority
+        and checked_range.highest == given.max_priority
+        and check_script.calls.size < given.scripts.size
+        and identical(checked_file, given.scripts[check_script.calls.size])
+    }
+  }
+
+  // **The whole suite runs,** whatever happens to a script, and only succeeds if every one passes.
+  claim Driver.open never returned _ or any cli.read<Options>(_, _, _, _, _) returned given {
+    check_script.calls.size == given.scripts.size
+  }
+
+  claim Driver.open never returned _
+    or (result == 0) == every check_script(_, _, _) returned checked { checked.verdict == :pass }
+
   options = cli.read<Options>("inherit") catch e { return cli.report(e) }
   range = PriorityRange { lowest: options.min_priority, highest: options.max_priority }
   driver = Driver.open(options.build, options.timeout) catch unknown {
@@ -60,7 +101,9 @@ fn main() -> u8 {
   }
 
   var reports = List<Report>()
-  for file in options.scripts {
+  for done, file in options.scripts {
+    invariant check_script.calls.size == done
+
     outcome = check_script(driver, range, file)
     print_lines(outcome.details)
     if outcome.details.size > 0 { Console.print("") }

@@ -1,6 +1,7 @@
 // These tests run main on a fake disk, with the sample kernel's real C code.
 import system { FakeDisk, FakeEnv, FakeLog, FakeStdout }
-import ./kernel { Kernel }
+import tasks
+import ./kernel { Kernel, Scheduler }
 
 const suite = embed "../suite/"
 
@@ -137,6 +138,26 @@ test "the library is given the priority range" {
   (options, lowest, highest) = each(("", 0, 255), ("--min-priority -4 --max-priority 9", -4, 9))
   expect exit_code_of("{options} chain.tasks") == 0
   expect Kernel.start(lowest: lowest, highest: highest) called
+}
+
+type SlowToStop { delay: Duration }
+
+SlowToStop is Kernel {
+  forward builds, open, start, lock, unlock, priorities, last_reading
+
+  fn end_process(self) {}
+
+  fn stop(self, _scheduler: Scheduler) -> Kernel.stop {
+    if tasks.sleep(@delay) is :woke { :ok } else { :canceled }
+  }
+}
+
+test "a call counts as hung once it has taken longer than the timeout" {
+  (option, timeout) = each(("", 5s), ("--timeout 3s", 3s), ("--timeout 2m", 2m))
+  (delay, row) =
+    each((timeout - 100ms, "pass    8 steps"), (timeout + 100ms, "crash   hung at teardown"))
+  with Kernel = SlowToStop { delay } { _ = exit_code_of("{option} chain.tasks") }
+  expect Stdout.out.contains("chain.tasks  {row}\n")
 }
 
 test "a wrong command line runs nothing" {

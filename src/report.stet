@@ -20,8 +20,7 @@ pub fn Report.rejected(name: Str, reason: Str) -> Report {
 }
 
 pub fn Report.of(name: Str, script: Script, findings: Findings) -> Report {
-  claim (result.verdict == :pass) == (findings.mismatch is none and findings.crash is none)
-  claim (result.verdict == :crash) == (findings.crash is not none)
+  claim is_verdict(result.verdict, findings)
 
   var details = List<Text>(), events = List<Text>()
   for deadlock in findings.deadlocks {
@@ -51,6 +50,12 @@ pub fn Report.of(name: Str, script: Script, findings: Findings) -> Report {
   }
 
   Report { name, verdict, summary: events.join(", "), details }
+}
+
+pub spec fn is_verdict(verdict: Verdict, findings: Findings) -> Bool {
+  verdict != :rejected
+    and (verdict == :pass) == (findings.mismatch is none and findings.crash is none)
+    and (verdict == :crash) == (findings.crash is not none)
 }
 
 table verdict_of(has_mismatch: Bool, has_crash: Bool) -> Verdict {
@@ -112,6 +117,8 @@ pub fn table_of(reports: [Report]) -> List<Text> {
 
 pub fn exit_code(reports: [Report]) -> u8 {
   claim (result == 0) == every report in reports { report.verdict == :pass }
+  claim (result == 2) == any report in reports { report.verdict == :rejected }
+  claim result <= 2
 
   var code: u8 = 0
   for report in reports { code = max(code, report.verdict.exit_code) }
