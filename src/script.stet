@@ -61,10 +61,20 @@ pub fn Rejection.message(self) -> Text {
 data Names { tasks: Map<Text, TaskId> = Map(), mutexes: Map<Text, MutexId> = Map() }
 
 pub fn Script.parse(text: Str, range: PriorityRange) -> Script {
+  // **What's accepted is what was written.** A line that names an unknown task or mutex can't be
+  // skipped, or taken to mean some other one.
+  claim if succeeds {
+    result.range == range and result.is_written_in(lines_of(text))
+  }
+
+  claim if succeeds { result.can_take(result.steps.size) }
+
   var script = Script { range }, names = Names {}
-  for index, line in text.trim_prefix("\u{feff}").lines() {
-    (statement, _comment) = line.cut('#')
-    script.add_statement(edit names, index + 1, statement.words().list()) catch problem {
+  lines = lines_of(text)
+  for index, line in lines {
+    invariant names.fit(script) and script.range == range and script.is_written_in(lines[..index])
+
+    script.add_statement(edit names, index + 1, words_of(line)) catch problem {
       fail Rejection { line: index + 1, problem }
     }
   }
@@ -73,9 +83,62 @@ pub fn Script.parse(text: Str, range: PriorityRange) -> Script {
   script
 }
 
+fn lines_of(text: Str) -> List<Str> { text.trim_prefix("\u{feff}").lines() }
+
+fn words_of(line: Str) -> List<Str> {
+  (statement, _comment) = line.cut('#')
+  statement.words().list()
+}
+
+// The steps are the lines that begin with `lock` or `unlock`, in order. Each task and each mutex
+// comes from a line that declares it.
+spec fn Script.is_written_in(self, lines: [Str]) -> Bool {
+  (every index, line in lines {
+    if is_step(words_of(line)) {
+      any step in @steps { step.line == index + 1 }
+    }
+  })
+    and (every step in @steps {
+      1 <= step.line <= lines.size and @spells(step, words_of(lines[step.line - 1]))
+    })
+    and (every at in 1..@steps.size { @steps[at - 1].line < @steps[at].line })
+    and (every task in @tasks {
+      any line in lines { declares_task(words_of(line), task) }
+    })
+    and every mutex in @mutexes {
+      any line in lines { declares_mutex(words_of(line), mutex) }
+    }
+}
+
+spec fn is_step(words: [Str]) -> Bool {
+  words.size > 0 and (words[0] == "lock" or words[0] == "unlock")
+}
+
+spec fn Script.spells(self, step: Step, words: [Str]) -> Bool {
+  words.size == 3
+    and words[0] == step.action.name
+    and step.task < @tasks.size
+    and words[1] == @tasks[step.task].name
+    and step.mutex < @mutexes.size
+    and words[2] == @mutexes[step.mutex]
+}
+
+spec fn declares_task(words: [Str], task: Task) -> Bool {
+  words.size == 3
+    and words[0] == "task"
+    and words[1] == task.name
+    and words[2].to_int() == task.base
+}
+
+spec fn declares_mutex(words: [Str], name: Str) -> Bool {
+  words.size == 2 and words[0] == "mutex" and words[1] == name
+}
+
 spec fn Names.fit(self, script: Script) -> Bool {
-  (every _, task in @tasks { task < script.tasks.size })
-    and every _, mutex in @mutexes { mutex < script.mutexes.size }
+  (every name, task in @tasks { task < script.tasks.size and script.tasks[task].name == name })
+    and every name, mutex in @mutexes {
+      mutex < script.mutexes.size and script.mutexes[mutex] == name
+    }
 }
 
 fn Script.add_statement(edit self, edit names: Names, line: Int, words: [Str]) {
@@ -113,8 +176,12 @@ fn parse_priority(word: Str, range: PriorityRange) -> Priority? {
 // Plays the script on the model alone, to find a step that no task could take. A kernel may do
 // anything with such a step, and mustn't be blamed for it.
 fn Script.rehearse(self) {
+  claim succeeds == @can_take(@steps.size)
+
   var rehearsal = @starting_model()
-  for step in @steps {
+  for index, step in @steps {
+    invariant identical(rehearsal, @model_after(index)) and @can_take(index)
+
     rehearsal.apply(step.action, step.task, step.mutex) catch misstep {
       task = @tasks[step.task].name
       problem: Problem = match misstep {
@@ -124,6 +191,13 @@ fn Script.rehearse(self) {
 
       fail Rejection { line: step.line, problem }
     }
+  }
+}
+
+// The model allows each of the first `count` steps, when its turn comes.
+spec fn Script.can_take(self, count: Int) -> Bool {
+  count <= @steps.size and every index in 0..count {
+    @model_after(index).allows(@steps[index].action, @steps[index].task, @steps[index].mutex)
   }
 }
 
