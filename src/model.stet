@@ -23,6 +23,9 @@ pub type Model {
 }
   claim @waits.size == @bases.size and are_consistent(@holders, @waits)
   claim are_blockers(@holders, @waits, @blockers)
+  claim every wait in @waits {
+    if wait is some(it) { it.turn < @next_turn }
+  }
   // **The right priority.** With `inheritance.boosts_are_transitive`, these say that each task is
   // at the highest base priority among itself and the tasks whose chains lead to it.
   claim inheritance.has_no_inversion(@bases, @blockers, @standings)
@@ -125,6 +128,11 @@ fn Model.lock(edit self, task: TaskId, mutex: MutexId) {
   }
 
   claim every other in 0..@waits.size { other == task or @waits[other] == (old @waits)[other] }
+  claim every other in 0..@waits.size {
+    if succeeds and other != task and @waits_for(task, mutex) and @waits_for(other, mutex) {
+      @came_before(other, task)
+    }
+  }
 
   if @waits[task] is some(wait) { fail Misstep.blocked_on(wait.mutex) }
 
@@ -189,13 +197,19 @@ fn Model.unlock(edit self, task: TaskId, mutex: MutexId) {
 fn Model.next_holder(self, mutex: MutexId) -> TaskId? {
   claim if result is some(next) { next < @waits.size and @waits_for(next, mutex) }
   claim every waiter in 0..@waits.size {
-    if @waits_for(waiter, mutex) {
-      result is some(next) and @priority(next) >= @priority(waiter)
-    }
+    if @waits_for(waiter, mutex) { result is some(next) and not @outranks(waiter, next) }
   }
 
   var best: (TaskId, Wait)? = none
   for task, maybe_wait in @waits {
+    invariant if best is some((leader, its_wait)) {
+      leader < @waits.size and @waits[leader] == its_wait and its_wait.mutex == mutex
+    }
+
+    invariant every waiter in 0..task {
+      if @waits_for(waiter, mutex) { best is some((leader, _)) and not @outranks(waiter, leader) }
+    }
+
     wait = maybe_wait else continue
     if wait.mutex != mutex { continue }
     if best is some((rival, rival_wait))
@@ -211,6 +225,15 @@ fn Model.next_holder(self, mutex: MutexId) -> TaskId? {
 
 spec fn Model.waits_for(self, task: Int, mutex: Int) -> Bool {
   @waits[task] is some(wait) and wait.mutex == mutex
+}
+
+spec fn Model.came_before(self, first: Int, second: Int) -> Bool {
+  @waits[first] is some(earlier) and @waits[second] is some(later) and earlier.turn < later.turn
+}
+
+spec fn Model.outranks(self, waiter: Int, rival: Int) -> Bool {
+  @standings[waiter].priority > @standings[rival].priority
+    or (@standings[waiter].priority == @standings[rival].priority and @came_before(waiter, rival))
 }
 
 spec fn Model.waits_on_holder(self, waiter: Int, holder: Int) -> Bool {

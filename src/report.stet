@@ -1,6 +1,6 @@
 // Words what happened to each script, and the table at the end of a suite.
 import unicode
-import ./harness { Difference, Findings, Stage }
+import ./harness { Deadlock, Difference, Findings, Stage }
 import ./model { Link }
 import ./script { Script }
 
@@ -21,9 +21,12 @@ pub fn Report.rejected(name: Str, reason: Str) -> Report {
 
 pub fn Report.of(name: Str, script: Script, findings: Findings) -> Report {
   claim is_verdict(result.verdict, findings)
+  claim result.details.size == lines_for(findings)
 
   var details = List<Text>(), events = List<Text>()
-  for deadlock in findings.deadlocks {
+  for done, deadlock in findings.deadlocks {
+    invariant details.size == lines_for_deadlocks(findings.deadlocks[..done])
+
     details.push("{name}: deadlock at {describe_stage(script, deadlock.stage)}")
     for link in deadlock.cycle { details.push("  {describe_link(script, link)}") }
   }
@@ -35,7 +38,12 @@ pub fn Report.of(name: Str, script: Script, findings: Findings) -> Report {
   if findings.mismatch is some(mismatch) {
     events.push("differs at {stage_name(mismatch.stage)}")
     details.push("{name}: mismatch at {describe_stage(script, mismatch.stage)}")
-    for difference in mismatch.differences { details.append(explain(script, difference)) }
+    spec before = details.size
+    for done, difference in mismatch.differences {
+      invariant details.size == before + lines_for_differences(mismatch.differences[..done])
+
+      details.append(explain(script, difference))
+    }
   }
 
   if findings.crash is some(crash) {
@@ -56,6 +64,21 @@ pub spec fn is_verdict(verdict: Verdict, findings: Findings) -> Bool {
   verdict != :rejected
     and (verdict == :pass) == (findings.mismatch is none and findings.crash is none)
     and (verdict == :crash) == (findings.crash is not none)
+}
+
+// No deadlock, differing task or link of a chain is left out, however many there are.
+spec fn lines_for(findings: Findings) -> Int {
+  lines_for_deadlocks(findings.deadlocks)
+    + (if findings.mismatch is some(it) { 1 + lines_for_differences(it.differences) } else { 0 })
+    + (if findings.crash is none { 0 } else { 2 })
+}
+
+spec fn lines_for_deadlocks(deadlocks: [Deadlock]) -> Int {
+  deadlocks.sum(deadlock => 1 + deadlock.cycle.size)
+}
+
+spec fn lines_for_differences(differences: [Difference]) -> Int {
+  differences.sum(difference => 1 + max(difference.chain.size, 1))
 }
 
 table verdict_of(has_mismatch: Bool, has_crash: Bool) -> Verdict {
@@ -86,6 +109,8 @@ fn describe_link(script: Script, link: Link) -> Text {
 }
 
 fn explain(script: Script, difference: Difference) -> List<Text> {
+  claim result.size == 1 + max(difference.chain.size, 1)
+
   task = script.tasks[difference.task]
   var lines: List<Text> = [
     "  {task.name}: expected {difference.expected}, but the library reports {difference.reported}",

@@ -1,4 +1,4 @@
-import ./harness { Crash, Deadlock, Mismatch }
+import ./harness { Crash, Mismatch }
 import ./script { PriorityRange }
 
 fn report_of(findings: Findings) -> Report {

@@ -36,4 +36,6 @@ printf 'task t 1\nmutex a\nlock t a\nunlock t a\n' > passes
 code=0
 "$PROGRAM" --build unlock-crash --timeout 1m $(yes crashes passes | head -n 200) > out 2> err || code=$?
 test "$code" = 1
+test "$(grep -cxF 'crashes  crash   died at step 3' out)" = 200
+test "$(grep -cxF 'passes   pass    2 steps' out)" = 200
 expect_line '200 passed, 0 mismatched, 200 crashed, 0 rejected'
