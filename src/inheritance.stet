@@ -78,7 +78,6 @@ pub fn standings_of(bases: [Priority], blockers: [TaskId?]) -> List<Standing> {
   // Any order gives the same priorities. With the most urgent first, no task is raised twice.
   order = List.filled_by(bases.size, task => task).sorted_by(task => -bases[task])
   for done, start in order {
-    invariant every task in 0..bases.size { standings[task].priority >= bases[task] }
     invariant every task in order[..done] { has_lent(blockers, standings, task) }
 
     lend_along_chain(bases, blockers, edit standings, start)

@@ -206,6 +206,7 @@ fn Model.next_holder(self, mutex: MutexId) -> TaskId? {
       leader < @waits.size and @waits[leader] == its_wait and its_wait.mutex == mutex
     }
 
+    // No waiter so far should be served before the leader.
     invariant every waiter in 0..task {
       if @waits_for(waiter, mutex) { best is some((leader, _)) and not @outranks(waiter, leader) }
     }

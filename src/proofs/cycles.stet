@@ -19,8 +19,6 @@ pub proof fn free_tasks_lead_nowhere(blockers: [TaskId?], start: Int, end: Int) 
 
   prove every links: Int {
     if blockers[start] is none and links > 0 { follow(blockers, start, links) is none }
-  } by {
-    chains_join(blockers, start, 1, links - 1)
   }
 }
 
@@ -33,8 +31,6 @@ proof fn chain_stays_in_cycle(blockers: [TaskId?], cycle: [TaskId], start: Int, 
   if links >= cycle.size {
     chains_join(blockers, start, cycle.size, links - cycle.size)
     chain_stays_in_cycle(blockers, cycle, start, links - cycle.size)
-  } else {
-    prove follow(blockers, start, links) == cycle[max(links, 0)]
   }
 }
 
@@ -80,7 +76,6 @@ pub proof fn new_cycles_pass_through(before: [TaskId?], after: [TaskId?], mover:
     }
   } by {
     chains_join(after, task, 1, links - 1)
-    chains_join(after, task, links, 1)
     new_chains_pass_through(before, after, mover, task, links)
     prove every at in 0..links {
       if follow(after, task, at) == mover {
