@@ -47,11 +47,25 @@ pub fn run(driver: Driver, script: Script) -> Findings {
     mismatch.stage.is_after(steps_sent())
       and agreed_until(script, steps_sent())
       and mismatch.differences.size > 0
-      and ((last Driver.priorities returned reading
-          and are_differences(mismatch.differences, script.model_after(steps_sent()), reading))
-        or any Driver.priorities failed OutOfRange(reading) {
-          are_differences(mismatch.differences, script.model_after(steps_sent()), reading.reported)
-        })
+  }
+
+  claim if succeeds and result.mismatch is some(mismatch) {
+    Driver.priorities failed OutOfRange(_)
+      or (last Driver.priorities returned reading and lists(mismatch, script, reading))
+  }
+
+  claim if succeeds and result.mismatch is some(mismatch) {
+    Driver.priorities never failed OutOfRange(_)
+      or any Driver.priorities failed OutOfRange(reading) {
+        lists(mismatch, script, reading.reported)
+      }
+  }
+
+  // A reading that differed is never dropped, even if a crash comes after it.
+  claim if succeeds and result.mismatch is none {
+    Driver.priorities never failed OutOfRange(_) and every steps, call in Driver.priorities.calls {
+      if call.result is some(reading) { agrees(script.model_after(steps), reading) }
+    }
   }
 
   // **Deadlocks.** Each is reported at the step that closes it, even if the library crashes there.
@@ -77,8 +91,12 @@ pub fn run(driver: Driver, script: Script) -> Findings {
   play(driver, script, edit stage, edit model, edit findings) catch failure {
     match failure {
       Fault(fault) => findings.crash = Crash { stage, fault }
-      OutOfRange(reading) => findings.mismatch =
-        compare(stage, model, reading.reported) else panic("the model's priorities are in range")
+      OutOfRange(reading) => {
+        // This reading is compared with the same model that it would have been in `play`.
+        prove stage.is_after(steps_sent()) and identical(model, script.model_after(steps_sent()))
+        findings.mismatch =
+          compare(stage, model, reading.reported) else panic("the model's priorities are in range")
+      }
       NoScheduler(refusal) => fail refusal
     }
   }
@@ -128,6 +146,11 @@ spec fn are_real_deadlocks(deadlocks: [Deadlock], script: Script, count: Int) ->
 spec fn is_closed_at(script: Script, index: Int, task: Int) -> Bool {
   script.model_after(index + 1).is_deadlocked(task)
     and not script.model_after(index).is_deadlocked(task)
+}
+
+// The mismatch has just the differences between the reading and the model after the steps so far.
+spec fn lists(mismatch: Mismatch, script: Script, reading: [Priority]) -> Bool {
+  are_differences(mismatch.differences, script.model_after(steps_sent()), reading)
 }
 
 spec fn has_failed_with(fault: Fault) -> Bool {
@@ -193,7 +216,9 @@ fn compare(stage: Stage, model: Model, reported: [Priority]) -> Mismatch? {
   require reported.size == model.bases.size
   claim (result is none) == agrees(model, reported)
   claim if result is some(mismatch) {
-    mismatch.stage == stage and are_differences(mismatch.differences, model, reported)
+    mismatch.stage == stage
+      and mismatch.differences.size > 0
+      and are_differences(mismatch.differences, model, reported)
   }
 
   var differences = List<Difference>()
@@ -213,6 +238,7 @@ fn compare(stage: Stage, model: Model, reported: [Priority]) -> Mismatch? {
 }
 
 spec fn agrees(model: Model, reported: [Priority]) -> Bool {
+  opaque
   reported.size == model.standings.size
     and every task in 0..reported.size { reported[task] == model.standings[task].priority }
 }
@@ -220,6 +246,7 @@ spec fn agrees(model: Model, reported: [Priority]) -> Bool {
 // Each task that differs is listed once, in order, with both priorities and the chain that explains
 // the expected one. No other task is listed.
 spec fn are_differences(differences: [Difference], model: Model, reported: [Priority]) -> Bool {
+  opaque
   reported.size == model.standings.size
     and (every difference in differences { is_real(difference, model, reported) })
     and (every at in 1..differences.size { differences[at - 1].task < differences[at].task })
