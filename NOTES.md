@@ -21,6 +21,8 @@ The spec is silent on these. Each has the answer that the harness uses today.
 - A script stops at its first mismatch or crash, so a deadlock later in it isn't reported. Every task that differs at that step is shown.
 - A priority outside the range is a mismatch. The library's process is then replaced, with no teardown.
 - A hang, an exit or a garbled answer counts as a crash. So does a crash in the teardown, even after a mismatch, and then both are shown.
+- A kernel that suspends its own process, or closes file descriptors that it didn't open, can't be ended. It stalls the harness, whatever the timeout.
+- A kernel that crashes or hangs as its process exits, as in an `atexit` handler, does so after the table is printed. No script is blamed, and the exit code is 101.
 - Each script gets a fresh scheduler, but scripts share the library's process until it's replaced. So memory that a kernel damages unnoticed can crash a later script. Running that script alone tells which it was.
 - A script that can't be read, isn't UTF-8, or that the library can't make a scheduler for, is rejected. The others still run.
 - A script may end with mutexes held and tasks blocked. One with no steps passes, if the priorities agree at setup.

@@ -56,19 +56,55 @@ a sandboxed process of its own. The tests are written for the sample kernel, who
 
 ## What's proved
 These are about the harness. Nothing is proved about a kernel, or about any of the C code.
-- In the model, each task is always at the highest base priority among itself and the tasks that
-  are blocked on it, directly or through a chain of any length, even in a cycle.
+
+**The model**
+- Each task is always at the highest base priority among itself and the tasks that are blocked on
+  it, directly or through a chain of any length, even in a cycle.
 - After an unlock, the releasing task is at exactly the highest of its base priority and the
-  effective priorities of the waiters on the mutexes that it still holds.
-- Working out priorities, chains and cycles always ends. The model finds a task deadlocked exactly
-  when its chain leads back to it.
-- Comparing a reading with the model finds a mismatch exactly when some task's priority differs.
-- The library is only started on a script that has been accepted in full, and a lock or an unlock is
-  only sent for a task and a mutex that the script declares.
+  effective priorities of the waiters on the mutexes that it still holds. The mutex goes to the most
+  urgent waiter, and among equals to the one that came first.
+- Working out priorities, chains and cycles always ends.
 
-Each reading is checked at run time against the priority range.
+**Reading a script**
+- The library is only started on a script that has been accepted in full.
+- An accepted script's steps are its `lock` and `unlock` lines, in order, each with the declared task
+  and mutex that it names. None is by a blocked task, or unlocks a mutex that its task doesn't hold.
 
-The rest is only tested: reading scripts and looking up their names, which of two equal waiters gets
-a mutex, that a comparison and a search for a deadlock follow every step, the chains and the table
-that are printed, and the recovery from crashes and hangs. The model is also tested against a plain
-one, and against the sample kernel, on generated scripts.
+**Running a script**
+- The library is given the script's priority range, its base priorities and its number of mutexes.
+- A pass means that every step was sent to the library, once and in order, and that every task's
+  priority agreed with the model before the first step and after each one.
+- Any reading that differs is a mismatch, and no step is sent after it. The mismatch names that step,
+  and lists every task that differs and no other. Each has a chain of real waits that leads to it
+  from a task whose base priority is the expected one, unless it should be at its own base priority.
+- Up to where a script stops, every deadlock is reported once, at the step that closes it, with all
+  the tasks of its cycle. No other cycle is reported.
+- A crash or a hang that the harness notices is recorded against the script, with its kind and its
+  step, and makes the script's result a crash.
+
+**Running a suite**
+- Every script on the command line is checked, in order, whatever happened to those before it. The
+  harness then chooses the exit code 0 exactly when all of them passed.
+- A script's report is built with a line for every deadlock, differing task and link of a chain.
+
+### Where the proofs stop
+- They cover the calls that return. Apart from the model's own loops, they don't show that the
+  harness can't panic or wait forever.
+- The claims about a whole script replay it on the model, and assume that this replay returns.
+  `stet prove` lists that as `stepped`. The harness makes the same calls as it runs.
+- They end at the calls into src/kernel.c, and at the lines of the report, whose words aren't proved.
+- They take a script's lines and words as given, and don't say that a good script is accepted.
+
+### What's checked at run time
+Each reading is checked against the priority range, and for having one priority for each task.
+
+### What's only tested
+- Splitting a script into lines and words, accepting good scripts, refusing a repeated name, and the
+  reason given for a rejection.
+- The C glue, against the sample kernel.
+- Noticing a crash, an exit or a hang, the time that `--timeout` allows, and getting a fresh process
+  afterward. The scripts in test/ have real crashes and real hangs in the setup, a step, a reading
+  and the teardown, and a kernel that calls `exit(0)`.
+- The words of the report, the table, and printing them.
+
+The model is also tested against a plain one, and against the sample kernel, on generated scripts.
