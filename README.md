@@ -96,7 +96,8 @@ These are about the harness. Nothing is proved about a kernel, or about any of t
 - They take a script's lines and words as given, and don't say that a good script is accepted.
 
 ### What's checked at run time
-Each reading is checked against the priority range, and for having one priority for each task.
+Each reading is checked against the priority range, and for having one priority for each task. The
+proofs above are about the readings that pass, and those that are recognized as out of range.
 
 ### What's only tested
 - Splitting a script into lines and words, accepting good scripts, refusing a repeated name, and the
@@ -105,6 +106,7 @@ Each reading is checked against the priority range, and for having one priority 
 - Noticing a crash, an exit or a hang, the time that `--timeout` allows, and getting a fresh process
   afterward. The scripts in test/ have real crashes and real hangs in the setup, a step, a reading
   and the teardown, and a kernel that calls `exit(0)`.
+- Telling a reading that's out of range from a crash.
 - The words of the report, the table, and printing them.
 
 The model is also tested against a plain one, and against the sample kernel, on generated scripts.

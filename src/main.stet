@@ -41,10 +41,13 @@ fn check_script(driver: Driver, range: PriorityRange, file: cli.File) -> Report 
     any io.read_text(path) returned whole { path == file.path() and parsed == whole }
   }
 
-  // A script's verdict is what its run found. One that wasn't run is rejected.
+  // A script's report has all that its run found. One that wasn't run is rejected.
   claim harness.run.calls.size <= 1
   claim (result.verdict == :rejected) == not harness.run returned _
-  claim every harness.run(_, _) returned findings { report.is_verdict(result.verdict, findings) }
+  claim every harness.run(_, _) returned findings {
+    report.is_verdict(result.verdict, findings)
+      and result.details.size == report.lines_for(findings)
+  }
 
   name = file.text()
   text = io.read_text(file.path()) catch e { return Report.rejected(name, "{e.reason}") }

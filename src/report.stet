@@ -67,7 +67,7 @@ pub spec fn is_verdict(verdict: Verdict, findings: Findings) -> Bool {
 }
 
 // No deadlock, differing task or link of a chain is left out, however many there are.
-spec fn lines_for(findings: Findings) -> Int {
+pub spec fn lines_for(findings: Findings) -> Int {
   lines_for_deadlocks(findings.deadlocks)
     + (if findings.mismatch is some(it) { 1 + lines_for_differences(it.differences) } else { 0 })
     + (if findings.crash is none { 0 } else { 2 })
