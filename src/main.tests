@@ -117,6 +117,12 @@ test "an unknown name on the last line keeps the whole script from the library" 
   expect Kernel.start never called and Kernel.lock never called
 }
 
+test "a script whose lines end in a bare CR is run, and not taken for one long comment" {
+  Fs.files["cr"] = Fs.files["chain.tasks"].replace("\n", "\r")
+  expect exit_code_of("--build shallow-boost cr") == 1
+  expect Stdout.out.starts_with("cr: mismatch at step 4 (line 11: lock high b)\n")
+}
+
 test "a script that's rejected doesn't stop the others" {
   expect exit_code_of("{each("typo", "missing", "binary")} chain.tasks") == 2
   expect Stdout.out.ends_with("1 passed, 0 mismatched, 0 crashed, 1 rejected\n")
