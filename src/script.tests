@@ -64,3 +64,46 @@ test "any jumble of words is read or refused at one of its lines" (words: List<W
     return
   }
 }
+
+table Space | text: Str {
+  one       | " "
+  tab       | "\t"
+  several   | " \t "
+}
+
+table Remark | text: Str {
+  nothing    | ""
+  plain      | " # why"
+  statement  | "\t#lock ghost m # twice"
+}
+
+table Ending | text: Str {
+  lf         | "\n"
+  cr_lf      | "\r\n"
+  cr         | "\r"
+}
+
+data Layout { is_indented: Bool, space: Space, remark: Remark, ending: Ending }
+
+fn Layout.line(self, words: [Str]) -> Text {
+  indent = if @is_indented { @space.text } else { "" }
+  "{indent}{words.join(@space.text)}{@remark.text}{@ending.text}"
+}
+
+// The claims split a script with the parser's own `lines_of` and `words_of`, so this checks those.
+test "a script reads back as it was written, however its lines are laid out" (
+  layouts: [Layout; 5],
+) {
+  text = layouts[0].line(["#", "a", "heading"])
+    + layouts[1].line(["task", "t", "1"])
+    + layouts[2].line(["mutex", "m"])
+    + layouts[3].line(["lock", "t", "m"])
+    + layouts[4].line(["unlock", "t", "m"])
+
+  script = Script.parse(text, bytes)
+  expect script.tasks == [Task { name: "t", base: 1 }] and script.mutexes == ["m"]
+  expect script.steps == [
+    Step { line: 4, action: :lock, task: 0, mutex: 0 },
+    Step { line: 5, action: :unlock, task: 0, mutex: 0 },
+  ]
+}
