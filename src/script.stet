@@ -83,7 +83,8 @@ pub fn Script.parse(text: Str, range: PriorityRange) -> Script {
   script
 }
 
-fn lines_of(text: Str) -> List<Str> { text.trim_prefix("\u{feff}").lines() }
+// A line ends in LF, CR LF or CR. `lines` also drops a byte-order mark.
+fn lines_of(text: Str) -> List<Str> { text.lines().flat_map(line => line.split('\r').list()) }
 
 fn words_of(line: Str) -> List<Str> {
   (statement, _comment) = line.cut('#')
