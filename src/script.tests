@@ -26,6 +26,7 @@ test refusal {
   "lock ghost m"                               => "line 4: unknown task ghost"
   "lock t m\nunlock t ghost"                   => "line 5: unknown mutex ghost"
   "lock m t"                                   => "line 4: unknown task m"
+  "lock t m#2"                                 => "line 4: unknown mutex m#2"
   "lock T m"                                   => "line 4: unknown task T"
   "lock t late\nmutex late"                    => "line 4: unknown mutex late"
   "task t 5"                                   => "line 4: there's already a task named t"
