@@ -91,20 +91,33 @@ fn Layout.line(self, words: [Str]) -> Text {
   "{indent}{words.join(@space.text)}{@remark.text}{@ending.text}"
 }
 
+// The word may have any character but a space. Its first keeps it from beginning a comment.
+fn word_from(drawn: Str) -> Text { "n" + drawn.words().list().join("") }
+
 // The claims split a script with the parser's own `lines_of` and `words_of`, so this checks those.
-test "a script reads back as it was written, however its lines are laid out" (
+test "a script reads back as it was written, whatever its names and its layout" (
+  drawn_task: Text,
+  drawn_mutex: Text,
   layouts: [Layout; 5],
 ) {
+  task = word_from(drawn_task)
+  mutex = word_from(drawn_mutex)
   text = layouts[0].line(["#", "a", "heading"])
-    + layouts[1].line(["task", "t", "1"])
-    + layouts[2].line(["mutex", "m"])
-    + layouts[3].line(["lock", "t", "m"])
-    + layouts[4].line(["unlock", "t", "m"])
+    + layouts[1].line(["task", task, "1"])
+    + layouts[2].line(["mutex", mutex])
+    + layouts[3].line(["lock", task, mutex])
+    + layouts[4].line(["unlock", task, mutex])
 
   script = Script.parse(text, bytes)
-  expect script.tasks == [Task { name: "t", base: 1 }] and script.mutexes == ["m"]
+  expect script.tasks == [Task { name: task, base: 1 }] and script.mutexes == [mutex]
   expect script.steps == [
     Step { line: 4, action: :lock, task: 0, mutex: 0 },
     Step { line: 5, action: :unlock, task: 0, mutex: 0 },
   ]
+}
+
+test "a declared name with any mark and more text after it is unknown" {
+  suffix = "{Char(u8(each(0x21..0x7f)))}2"
+  expect refusal("lock t m{suffix}") == "line 4: unknown mutex m{suffix}"
+  expect refusal("lock t{suffix} m") == "line 4: unknown task t{suffix}"
 }
