@@ -32,9 +32,9 @@ command line was wrong or any script was rejected, whatever happened to the othe
 to standard output. A crash's signal and trace, and anything the kernel prints, go to standard error.
 
 ## Scripts
-A script is a file with one statement on each line, which may end in LF, CR LF or CR. A name is any
-word, and is declared before it's used. The steps run in the order that they're written. There are
-more scripts in suite/.
+A script is a file with one statement on each line, which may end in LF, CR LF or CR. A word that
+begins with `#` starts a comment. A name is any other word, and is declared before it's used. The
+steps run in the order that they're written. There are more scripts in suite/.
 
     task low 1      # a name and a base priority
     task high 9

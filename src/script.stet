@@ -86,9 +86,11 @@ pub fn Script.parse(text: Str, range: PriorityRange) -> Script {
 // A line ends in LF, CR LF or CR. `lines` also drops a byte-order mark.
 fn lines_of(text: Str) -> List<Str> { text.lines().flat_map(line => line.split('\r').list()) }
 
+// A comment runs from a word that begins with # to the end of the line.
 fn words_of(line: Str) -> List<Str> {
-  (statement, _comment) = line.cut('#')
-  statement.words().list()
+  var words = line.words().list()
+  if words.find_where(word => word.starts_with("#")) is some(comment) { words.truncate(comment) }
+  words
 }
 
 // The steps are the lines that begin with `lock` or `unlock`, in order. Each task and each mutex
