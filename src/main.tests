@@ -67,6 +67,18 @@ test "each of a script's deadlocks is shown at its own step" {
     """
 }
 
+test "a script that goes on to unlock after its deadlock is told of the deadlock" {
+  Fs.files["crossed"] = concat([
+    "task left 2\ntask right 4\nmutex a\nmutex b\n",
+    "lock left a\nlock right b\nlock left b\nlock right a\n",
+    "unlock left b\nunlock left a\nunlock right a\nunlock right b\n",
+  ])
+  expect exit_code_of("crossed") == 2 and Kernel.start never called
+  expect Stdout.out.starts_with(
+    "crossed: rejected: line 9: left can't run, as it's blocked on b by the deadlock at line 8\n"
+  )
+}
+
 test "a mismatch is shown with its chain, and the suite goes on" {
   expect exit_code_of("--build shallow-boost chain.tasks nested.tasks") == 1
   expect Stdout.out == """
