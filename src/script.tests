@@ -16,11 +16,13 @@ test "a script's names become positions" {
 expect Script.parse("", bytes).steps == []
 expect Script.parse("task t -3", PriorityRange { lowest: -3, highest: -3 }).tasks[0].base == -3
 
-// The lines come after three that declare the tasks t and u, and the mutex m.
-fn refusal(lines: Str) -> Text {
-  _ = Script.parse("task t 1\ntask u 2\nmutex m\n{lines}", bytes) catch e { return e.message() }
+fn refusal_of(text: Str) -> Text {
+  _ = Script.parse(text, bytes) catch e { return e.message() }
   "accepted"
 }
+
+// The lines come after three that declare the tasks t and u, and the mutex m.
+fn refusal(lines: Str) -> Text { refusal_of("task t 1\ntask u 2\nmutex m\n{lines}") }
 
 test refusal {
   "lock ghost m"                               => "line 4: unknown task ghost"
@@ -120,4 +122,43 @@ test "a declared name with any mark and more text after it is unknown" {
   suffix = "{Char(u8(each(0x21..0x7f)))}2"
   expect refusal("lock t m{suffix}") == "line 4: unknown mutex m{suffix}"
   expect refusal("lock t{suffix} m") == "line 4: unknown task t{suffix}"
+}
+
+type FewTasks = Int where 0 <= it < 5
+
+// Follows the blocked chain until it ends, or has gone on so long that it must be in a cycle.
+fn task_in_cycle(blockers: [Int?], start: Int) -> Int? {
+  var task = start
+  for _ in blockers { task = try blockers[task] }
+  task
+}
+
+// Each task holds a mutex of its own, so a lock of another's blocks it on that task.
+test "a step by a blocked task is blamed on a deadlock just when its chain leads to one" (
+  locks: List<(FewTasks, FewTasks)>,
+) {
+  var lines = [0, 1, 2, 3, 4].flat_map(n => ["task t{n} 1", "mutex m{n}", "lock t{n} m{n}"])
+  var blockers = List<Int?>.filled(5, none), closing_lines = Map<Int, Int>()
+  for (task, holder) in locks {
+    if blockers[task] is not none { continue }
+    blockers[task] = holder
+    lines.push("lock t{task} m{holder}")
+    for other in 0..5 {
+      if task_in_cycle(blockers, other) is some(member) {
+        _ = closing_lines.get_or_insert(member, lines.size)
+      }
+    }
+  }
+
+  for task, blocker in blockers {
+    holder = blocker else continue
+    var expected = "line {lines.size + 1}: t{task} can't run, as it's blocked on m{holder}"
+    if task_in_cycle(blockers, task) is some(member) {
+      expected.add(" by the deadlock at line {closing_lines[member]}")
+    }
+
+    for verb in ["lock", "unlock"] {
+      expect refusal_of("{lines.join("\n")}\n{verb} t{task} m{task}") == expected
+    }
+  }
 }
