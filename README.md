@@ -45,7 +45,9 @@ steps run in the order that they're written. There are more scripts in suite/.
 
 A script is rejected, and none of it is sent to the library, if it has an unknown or repeated name,
 a base priority outside the range, a step by a blocked task, or an unlock by a task that isn't the
-holder. A deadlock is reported with its cycle, and doesn't fail the script.
+holder. A deadlock is reported with its cycle, and doesn't fail the script. But its tasks, and any
+that wait behind them, stay blocked. If one has a later step, the script is rejected, and the reason
+names the line that closed the cycle.
 
 ## Testing your own kernel
 Put its sources in kernel/, with a file that implements kernel/rtk.h on top of them. Name them in

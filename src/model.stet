@@ -305,3 +305,14 @@ pub fn Model.deadlock_of(self, task: TaskId) -> List<Link>? {
   cycle = try inheritance.cycle_through(@blockers, task)
   cycle.map(waiter => @link_from(waiter))
 }
+
+// The cycle that a task is part of, or that its blocked chain leads into.
+pub fn Model.deadlock_ahead_of(self, task: TaskId) -> List<Link>? {
+  require task < @bases.size
+  claim terminates
+
+  // A chain that has as many links as there are tasks has got into a cycle.
+  var reached = task
+  for _ in @bases { reached = try @blockers[reached] }
+  @deadlock_of(reached)
+}

@@ -1,7 +1,7 @@
 // Reads a task script. The whole of it is checked here, and only a Script can be run, so a script
 // with a mistake on any line never reaches the library.
 import ./inheritance { Priority, TaskId }
-import ./model { Action, Misstep, Model, MutexId }
+import ./model { Action, Link, Misstep, Model, MutexId }
 
 // The priorities that the kernel is configured for, including both ends.
 pub data PriorityRange { lowest: Priority, highest: Priority }
@@ -37,6 +37,7 @@ pub type Problem =
   | unknown_task(Text)
   | unknown_mutex(Text)
   | blocked(task: Text, mutex: Text)
+  | deadlocked(task: Text, mutex: Text, closing_line: Int)
   | not_the_holder(task: Text, mutex: Text)
 
 pub data Rejection { line: Int, problem: Problem }
@@ -51,6 +52,8 @@ pub fn Rejection.message(self) -> Text {
     :unknown_task(name) => "unknown task {name}"
     :unknown_mutex(name) => "unknown mutex {name}"
     :blocked(task, mutex) => "{task} can't run, as it's blocked on {mutex}"
+    :deadlocked(task, mutex, closing_line) =>
+      "{task} can't run, as it's blocked on {mutex} by the deadlock at line {closing_line}"
     :not_the_holder(task, mutex) => "{task} doesn't hold {mutex}"
   }
 
@@ -188,13 +191,24 @@ fn Script.rehearse(self) {
     rehearsal.apply(step.action, step.task, step.mutex) catch misstep {
       task = @tasks[step.task].name
       problem: Problem = match misstep {
-        :blocked_on(mutex) => :blocked(task, @mutexes[mutex])
+        :blocked_on(mutex) => match rehearsal.deadlock_ahead_of(step.task) {
+          some(cycle) => :deadlocked(task, @mutexes[mutex], closing_line_of(cycle, @steps[..index]))
+          none => :blocked(task, @mutexes[mutex])
+        }
         :not_the_holder => :not_the_holder(task, @mutexes[step.mutex])
       }
 
       fail Rejection { line: step.line, problem }
     }
   }
+}
+
+// A cycle is closed by the last step that any of its tasks takes.
+fn closing_line_of(cycle: [Link], taken: [Step]) -> Int {
+  members = Set.of(cycle.map(link => link.waiter))
+  closing =
+    taken.last_where(step => members.has(step.task)) else panic("a blocked task has taken a step")
+  closing.line
 }
 
 // The model allows each of the first `count` steps, when its turn comes.
