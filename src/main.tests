@@ -1,4 +1,5 @@
 // These tests run main on a fake disk, with the sample kernel's real C code.
+import sim
 import system { FakeDisk, FakeEnv, FakeLog, FakeStdout }
 import tasks
 import ./kernel { Kernel, Scheduler }
@@ -176,6 +177,27 @@ test "a call counts as hung once it has taken longer than the timeout" {
     each((timeout - 100ms, "pass    8 steps"), (timeout + 100ms, "crash   hung at teardown"))
   with Kernel = SlowToStop { delay } { _ = exit_code_of("{option} chain.tasks") }
   expect Stdout.out.contains("chain.tasks  {row}\n")
+}
+
+// The whole program is suspended in the middle of the teardown, as by Ctrl-Z. Apart from that, the
+// library works for `before` and then for `after`.
+type PausedInStop { before: Duration, pause: Duration, after: Duration }
+
+PausedInStop is Kernel {
+  forward builds, open, start, lock, unlock, priorities, last_reading
+
+  fn end_process(self) {}
+
+  fn stop(self, _scheduler: Scheduler) -> Kernel.stop {
+    if tasks.sleep(@before) is not :woke { return :canceled }
+    sim.block_core(@pause)
+    if tasks.sleep(@after) is :woke { :ok } else { :canceled }
+  }
+}
+
+test "a correct kernel isn't called hung because the run was suspended"
+    with Kernel = PausedInStop { before: 1ms, pause: 1h, after: 1ms } {
+  expect exit_code_of("chain.tasks") == 0
 }
 
 test "a wrong command line runs nothing" {
