@@ -200,6 +200,21 @@ test "a correct kernel isn't called hung because the run was suspended"
   expect exit_code_of("chain.tasks") == 0
 }
 
+type Percent = Int where 0 <= it <= 100
+
+test "a call counts as hung by the time that the library had, wherever a pause falls in it" (
+  paused_at: Percent,
+  pause_ms: u32,
+) {
+  (work, row) = each((4400ms, "pass    8 steps"), (5100ms, "crash   hung at teardown"))
+  before = work * paused_at / 100
+  with Kernel = PausedInStop { before, pause: Duration.from_ms(pause_ms), after: work - before } {
+    _ = exit_code_of("--timeout 5s chain.tasks")
+  }
+
+  expect Stdout.out.contains("chain.tasks  {row}\n")
+}
+
 test "a wrong command line runs nothing" {
   command = each(
     "",
