@@ -6,6 +6,8 @@ import ./inheritance { Priority }
 import ./kernel { Kernel, Scheduler }
 import ./script { Script }
 
+const timeout_slices = 10
+
 // `timeout` is how long the library has for each call.
 pub type Driver { scheduler: Scheduler, timeout: Duration }
 
@@ -142,15 +144,27 @@ pub fn Driver.stop(self) {
 // A call panics if the library's process ends under it. Keep all other work out of `call`, or a bug
 // in the harness would be reported as the kernel's crash.
 fn Driver.contained<T: Copy + Owned>(self, call: concurrent fn() -> T fails NoAnswer) -> T {
-  answer = tasks.isolated(() => tasks.within(@timeout, () => answer_of(call))) catch _ {
+  (answer, is_late) = tasks.isolated(
+    () => tasks.race(() => answer_of(call), () => wait_out(@timeout))
+  ) catch _ {
     fail Fault.died
   }
 
-  if answer is :whole(some(value)) { return value }
+  if answer is some(value) { return value }
 
   // A call can't be interrupted, so a kernel that's stuck in a loop would stay there.
   end_process()
-  fail if answer is :cut_short(_) { Fault.hung } else { Fault.garbled }
+  fail if is_late { Fault.hung } else { Fault.garbled }
+}
+
+// Returns false if it's canceled first. The clock runs on while the program is suspended, as by
+// Ctrl-Z, so this waits in slices. However long a pause is, it then uses up only one of them.
+fn wait_out(timeout: Duration) -> Bool {
+  for _ in 0..timeout_slices {
+    if tasks.sleep(timeout / timeout_slices) is not :woke { return false }
+  }
+
+  true
 }
 
 fn answer_of<T>(call: fn() -> T fails NoAnswer) -> T? {

@@ -179,37 +179,49 @@ test "a call counts as hung once it has taken longer than the timeout" {
   expect Stdout.out.contains("chain.tasks  {row}\n")
 }
 
-// The whole program is suspended in the middle of the teardown, as by Ctrl-Z. Apart from that, the
-// library works for `before` and then for `after`.
-type PausedInStop { before: Duration, pause: Duration, after: Duration }
+// The teardown takes so many ticks of 50 ms. A pause stops it too, and so passes as just one.
+type WorksInStop { ticks: Int }
 
-PausedInStop is Kernel {
+WorksInStop is Kernel {
   forward builds, open, start, lock, unlock, priorities, last_reading
 
   fn end_process(self) {}
 
   fn stop(self, _scheduler: Scheduler) -> Kernel.stop {
-    if tasks.sleep(@before) is not :woke { return :canceled }
-    sim.block_core(@pause)
-    if tasks.sleep(@after) is :woke { :ok } else { :canceled }
+    for _ in 0..@ticks {
+      if tasks.sleep(50ms) is not :woke { return :canceled }
+    }
+
+    :ok
   }
 }
 
-test "a correct kernel isn't called hung because the run was suspended"
-    with Kernel = PausedInStop { before: 1ms, pause: 1h, after: 1ms } {
-  expect exit_code_of("chain.tasks") == 0
+// Suspends the whole program, as Ctrl-Z does, and then waits to be canceled. It has to be a task of
+// its own, since a provider's `block_core` only holds up its own call.
+fn suspend(after: Duration, pause: Duration) {
+  if tasks.sleep(after) is not :woke { return }
+  sim.block_core(pause)
+  _ = tasks.sleep(24h)
 }
 
-type Percent = Int where 0 <= it <= 100
+test "a correct kernel isn't called hung because the run was suspended"
+    with Kernel = WorksInStop { ticks: 60 } {
+  (code, _) = tasks.race(() => exit_code_of("chain.tasks"), () => suspend(2s, 1h))
+  expect code == 0
+}
+
+type PauseStart = Int where 0 <= it <= 5100
 
 test "a call counts as hung by the time that the library had, wherever a pause falls in it" (
-  paused_at: Percent,
+  after_ms: PauseStart,
   pause_ms: u32,
 ) {
-  (work, row) = each((4400ms, "pass    8 steps"), (5100ms, "crash   hung at teardown"))
-  before = work * paused_at / 100
-  with Kernel = PausedInStop { before, pause: Duration.from_ms(pause_ms), after: work - before } {
-    _ = exit_code_of("--timeout 5s chain.tasks")
+  (ticks, row) = each((88, "pass    8 steps"), (102, "crash   hung at teardown"))
+  with Kernel = WorksInStop { ticks } {
+    _ = tasks.race(
+      () => exit_code_of("--timeout 5s chain.tasks"),
+      () => suspend(Duration.from_ms(after_ms), Duration.from_ms(pause_ms)),
+    )
   }
 
   expect Stdout.out.contains("chain.tasks  {row}\n")
