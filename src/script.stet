@@ -96,12 +96,14 @@ fn words_of(line: Str) -> List<Str> {
   words
 }
 
-// The steps are the lines that begin with `lock` or `unlock`, in order. Each task and each mutex
-// comes from a line that declares it.
+// The steps are the lines that begin with `lock` or `unlock`, in order. Any other line with words
+// declares one of the tasks or mutexes, and each of those comes from such a line.
 spec fn Script.is_written_in(self, lines: [Str]) -> Bool {
   (every index, line in lines {
     if is_step(words_of(line)) {
       any step in @steps { step.line == index + 1 }
+    } else {
+      words_of(line).is_empty() or @has_declared(words_of(line))
     }
   })
     and (every step in @steps {
@@ -127,6 +129,11 @@ spec fn Script.spells(self, step: Step, words: [Str]) -> Bool {
     and words[1] == @tasks[step.task].name
     and step.mutex < @mutexes.size
     and words[2] == @mutexes[step.mutex]
+}
+
+spec fn Script.has_declared(self, words: [Str]) -> Bool {
+  (any task in @tasks { declares_task(words, task) })
+    or any mutex in @mutexes { declares_mutex(words, mutex) }
 }
 
 spec fn declares_task(words: [Str], task: Task) -> Bool {
