@@ -84,6 +84,10 @@ fn main() -> u8 {
     }
   }
 
+  // Only the command line can keep the suite from starting, and an unknown build is no success.
+  claim cli.read<Options> called and (cli.read<Options> never returned _ or Driver.open called)
+  claim if Driver.open failed _ { result == 2 }
+
   // **The whole suite runs,** whatever happens to a script, and only succeeds if every one passes.
   claim Driver.open never returned _ or any cli.read<Options>(_, _, _, _, _) returned given {
     check_script.calls.size == given.scripts.size
