@@ -82,6 +82,33 @@ pub fn Model.apply(edit self, action: Action, task: TaskId, mutex: MutexId) {
     (action == :lock) == (@holders[mutex] == task or @waits_for(task, mutex))
   }
 
+  // Nothing else changes. The claims about a script replay it with this function, so it has to
+  // say all that a step does.
+  claim if succeeds {
+    @holders[mutex]
+      == if action == :unlock {
+        (old self).next_holder(mutex)
+      } else {
+        (old @holders)[mutex] else task
+      }
+  }
+
+  claim every other in 0..@holders.size {
+    other == mutex or @holders[other] == (old @holders)[other]
+  }
+
+  claim every other in 0..@waits.size {
+    if succeeds and action == :unlock and @holders[mutex] == other {
+      @waits[other] is none
+    } else {
+      (action == :lock and other == task) or @waits[other] == (old @waits)[other]
+    }
+  }
+
+  claim if succeeds and action == :lock {
+    @waits_for(task, mutex) == ((old @holders)[mutex] is not none)
+  }
+
   // A step can only deadlock the task that takes it, and the others in that task's cycle.
   claim every other in 0..@bases.size {
     if @is_deadlocked(other) and not (old self).is_deadlocked(other) {
