@@ -144,6 +144,9 @@ pub fn Driver.stop(self) {
 // A call panics if the library's process ends under it. Keep all other work out of `call`, or a bug
 // in the harness would be reported as the kernel's crash.
 fn Driver.contained<T: Copy + Owned>(self, call: concurrent fn() -> T fails NoAnswer) -> T {
+  // A process that hung or gave a garbled answer isn't left for the next script.
+  claim if fails Fault(fault) { fault == :died or end_process called }
+
   (answer, is_late) = tasks.isolated(
     () => tasks.race(() => answer_of(call), () => wait_out(@timeout))
   ) catch _ {
