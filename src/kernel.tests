@@ -1,4 +1,6 @@
 // These tests call the real C code, in its sandbox.
+import sim
+import tasks
 
 expect Kernel.builds().first() == "correct"
 
@@ -30,4 +32,13 @@ test "the widest priorities cross to the library and back" {
   scheduler = Scheduler.open("correct")
   expect scheduler.start(lowest, highest, [highest, lowest], 0) == :ok(true)
   expect scheduler.priorities(lowest, highest) == :ok([highest, lowest])
+}
+
+test "a reading just past either end of the range is refused, and can still be fetched" {
+  sim.allow_panics(1)
+  (lowest, highest) = each((2, 9), (1, 8))
+  scheduler = Scheduler.open("correct")
+  expect scheduler.start(0, 9, [1, 9], 0) == :ok(true)
+  expect tasks.isolated(() => scheduler.priorities(lowest, highest)) fails _
+  expect scheduler.last_reading() == :ok([1, 9])
 }
