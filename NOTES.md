@@ -3,9 +3,13 @@
 ## Open questions
 The spec is silent on these. Each has the answer that the harness uses today.
 
+- **Should each script get a process of its own?** Today it gets a fresh scheduler, in a process that's only replaced after a fault. So a kernel that overruns its heap in one script can pass it, and crash a later one, which is blamed and goes untested. A process for each would end that, but the overrun might never show, and every script would cost about 10 ms and put a panic's trace on standard error.
+- **May the C glue use POSIX, or only ISO C?** Today it's only ISO C. So a kernel that suspends its own process, or closes file descriptors that it didn't open, can't be ended. It stalls the harness with no table, whatever the timeout. A POSIX timer that sends SIGKILL ends both, and works in the sandbox on Linux.
+- **What of a fault outside any script?** No script is blamed. A kernel that crashes as it's loaded gives the exit code 2 and no table, and one that hangs there stalls the harness, whatever the timeout. One that crashes or hangs as its process exits, as in an `atexit` handler, gives 101 after the table. The glue could skip those handlers, but coverage and leak checkers rely on them.
+- **Should a script with no steps pass?** It does, if the priorities agree at setup, and so does an empty file. Rejecting it would catch a script that was saved empty by mistake.
 - **Who gets a released mutex?** The waiter with the highest effective priority, and among equals the one that has waited longest. A kernel that breaks ties another way will part from the model, but it's only noticed once a priority differs.
 - **Does "nested" include locking the same mutex twice?** No. It means holding several at once. A task that locks a mutex it holds is blocked on itself, which is a deadlock.
-- **Does a deadlock fail a script?** No. It's reported, the step is sent to the library, and the script goes on with the tasks that can still run. The script passes if the library's priorities agree throughout. A kernel that refuses the lock instead of blocking may mismatch.
+- **Does a deadlock fail a script?** No. It's reported, the step is sent to the library, and the script goes on with the tasks that can still run. The script passes if the library's priorities agree throughout. A kernel that refuses the lock instead of blocking may mismatch. A script with a later step for a deadlocked task is rejected whole, and the alternative is to run it up to that step.
 - **Which way do priorities run?** A larger number is more urgent.
 
 ## Rules that must always hold
@@ -21,9 +25,7 @@ The spec is silent on these. Each has the answer that the harness uses today.
 - A script stops at its first mismatch or crash, so a deadlock later in it isn't reported. Every task that differs at that step is shown.
 - A priority outside the range is a mismatch. The library's process is then replaced, with no teardown.
 - A hang, an exit or a garbled answer counts as a crash. So does a crash in the teardown, even after a mismatch, and then both are shown.
-- A kernel that suspends its own process, or closes file descriptors that it didn't open, can't be ended. It stalls the harness, whatever the timeout.
-- A kernel that crashes or hangs as its process exits, as in an `atexit` handler, does so after the table is printed. No script is blamed, and the exit code is 101.
-- Each script gets a fresh scheduler, but scripts share the library's process until it's replaced. So memory that a kernel damages unnoticed can crash a later script. Running that script alone tells which it was.
+- The timeout covers a whole reading, with every task's priority. Suspending the run, as by Ctrl-Z, uses up at most a tenth of it each time.
 - A script that can't be read, isn't UTF-8, or that the library can't make a scheduler for, is rejected. The others still run.
-- A script may end with mutexes held and tasks blocked. One with no steps passes, if the priorities agree at setup.
+- A script may end with mutexes held and tasks blocked.
 - Names are case-sensitive, and a task and a mutex may share one. Priorities are 32-bit signed numbers.

@@ -28,8 +28,10 @@ tmp/main.foreign that has to stay beside it.
 | `--timeout TIME` | 5s | How long the library may take over one call before it counts as hung |
 
 It exits with 0 if every script passed, and 1 after a mismatch or a crash. It exits with 2 if the
-command line was wrong or any script was rejected, whatever happened to the others. The report goes
-to standard output. A crash's signal and trace, and anything the kernel prints, go to standard error.
+command line was wrong or any script was rejected, whatever happened to the others. It exits with
+101 if the report couldn't be written, or the library's process didn't end cleanly after it. The
+report goes to standard output. A crash's signal and trace, and anything the kernel prints, go to
+standard error.
 
 ## Scripts
 A script is a file with one statement on each line, which may end in LF, CR LF or CR. A word that
@@ -66,12 +68,14 @@ These are about the harness. Nothing is proved about a kernel, or about any of t
 - After an unlock, the releasing task is at exactly the highest of its base priority and the
   effective priorities of the waiters on the mutexes that it still holds. The mutex goes to the most
   urgent waiter, and among equals to the one that came first.
+- A step changes the holder of no mutex but the one that it names.
 - Working out priorities, chains and cycles always ends.
 
 **Reading a script**
 - The library is only started on a script that has been accepted in full.
 - An accepted script's steps are its `lock` and `unlock` lines, in order, each with the declared task
   and mutex that it names. None is by a blocked task, or unlocks a mutex that its task doesn't hold.
+- No line is skipped. Every other line with words declares one of the script's tasks or mutexes.
 
 **Running a script**
 - The library is given the script's priority range, its base priorities and its number of mutexes.
@@ -83,11 +87,13 @@ These are about the harness. Nothing is proved about a kernel, or about any of t
 - Up to where a script stops, every deadlock is reported once, at the step that closes it, with all
   the tasks of its cycle. No other cycle is reported.
 - A crash or a hang that the harness notices is recorded against the script, with its kind and its
-  step, and makes the script's result a crash.
+  step, and makes the script's result a crash. After a hang or a garbled answer, the harness asks
+  the library's process to end.
 
 **Running a suite**
-- Every script on the command line is checked, in order, whatever happened to those before it. The
-  harness then chooses the exit code 0 exactly when all of them passed.
+- Once the command line is accepted and its build is found, every script is checked, in order,
+  whatever happened to those before it. The harness then chooses the exit code 0 exactly when all
+  of them passed.
 - A script's report is built with a line for every deadlock, differing task and link of a chain.
 
 ### Where the proofs stop
@@ -104,11 +110,11 @@ proofs above are about the readings that pass, and those that are recognized as 
 
 ### What's only tested
 - Splitting a script into lines and words, accepting good scripts, refusing a repeated name, and the
-  reason given for a rejection.
+  reason given for a rejection, including the deadlock that it names.
 - The C glue, against the sample kernel.
-- Noticing a crash, an exit or a hang, the time that `--timeout` allows, and getting a fresh process
-  afterward. The scripts in test/ have real crashes and real hangs in the setup, a step, a reading
-  and the teardown, and a kernel that calls `exit(0)`.
+- Noticing a crash, an exit or a hang, the time that `--timeout` allows, even across a pause, and
+  getting a fresh process afterward. The scripts in test/ have real crashes and real hangs in the
+  setup, a step, a reading and the teardown, and a kernel that calls `exit(0)`.
 - Telling a reading that's out of range from a crash.
 - The words of the report, the table, and printing them.
 
