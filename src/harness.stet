@@ -44,10 +44,10 @@ pub fn run(driver: Driver, script: Script) -> Findings {
 
   // **A mismatch** is about the last reading, which is the first that differed.
   claim if succeeds and result.mismatch is some(mismatch) {
-    mismatch.stage.is_after(steps_sent())
-      and agreed_until(script, steps_sent())
-      and mismatch.differences.size > 0
+    mismatch.stage.is_after(steps_sent()) and mismatch.differences.size > 0
   }
+
+  claim if succeeds and result.mismatch is not none { agreed_until(script, steps_sent()) }
 
   claim if succeeds and result.mismatch is some(mismatch) {
     Driver.priorities failed OutOfRange(_)
@@ -101,6 +101,8 @@ pub fn run(driver: Driver, script: Script) -> Findings {
     }
   }
 
+  // A step is only sent after a reading. Without this, a mismatch's claims take a long search.
+  prove steps_sent() <= Driver.priorities.calls.size
   findings
 }
 
