@@ -56,8 +56,8 @@ Put its sources in kernel/, with a file that implements kernel/rtk.h on top of t
 place of kernel/sample.c on the `// cc:` line of src/kernel.c, and build again. The library runs in
 a sandboxed process of its own. The tests are written for the sample kernel, whose builds are
 `correct`, `shallow-boost`, `drop-to-base`, `sticky-boost`, `wild-priority`, `unlock-crash`,
-`read-crash`, `destroy-crash`, `create-crash`, `unlock-exit`, `cycle-hang`, `read-hang`,
-`destroy-hang` and `create-hang`.
+`read-crash`, `destroy-crash`, `create-crash`, `late-crash`, `unlock-exit`, `cycle-hang`,
+`read-hang`, `destroy-hang` and `create-hang`.
 
 ## What's proved
 These are about the harness. Nothing is proved about a kernel, or about any of the C code.

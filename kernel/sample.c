@@ -3,6 +3,7 @@
 #include "rtk.h"
 
 #include <signal.h>
+#include <stdbool.h>
 #include <stdio.h>
 #include <stdlib.h>
 #include <string.h>
@@ -22,6 +23,7 @@ typedef enum {
   READ_HANG,      // It hangs where READ_CRASH crashes.
   DESTROY_HANG,   // It hangs where DESTROY_CRASH crashes.
   UNLOCK_EXIT,    // It prints a message and calls exit(0) where UNLOCK_CRASH crashes.
+  LATE_CRASH,     // It damages its process there, and crashes when it's next asked for a scheduler.
   BUILD_COUNT
 } Build;
 
@@ -40,6 +42,7 @@ const char *const rtk_builds[BUILD_COUNT + 1] = {
   [READ_HANG] = "read-hang",
   [DESTROY_HANG] = "destroy-hang",
   [UNLOCK_EXIT] = "unlock-exit",
+  [LATE_CRASH] = "late-crash",
 };
 
 typedef struct Task Task;
@@ -65,11 +68,16 @@ struct rtk_scheduler {
   Mutex *mutexes;
 };
 
+// This stands for damaged memory, so it outlasts the scheduler that set it.
+static bool is_damaged;
+
 static void hang(void) {
   while (1) {}
 }
 
 rtk_scheduler *rtk_create(const rtk_config *config) {
+  if (is_damaged) raise(SIGSEGV);
+
   Build build = CORRECT;
   while (build < BUILD_COUNT && strcmp(rtk_builds[build], config->build) != 0) build++;
   if (build == BUILD_COUNT) return NULL;
@@ -182,6 +190,7 @@ void rtk_unlock(rtk_scheduler *scheduler, size_t task_number, size_t mutex_numbe
   Task *task = &scheduler->tasks[task_number];
   Mutex *mutex = &scheduler->mutexes[mutex_number];
   if (scheduler->build == UNLOCK_CRASH && task->held != mutex) raise(SIGSEGV);
+  if (scheduler->build == LATE_CRASH && task->held != mutex) is_damaged = true;
   if (scheduler->build == UNLOCK_EXIT && task->held != mutex) {
     puts("rtk: halted");
     exit(0);

@@ -56,3 +56,8 @@ expect_line 'out-of-order.tasks: crash at setup'
 expect_rows unlock-exit 1 "$chain" "$deadlock" "$nested" 'crash died at step 4'
 test "$(grep -c 'rtk: halted' out)" = 0
 test "$(grep -c 'rtk: halted' err)" = 2
+
+# This build's damage doesn't show unless another script follows out-of-order.tasks.
+"$PROGRAM" --build correct $suite > expected
+"$PROGRAM" --build late-crash $suite > out
+diff expected out
