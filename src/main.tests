@@ -2,6 +2,7 @@
 import sim
 import system { FakeDisk, FakeEnv, FakeLog, FakeStdout }
 import tasks
+import unicode
 import ./kernel { Kernel, Scheduler }
 
 const suite = embed "../suite/"
@@ -236,4 +237,242 @@ test "a wrong command line runs nothing" {
     "--timeout 0s chain.tasks",
   )
   expect exit_code_of(command) == 2 and Stdout.out == "" and Kernel.start never called
+}
+
+// What a kernel does with a script of one step, and the row that a run with that fate gets.
+table Fate          | result: Str | detail: Str                           | spares_process: Bool {
+  passes            | "pass"      | "1 step"                              | true
+  differs           | "mismatch"  | "differs at step 1"                   | true
+  no_scheduler      | "rejected"  | no_scheduler                          | true
+  out_of_range      | "mismatch"  | "differs at step 1"                   | false
+  dies_in_start     | "crash"     | "died at setup"                       | false
+  dies_in_lock      | "crash"     | "died at step 1"                      | false
+  dies_in_reading   | "crash"     | "died at step 1"                      | false
+  hangs_in_lock     | "crash"     | "hung at step 1"                      | false
+  garbles_stop      | "crash"     | "garbled at teardown"                 | false
+  differs_then_dies | "crash"     | "differs at step 1, died at teardown" | false
+}
+
+const no_scheduler = "the library couldn't make a scheduler for it"
+
+fn Fate.details(self, name: Str) -> Text {
+  step = "step 1 (line 3: lock t m)"
+  differs = "{name}: mismatch at {step}\n  t: expected 1, but the library reports"
+  why = "    1 is its base priority, and no more urgent task is blocked behind it\n"
+  died = "  the library's process died\n"
+  match self {
+    :passes => ""
+    :differs => "{differs} 2\n{why}"
+    :no_scheduler => "{name}: rejected: {no_scheduler}\n"
+    :out_of_range => "{differs} -1, which is outside the range 0 to 255\n{why}"
+    :dies_in_start => "{name}: crash at setup\n{died}"
+    :dies_in_lock | :dies_in_reading => "{name}: crash at {step}\n{died}"
+    :hangs_in_lock => "{name}: crash at {step}\n  the library didn't answer in time\n"
+    :garbles_stop => "{name}: crash at teardown\n  the library's answer was garbled\n"
+    :differs_then_dies => "{differs} 2\n{why}{name}: crash at teardown\n{died}"
+  }
+}
+
+// A script has one fate as the first in its process, and another after any other script.
+data Fates { alone: Fate, after_others: Fate }
+
+// The fake kernel's memory. It's apart from the kernel, since a shared type's methods can't panic.
+port Process {
+  begin(script: Size) -> Fate
+  fate() -> Fate
+  reading() -> List<Priority>
+  set_reading(priority: Priority)
+  end()
+}
+
+// `runs` has each script that was started, with the number of scripts before it in its process.
+shared type FakeProcess {
+  plan: List<Fates?>,
+  runs: List<(Int, Int)> = [],
+  started: Size = 0,
+  current: Fate = :passes,
+  priorities: List<Priority> = [],
+}
+
+FakeProcess is Process {
+  fn begin(edit self, script: Size) -> Fate {
+    fates = @plan[script] else panic("a rejected script reached the library")
+    @current = if @started == 0 { fates.alone } else { fates.after_others }
+    @runs.push((script, @started))
+    @started += 1
+    @priorities = [1]
+    @current
+  }
+
+  fn fate(self) -> Fate { @current }
+  fn reading(self) -> List<Priority> { @priorities }
+  fn set_reading(edit self, priority: Priority) { @priorities = [priority] }
+
+  fn end(edit self) {
+    @started = 0
+    @priorities = []
+  }
+}
+
+// It tells the scripts apart by how many mutexes they have.
+type FatedKernel {}
+
+FatedKernel is Kernel {
+  forward builds, open, unlock
+
+  fn end_process(self) { Process.end() }
+
+  fn start(
+    self,
+    _scheduler: Scheduler,
+    _lowest: Priority,
+    _highest: Priority,
+    _bases: [Priority],
+    mutex_count: Size,
+  ) -> Kernel.start {
+    fate = Process.begin(mutex_count - 1)
+    if fate == :dies_in_start { die() }
+    :ok(fate != :no_scheduler)
+  }
+
+  fn lock(self, _scheduler: Scheduler, _task: Size, _mutex: Size) -> Kernel.lock {
+    match Process.fate() {
+      :dies_in_lock => die()
+      :hangs_in_lock => {
+        _ = tasks.sleep(24h)
+        return :canceled
+      }
+      :differs | :differs_then_dies | :dies_in_reading => Process.set_reading(2)
+      :out_of_range => Process.set_reading(-1)
+      else => {}
+    }
+
+    :ok
+  }
+
+  fn priorities(
+    self,
+    _scheduler: Scheduler,
+    _lowest: Priority,
+    _highest: Priority,
+  ) -> Kernel.priorities {
+    reading = Process.reading()
+    if reading == [2] and Process.fate() == :dies_in_reading { die() }
+    if reading == [-1] { panic("the guarded claim refused the reading") }
+    :ok(reading)
+  }
+
+  fn last_reading(self, _scheduler: Scheduler) -> Kernel.last_reading { :ok(Process.reading()) }
+
+  fn stop(self, _scheduler: Scheduler) -> Kernel.stop {
+    if Process.fate() == :differs_then_dies { die() }
+    if Process.fate() == :garbles_stop { :malformed } else { :ok }
+  }
+}
+
+fn die() {
+  Process.end()
+  panic("the process died")
+}
+
+// Writes the scripts s0, s1 and so on, and returns their names. One with no fates has a mistake.
+fn write_suite(plan: [Fates?]) -> List<Text> {
+  var names = List<Text>(), text = "task t 1\nmutex m\nlock t m\n"
+  for index, fates in plan {
+    names.push("s{index}")
+    Fs.files[names[index]] = concat([if fates is none { "lock t m" } else { text }])
+    text.add("mutex m{index}\n")
+  }
+
+  names
+}
+
+// Runs a suite, and compares its whole report and each of its runs with a plain model's.
+fn expect_fair_report(plan: [Fates?]) {
+  sim.allow_panics(2 * plan.size)
+  names = write_suite(plan)
+
+  var details = "", rows: List<List<Text>> = [["script", "result", "detail"]]
+  var runs = List<(Int, Int)>(), process = List<Text>()
+  for index, name in names {
+    fates = plan[index] else {
+      details.add("{name}: rejected: line 1: unknown task t\n\n")
+      rows.push([name, "rejected", "line 1: unknown task t"])
+      continue
+    }
+
+    shown = if process.is_empty() { fates.alone } else { fates.after_others }
+    var latest = shown, detail: Text = shown.detail
+    runs.push((index, process.size))
+    details.add(shown.details(name))
+    if shown.result == "crash" and not process.is_empty() {
+      latest = fates.alone
+      runs.push((index, 0))
+      if (latest.result, latest.detail) != (shown.result, shown.detail) {
+        several = "{process.size} scripts, from {process[0]} to {process[process.size - 1]}"
+        details.add("  before it, that process ran ")
+        details.add(if process.size == 1 { process[0] } else { several })
+        details.add("\n  on its own: {latest.result}, {latest.detail}\n")
+        detail.add(" (on its own: {latest.result})")
+      }
+
+      process = []
+    }
+
+    if shown != :passes { details.add("\n") }
+    rows.push([name, shown.result, detail])
+    process = if latest.spares_process { process + [name] } else { [] }
+  }
+
+  [passed, mismatched, crashed, rejected] = ["pass", "mismatch", "crash", "rejected"].map(
+    result => rows.count(row => row[1] == result)
+  ) else panic("there are four results")
+  totals = "{passed} passed, {mismatched} mismatched, {crashed} crashed, {rejected} rejected"
+
+  with Process = FakeProcess { plan } {
+    with Kernel = FatedKernel {} {
+      expect exit_code_of(names.join(" "))
+        == if rejected > 0 { 2 } else if passed < plan.size { 1 } else { 0 }
+    }
+
+    expect Stdout.out == "{details}{unicode.format_table(rows, [])}\n{totals}\n"
+    expect Process.runs == runs
+  }
+}
+
+type Plan = List<Fates?> where 1 <= it.size <= 12
+
+test "in any suite, a crash stands, and is explained if the script does otherwise on its own" (
+  plan: Plan,
+) {
+  expect_fair_report(plan)
+}
+
+// The last script shows what the harness takes its process to have run.
+test "every first run is reported rightly with every second run, and the suite goes on" {
+  sound = Fates { alone: :passes, after_others: :passes }
+  tried = Fates { alone: each(Fate.all), after_others: each(Fate.all) }
+  victim = Fates { alone: :passes, after_others: :dies_in_start }
+  expect_fair_report([sound, none, sound, tried, victim])
+}
+
+test "a crash is shown even if its second run never ends" {
+  sim.allow_panics(1)
+  plan: List<Fates?> = [
+    Fates { alone: :passes, after_others: :passes },
+    Fates { alone: :hangs_in_lock, after_others: :dies_in_start },
+  ]
+  command = "--timeout 12h {write_suite(plan).join(" ")}"
+  with Process = FakeProcess { plan } {
+    with Kernel = FatedKernel {} {
+      _ = tasks.race(
+        () => exit_code_of(command),
+        () => {
+          _ = tasks.sleep(1h)
+          expect Process.runs == [(0, 0), (1, 1), (1, 0)]
+          expect Stdout.out == "s1: crash at setup\n  the library's process died\n"
+        },
+      )
+    }
+  }
 }
