@@ -3,7 +3,6 @@
 ## Open questions
 The spec is silent on these. Each has the answer that the harness uses today.
 
-- **Should each script get a process of its own?** Today it gets a fresh scheduler, in a process that's only replaced after a fault. So a kernel that overruns its heap in one script can pass it, and crash a later one, which is blamed and goes untested. A process for each would end that, but the overrun might never show, and every script would cost about 10 ms and put a panic's trace on standard error.
 - **May the C glue use POSIX, or only ISO C?** Today it's only ISO C. So a kernel that suspends its own process, or closes file descriptors that it didn't open, can't be ended. It stalls the harness with no table, whatever the timeout. A POSIX timer that sends SIGKILL ends both, and works in the sandbox on Linux.
 - **What of a fault outside any script?** No script is blamed. A kernel that crashes as it's loaded gives the exit code 2 and no table, and one that hangs there stalls the harness, whatever the timeout. One that crashes or hangs as its process exits, as in an `atexit` handler, gives 101 after the table. The glue could skip those handlers, but coverage and leak checkers rely on them.
 - **Should a script with no steps pass?** It does, if the priorities agree at setup, and so does an empty file. Rejecting it would catch a script that was saved empty by mistake.
@@ -19,12 +18,17 @@ The spec is silent on these. Each has the answer that the harness uses today.
 4. A script that names an unknown task or mutex never reaches my kernel.
 5. A script passes only if my kernel agreed with the model after every step. Otherwise I see the first step that differed, and the chain that explains it.
 6. A crash is recorded against the script that was running, and the rest of the suite still runs, on a fresh scheduler.
+7. A crash is never dropped or turned into a pass, whatever a second run does.
+8. If a script would get another result on its own than the crash that I'm shown, I'm told, along with what its process ran first.
 
 ## Other rules
 - Priorities are also compared before the first step, and a difference there is "at setup". Only priorities are compared, and not who holds each mutex.
 - A script stops at its first mismatch or crash, so a deadlock later in it isn't reported. Every task that differs at that step is shown.
 - A priority outside the range is a mismatch. The library's process is then replaced, with no teardown.
 - A hang, an exit or a garbled answer counts as a crash. So does a crash in the teardown, even after a mismatch, and then both are shown.
+- Scripts share a process. A crash of any kind, at any stage, gets one second run, unless the script was its process's first. If the second run leaves its process alive, the suite goes on in it, with that script as its first.
+- Among the scripts that a process ran, one that the library couldn't make a scheduler for counts, and one that was rejected for its text doesn't. Several are given as "2 scripts, from FIRST to LAST".
+- A second run uses the script as it was first read, and has the whole timeout again. Its deadlocks and mismatch aren't printed, but its crash's trace and what the kernel prints still go to standard error.
 - The timeout covers a whole reading, with every task's priority. Suspending the run, as by Ctrl-Z, uses up at most a tenth of it each time.
 - A script that can't be read, isn't UTF-8, or that the library can't make a scheduler for, is rejected. The others still run.
 - A script may end with mutexes held and tasks blocked.

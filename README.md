@@ -33,6 +33,27 @@ command line was wrong or any script was rejected, whatever happened to the othe
 report goes to standard output. A crash's signal and trace, and anything the kernel prints, go to
 standard error.
 
+### When one script's damage shows in another
+Each script gets a fresh scheduler, but scripts share the library's process until a fault ends it,
+since that's how damage to the kernel's own memory shows at all. So a script that crashes in a process
+that had been started on earlier ones is run once more, in a new process. The crash stands, in the
+totals and the exit code too. If the second run's result or detail is different, the report says so.
+
+    $ tmp/main --build late-crash suite/out-of-order.tasks suite/nested.tasks
+    suite/nested.tasks: crash at setup
+      the library's process died
+      before it, that process ran suite/out-of-order.tasks
+      on its own: pass, 8 steps
+
+    script                    result  detail
+    suite/out-of-order.tasks  pass    6 steps
+    suite/nested.tasks        crash   died at setup (on its own: pass)
+
+    1 passed, 0 mismatched, 1 crashed, 0 rejected
+
+A mismatch can also come from what an earlier script left, but it isn't run again. To tell, run that
+script alone.
+
 ## Scripts
 A script is a file with one statement on each line, which may end in LF, CR LF or CR. A word that
 begins with `#` starts a comment. A name is any other word, and is declared before it's used. The
@@ -96,6 +117,15 @@ These are about the harness. Nothing is proved about a kernel, or about any of t
   of them passed.
 - A script's report is built with a line for every deadlock, differing task and link of a chain.
 
+**A second run**
+- A script runs a second time exactly when it crashed and the harness has earlier scripts on record
+  for that process. It never runs a third time.
+- The first run's result stands, and its lines are printed before a second run starts.
+- If the second run's result or detail differs, the lines about it are printed, and are made from
+  that run and that record. Otherwise no line is added, and the table's detail stays as it was.
+- A script that reaches the library joins the record, and one that doesn't leaves it alone. A crash
+  or a reading that's out of range empties it, so a second run is at most its first entry.
+
 ### Where the proofs stop
 - They cover the calls that return. Apart from the model's own loops, they don't show that the
   harness can't panic or wait forever.
@@ -115,6 +145,8 @@ proofs above are about the readings that pass, and those that are recognized as 
 - Noticing a crash, an exit or a hang, the time that `--timeout` allows, even across a pause, and
   getting a fresh process afterward. The scripts in test/ have real crashes and real hangs in the
   setup, a step, a reading and the teardown, and a kernel that calls `exit(0)`.
+- That the record of a process's scripts is carried through the suite, and matches the real process.
+  Generated suites on a fake kernel are compared with a plain model, and test/blame.sh has real damage.
 - Telling a reading that's out of range from a crash.
 - The words of the report, the table, and printing them.
 

@@ -19,7 +19,10 @@ pub data Findings {
   deadlocks: List<Deadlock> = [],
   mismatch: Mismatch? = none,
   crash: Crash? = none,
+  is_out_of_range: Bool = false,  // The mismatch's reading was outside the priority range.
 }
+
+pub fn Findings.spares_process(self) -> Bool { @crash is none and not @is_out_of_range }
 
 pub fn run(driver: Driver, script: Script) -> Findings {
   // The library is started, and read. Then each step is sent in order, and followed by one reading.
@@ -87,6 +90,9 @@ pub fn run(driver: Driver, script: Script) -> Findings {
     }
   }
 
+  // The library's process is only left for the next script by a teardown that returns.
+  claim if succeeds { result.spares_process() == Driver.stop returned _ }
+
   var findings = Findings {}, stage = Stage.setup, model = script.starting_model()
   play(driver, script, edit stage, edit model, edit findings) catch failure {
     match failure {
@@ -96,6 +102,7 @@ pub fn run(driver: Driver, script: Script) -> Findings {
         prove stage.is_after(steps_sent()) and identical(model, script.model_after(steps_sent()))
         findings.mismatch =
           compare(stage, model, reading.reported) else panic("the model's priorities are in range")
+        findings.is_out_of_range = true
       }
       NoScheduler(refusal) => fail refusal
     }

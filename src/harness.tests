@@ -154,8 +154,11 @@ test "a priority outside the range is a mismatch, and its process isn't used aga
     with Kernel = NeverEnds {} {
   sim.allow_panics(1)
   difference = Difference { task: 0, expected: 1, reported: -2_147_483_648, chain: [] }
-  expect run_on("wild-priority", nested)
-    == Findings { mismatch: Mismatch { stage: :step(5), differences: [difference] } }
+  expect run_on("wild-priority", nested) == Findings {
+    mismatch: Mismatch { stage: :step(5), differences: [difference] },
+    is_out_of_range: true,
+  }
+
   expect Kernel.end_process called and Kernel.stop never called
 }
 

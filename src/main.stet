@@ -32,34 +32,122 @@ claim never uses Kernel.lock except [Driver.send]
 claim never uses Kernel.unlock except [Driver.send]
 claim never uses Driver.start except [harness.run]
 claim never uses Driver.send except [harness.run]
-claim never uses harness.run except [check_script]
+claim never uses harness.run except [run_once]
+claim never uses run_once except [run_script]
+claim never uses run_script except [check_script]
 
-fn check_script(driver: Driver, range: PriorityRange, file: cli.File) -> Report {
+// Prints the script's details. `history` has the scripts that the library's present process has
+// been started on, in order.
+fn check_script(
+  driver: Driver,
+  range: PriorityRange,
+  file: cli.File,
+  edit history: List<Text>,
+) -> Report {
   // Nothing is sent to the library until the whole script has been accepted.
   claim before Driver.start(_, started) { Script.parse(range: range) returned started }
   claim before Script.parse(parsed, _) {
     any io.read_text(path) returned whole { path == file.path() and parsed == whole }
   }
 
-  // A script's report has all that its run found. One that wasn't run is rejected.
-  claim harness.run.calls.size <= 1
-  claim (result.verdict == :rejected) == not harness.run returned _
-  claim every harness.run(_, _) returned findings {
-    report.is_verdict(result.verdict, findings)
-      and result.details.size == report.lines_for(findings)
+  // A script's report is its run's. One that wasn't run is rejected, and is no part of the history.
+  claim run_script.calls.size <= 1
+  claim if run_script called {
+    run_script returned result
+  } else {
+    result.verdict == :rejected and history == old history
   }
 
   name = file.text()
-  text = io.read_text(file.path()) catch e { return Report.rejected(name, "{e.reason}") }
-  script = Script.parse(text, range) catch rejection {
-    return Report.rejected(name, rejection.message())
+  text = io.read_text(file.path()) catch e { return reject(name, "{e.reason}") }
+  script = Script.parse(text, range) catch rejection { return reject(name, rejection.message()) }
+  run_script(driver, name, script, edit history)
+}
+
+fn reject(name: Str, reason: Str) -> Report {
+  outcome = Report.rejected(name, reason)
+  print_lines(outcome.details)
+  outcome
+}
+
+// A crash may come from damage that an earlier script left, so that script is tried on its own.
+fn run_script(driver: Driver, name: Str, script: Script, edit history: List<Text>) -> Report {
+  claim before run_once(_, run_name, run) { run_name == name and run == script }
+
+  // It runs again just after a crash in a process that had run others, and never a third time.
+  claim run_once.calls.size == if result.verdict == :crash and old history.size > 0 { 2 } else { 1 }
+
+  // **The first run stands,** whatever a second does, and is printed before a second starts.
+  claim run_once.calls[0].result is some(first)
+    and result.verdict == first.report.verdict
+    and result.details == first.report.details
+    and print_lines(first.report.details) returned _
+
+  claim before run_once(_, _, _) {
+    every run_once(_, _, _) returned first { print_lines(first.report.details) returned _ }
   }
+
+  // **Another result is told,** with what the process ran first. The same one adds nothing.
+  claim run_once.calls[0].result is some(first)
+    and last run_once returned alone
+    and if alone.report.verdict == first.report.verdict
+        and alone.report.summary == first.report.summary {
+          print_lines.calls.size == 1 and result.summary == first.report.summary
+        } else {
+          any report.describe_second_run(earlier, described) returned lines {
+            earlier == old history and described == alone.report and print_lines(lines) returned _
+          }
+        }
+
+  // The history starts again with each process.
+  claim last run_once returned run
+    and if not run.spares_process {
+      history.is_empty()
+    } else if run_once.calls.size == 2 {
+      history.size == 1 and history[0] == name
+    } else {
+      history == old history + [name]
+    }
+
+  var latest = run_once(driver, name, script)
+  var outcome = latest.report
+
+  // This can't wait for the second run, in which some kernels would stall the harness.
+  print_lines(outcome.details)
+
+  if outcome.verdict == :crash and not history.is_empty() {
+    latest = run_once(driver, name, script)
+    if not latest.report.has_same_row(outcome) {
+      print_lines(report.describe_second_run(history, latest.report))
+      outcome.summary.add(" (on its own: {latest.report.verdict.name})")
+    }
+
+    history.clear()
+  }
+
+  if latest.spares_process { history.push(name) } else { history.clear() }
+  outcome
+}
+
+data Run { report: Report, spares_process: Bool }
+
+fn run_once(driver: Driver, name: Str, script: Script) -> Run {
+  // A run's report has all that it found. It's only rejected if the library refused to start.
+  claim harness.run.calls.size == 1
+  claim (result.report.verdict == :rejected) == not harness.run returned _
+  claim every harness.run(_, _) returned findings {
+    report.is_verdict(result.report.verdict, findings)
+      and result.report.details.size == report.lines_for(findings)
+  }
+
+  claim result.spares_process == (Driver.stop returned _ or Driver.start failed NoScheduler(_))
 
   findings = harness.run(driver, script) catch NoScheduler(_) {
-    return Report.rejected(name, "the library couldn't make a scheduler for it")
+    refusal = Report.rejected(name, "the library couldn't make a scheduler for it")
+    return Run { report: refusal, spares_process: true }
   }
 
-  Report.of(name, script, findings)
+  Run { report: Report.of(name, script, findings), spares_process: findings.spares_process() }
 }
 
 // Names come from scripts, and so may hold anything.
@@ -75,7 +163,7 @@ fn main() -> u8 {
     }
   }
 
-  claim before check_script(_, checked_range, checked_file) {
+  claim before check_script(_, checked_range, checked_file, _) {
     any cli.read<Options>(_, _, _, _, _) returned given {
       checked_range.lowest == given.min_priority
         and checked_range.highest == given.max_priority
@@ -94,7 +182,7 @@ fn main() -> u8 {
   }
 
   claim Driver.open never returned _
-    or (result == 0) == every check_script(_, _, _) returned checked { checked.verdict == :pass }
+    or (result == 0) == every check_script(_, _, _, _) returned checked { checked.verdict == :pass }
 
   options = cli.read<Options>("inherit") catch e { return cli.report(e) }
   range = PriorityRange { lowest: options.min_priority, highest: options.max_priority }
@@ -107,12 +195,11 @@ fn main() -> u8 {
     )
   }
 
-  var reports = List<Report>()
+  var reports = List<Report>(), history = List<Text>()
   for done, file in options.scripts {
     invariant check_script.calls.size == done
 
-    outcome = check_script(driver, range, file)
-    print_lines(outcome.details)
+    outcome = check_script(driver, range, file, edit history)
     if outcome.details.size > 0 { Console.print("") }
     reports.push(outcome)
   }

@@ -60,6 +60,24 @@ pub fn Report.of(name: Str, script: Script, findings: Findings) -> Report {
   Report { name, verdict, summary: events.join(", "), details }
 }
 
+pub fn Report.has_same_row(self, other: Report) -> Bool {
+  @verdict == other.verdict and @summary == other.summary
+}
+
+// The lines that follow a crash, if the script did otherwise on its own. `earlier` has the scripts
+// that the crashed process had run.
+pub fn describe_second_run(earlier: [Text], alone: Report) -> List<Text> {
+  require earlier.size > 0
+
+  scripts = if earlier.size == 1 {
+    earlier[0]
+  } else {
+    "{earlier.size.with_noun("script", "scripts")}, from {earlier[0]} to {earlier[earlier.size - 1]}"
+  }
+
+  ["  before it, that process ran {scripts}", "  on its own: {alone.verdict.name}, {alone.summary}"]
+}
+
 pub spec fn is_verdict(verdict: Verdict, findings: Findings) -> Bool {
   verdict != :rejected
     and (verdict == :pass) == (findings.mismatch is none and findings.crash is none)

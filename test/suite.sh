@@ -55,7 +55,9 @@ expect_line 'out-of-order.tasks: crash at setup'
 # The kernel's exit code of 0 mustn't become the harness's, nor its message part of the report.
 expect_rows unlock-exit 1 "$chain" "$deadlock" "$nested" 'crash died at step 4'
 test "$(grep -c 'rtk: halted' out)" = 0
-test "$(grep -c 'rtk: halted' err)" = 2
+
+# The script runs twice in each round, as it isn't its process's first.
+test "$(grep -c 'rtk: halted' err)" = 4
 
 # This build's damage doesn't show unless another script follows out-of-order.tasks.
 "$PROGRAM" --build correct $suite > expected
