@@ -137,6 +137,37 @@ test "a script whose lines end in a bare CR is run, and not taken for one long c
   expect Stdout.out.starts_with("cr: mismatch at step 4 (line 11: lock high b)\n")
 }
 
+test "a script with no steps is rejected, and vouches for no kernel" {
+  cast = "task low 1\ntask high 9\nmutex a\nmutex b\n"
+  Fs.files["empty.tasks"] = []
+  Fs.files["notes.tasks"] = concat(["# to be written\n\n"])
+  Fs.files["names.tasks"] = concat([cast])
+  Fs.files["twice.tasks"] = concat([cast, "mutex a\n"])
+  Fs.files["three.tasks"] = concat(["task low 1\ntask mid 5\ntask high 9\nmutex a\nlock low a\n"])
+  files = "empty.tasks notes.tasks names.tasks twice.tasks three.tasks"
+  expect exit_code_of("--build {each("shallow-boost", "create-crash")} {files}") == 2
+  expect Kernel.start.calls.size == 1
+  expect Stdout.out == """
+    empty.tasks: rejected: it has no steps
+
+    notes.tasks: rejected: it has no steps
+
+    names.tasks: rejected: it has no steps
+
+    twice.tasks: rejected: line 5: there's already a mutex named a
+
+    script       result    detail
+    empty.tasks  rejected  it has no steps
+    notes.tasks  rejected  it has no steps
+    names.tasks  rejected  it has no steps
+    twice.tasks  rejected  line 5: there's already a mutex named a
+    three.tasks  pass      1 step
+
+    1 passed, 0 mismatched, 0 crashed, 4 rejected
+
+    """
+}
+
 test "a script that's rejected doesn't stop the others" {
   expect exit_code_of("{each("typo", "missing", "binary")} chain.tasks") == 2
   expect Stdout.out.ends_with("1 passed, 0 mismatched, 0 crashed, 1 rejected\n")
