@@ -58,6 +58,9 @@ fn check_script(
     result.verdict == :rejected and history == old history
   }
 
+  // **A pass tested something.** The library took at least one step.
+  claim if result.verdict == :pass { Kernel.lock returned :ok or Kernel.unlock returned :ok }
+
   name = file.text()
   text = io.read_text(file.path()) catch e { return reject(name, "{e.reason}") }
   script = Script.parse(text, range) catch rejection { return reject(name, rejection.message()) }
