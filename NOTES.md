@@ -5,7 +5,6 @@ The spec is silent on these. Each has the answer that the harness uses today.
 
 - **May the C glue use POSIX, or only ISO C?** Today it's only ISO C. So a kernel that suspends its own process, or closes file descriptors that it didn't open, can't be ended. It stalls the harness with no table, whatever the timeout. A POSIX timer that sends SIGKILL ends both, and works in the sandbox on Linux.
 - **What of a fault outside any script?** No script is blamed. A kernel that crashes as it's loaded gives the exit code 2 and no table, and one that hangs there stalls the harness, whatever the timeout. One that crashes or hangs as its process exits, as in an `atexit` handler, gives 101 after the table. The glue could skip those handlers, but coverage and leak checkers rely on them.
-- **Should a script with no steps pass?** It does, if the priorities agree at setup, and so does an empty file. Rejecting it would catch a script that was saved empty by mistake.
 - **Who gets a released mutex?** The waiter with the highest effective priority, and among equals the one that has waited longest. A kernel that breaks ties another way will part from the model, but it's only noticed once a priority differs.
 - **Does "nested" include locking the same mutex twice?** No. It means holding several at once. A task that locks a mutex it holds is blocked on itself, which is a deadlock.
 - **Does a deadlock fail a script?** No. It's reported, the step is sent to the library, and the script goes on with the tasks that can still run. The script passes if the library's priorities agree throughout. A kernel that refuses the lock instead of blocking may mismatch. A script with a later step for a deadlocked task is rejected whole, and the alternative is to run it up to that step.
@@ -20,6 +19,7 @@ The spec is silent on these. Each has the answer that the harness uses today.
 6. A crash is recorded against the script that was running, and the rest of the suite still runs, on a fresh scheduler.
 7. A crash is never dropped or turned into a pass, whatever a second run does.
 8. If a script would get another result on its own than the crash that I'm shown, I'm told, along with what its process ran first.
+9. A script that passes has sent at least one step to my kernel.
 
 ## Other rules
 - Priorities are also compared before the first step, and a difference there is "at setup". Only priorities are compared, and not who holds each mutex.
@@ -31,5 +31,6 @@ The spec is silent on these. Each has the answer that the harness uses today.
 - A second run uses the script as it was first read, and has the whole timeout again. Its deadlocks and mismatch aren't printed, but its crash's trace and what the kernel prints still go to standard error.
 - The timeout covers a whole reading, with every task's priority. Suspending the run, as by Ctrl-Z, uses up at most a tenth of it each time.
 - A script that can't be read, isn't UTF-8, or that the library can't make a scheduler for, is rejected. The others still run.
+- A script with no steps is rejected, and none of it is sent. If one of its lines has a mistake, that's the reason given.
 - A script may end with mutexes held and tasks blocked.
 - Names are case-sensitive, and a task and a mutex may share one. Priorities are 32-bit signed numbers.

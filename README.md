@@ -68,9 +68,11 @@ steps run in the order that they're written. There are more scripts in suite/.
 
 A script is rejected, and none of it is sent to the library, if it has an unknown or repeated name,
 a base priority outside the range, a step by a blocked task, or an unlock by a task that isn't the
-holder. A deadlock is reported with its cycle, and doesn't fail the script. But its tasks, and any
-that wait behind them, stay blocked. If one has a later step, the script is rejected, and the reason
-names the line that closed the cycle.
+holder. A script with no steps is rejected too, even if it declares tasks.
+
+A deadlock is reported with its cycle, and doesn't fail the script. But its tasks, and any that wait
+behind them, stay blocked. If one has a later step, the script is rejected, and the reason names the
+line that closed the cycle.
 
 ## Testing your own kernel
 Put its sources in kernel/, with a file that implements kernel/rtk.h on top of them. Name them in
@@ -102,6 +104,7 @@ These are about the harness. Nothing is proved about a kernel, or about any of t
 - The library is given the script's priority range, its base priorities and its number of mutexes.
 - A pass means that every step was sent to the library, once and in order, and that every task's
   priority agreed with the model before the first step and after each one.
+- A script that passes has had at least one step taken by the library.
 - Any reading that differs is a mismatch, and no step is sent after it. The mismatch names that step,
   and lists every task that differs and no other. Each has a chain of real waits that leads to it
   from a task whose base priority is the expected one, unless it should be at its own base priority.

@@ -17,7 +17,7 @@ fn parsed(text: Str) -> Script {
 fn run_on(build: Str, steps: Str) -> Findings { run(Driver.open(build, 1m), parsed(cast + steps)) }
 
 test "a correct kernel has no findings" {
-  expect run_on("correct", each("", chain, nested)) == Findings {}
+  expect run_on("correct", each("lock low a", chain, nested)) == Findings {}
 }
 
 test "a boost that stops short is explained by the whole chain" {
@@ -223,6 +223,9 @@ test "the correct kernel passes any script, and each deadlocked task is reported
 ) {
   var text = "mutex m0\nmutex m1\nmutex m2\nmutex m3\n"
   for task, base in bases { text.add("task t{task} {base}\n") }
+
+  // A script needs a step. This one has a task and a mutex of its own, so it blocks no other.
+  text.add("task spare 0\nmutex spare\nlock spare spare\n")
 
   var model = parsed(text).starting_model()
   for (action, drawn_task, mutex) in steps {

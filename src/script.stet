@@ -39,8 +39,10 @@ pub type Problem =
   | blocked(task: Text, mutex: Text)
   | deadlocked(task: Text, mutex: Text, closing_line: Int)
   | not_the_holder(task: Text, mutex: Text)
+  | no_steps
 
-pub data Rejection { line: Int, problem: Problem }
+// `line` is none if the problem is with the whole script.
+pub data Rejection { line: Int?, problem: Problem }
 
 pub fn Rejection.message(self) -> Text {
   reason = match @problem {
@@ -55,9 +57,10 @@ pub fn Rejection.message(self) -> Text {
     :deadlocked(task, mutex, closing_line) =>
       "{task} can't run, as it's blocked on {mutex} by the deadlock at line {closing_line}"
     :not_the_holder(task, mutex) => "{task} doesn't hold {mutex}"
+    :no_steps => "it has no steps"
   }
 
-  "line {@line}: {reason}"
+  if @line is some(line) { "line {line}: {reason}" } else { reason }
 }
 
 // The names that have been declared so far. Tasks and mutexes are named separately.
@@ -70,7 +73,7 @@ pub fn Script.parse(text: Str, range: PriorityRange) -> Script {
     result.range == range and result.is_written_in(lines_of(text))
   }
 
-  claim if succeeds { result.can_take(result.steps.size) }
+  claim if succeeds { result.steps.size > 0 and result.can_take(result.steps.size) }
 
   var script = Script { range }, names = Names {}
   lines = lines_of(text)
@@ -82,6 +85,7 @@ pub fn Script.parse(text: Str, range: PriorityRange) -> Script {
     }
   }
 
+  if script.steps.is_empty() { fail Rejection { line: none, problem: :no_steps } }
   script.rehearse()
   script
 }

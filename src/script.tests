@@ -13,8 +13,12 @@ test "a script's names become positions" {
   ]
 }
 
-expect Script.parse("", bytes).steps == []
-expect Script.parse("task t -3", PriorityRange { lowest: -3, highest: -3 }).tasks[0].base == -3
+expect Script.parse("", bytes) fails Rejection { line: none, problem: :no_steps }
+
+test "a range may have just one priority, and a negative one" {
+  range = PriorityRange { lowest: -3, highest: -3 }
+  expect Script.parse("task t -3\nmutex m\nlock t m", range).tasks[0].base == -3
+}
 
 fn refusal_of(text: Str) -> Text {
   _ = Script.parse(text, bytes) catch e { return e.message() }
@@ -25,6 +29,7 @@ fn refusal_of(text: Str) -> Text {
 fn refusal(lines: Str) -> Text { refusal_of("task t 1\ntask u 2\nmutex m\n{lines}") }
 
 test refusal {
+  "# lock t m"                                 => "it has no steps"
   "lock ghost m"                               => "line 4: unknown task ghost"
   "lock t m\nunlock t ghost"                   => "line 5: unknown mutex ghost"
   "lock m t"                                   => "line 4: unknown task m"
@@ -60,10 +65,18 @@ table Word | text: Str {
   line_end | "\n"
 }
 
-test "any jumble of words is read or refused at one of its lines" (words: List<Word>) {
+test "any jumble of words is read, or refused at one of its lines or for having no steps" (
+  words: List<Word>,
+) {
   text = words.map(word => word.text).join("")
   _ = Script.parse(text, bytes) catch rejection {
-    expect 1 <= rejection.line <= text.lines().size
+    if rejection.problem == :no_steps {
+      expect rejection.line is none
+      expect text.lines().all(line => line.words().first() is not some("lock" | "unlock"))
+    } else {
+      expect rejection.line is some(line) and 1 <= line <= text.lines().size
+    }
+
     return
   }
 }
