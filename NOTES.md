@@ -1,14 +1,7 @@
 # Notes
 
 ## Open questions
-The spec is silent on these. Each has the answer that the harness uses today.
-
-- **May the C glue use POSIX, or only ISO C?** Today it's only ISO C. So a kernel that suspends its own process, or closes file descriptors that it didn't open, can't be ended. It stalls the harness with no table, whatever the timeout. A POSIX timer that sends SIGKILL ends both, and works in the sandbox on Linux.
-- **What of a fault outside any script?** No script is blamed. A kernel that crashes as it's loaded gives the exit code 2 and no table, and one that hangs there stalls the harness, whatever the timeout. One that crashes or hangs as its process exits, as in an `atexit` handler, gives 101 after the table. The glue could skip those handlers, but coverage and leak checkers rely on them.
-- **Who gets a released mutex?** The waiter with the highest effective priority, and among equals the one that has waited longest. A kernel that breaks ties another way will part from the model, but it's only noticed once a priority differs.
-- **Does "nested" include locking the same mutex twice?** No. It means holding several at once. A task that locks a mutex it holds is blocked on itself, which is a deadlock.
-- **Does a deadlock fail a script?** No. It's reported, the step is sent to the library, and the script goes on with the tasks that can still run. The script passes if the library's priorities agree throughout. A kernel that refuses the lock instead of blocking may mismatch. A script with a later step for a deadlocked task is rejected whole, and the alternative is to run it up to that step.
-- **Which way do priorities run?** A larger number is more urgent.
+- **Should a process that dies between two scripts count as a crash?** That takes a thread or a timer that the kernel left running. Today it only shows on standard error, and the next script silently gets a new process. The harness still takes the earlier scripts to have run in that one, so a crash there may get a needless second run, and name too many scripts.
 
 ## Rules that must always hold
 1. I'm held to the right priority: the highest of a task's base priority and those of all the tasks blocked on it, directly or through a chain.
@@ -34,3 +27,9 @@ The spec is silent on these. Each has the answer that the harness uses today.
 - A script with no steps is rejected, and none of it is sent. If one of its lines has a mistake, that's the reason given.
 - A script may end with mutexes held and tasks blocked.
 - Names are case-sensitive, and a task and a mutex may share one. Priorities are 32-bit signed numbers.
+- A larger priority is more urgent.
+- A released mutex goes to the waiter with the highest effective priority, and among equals to the one that has waited longest. A kernel that breaks ties another way is only noticed once a priority differs.
+- "Nested" means holding several mutexes at once. A task that locks a mutex it holds is blocked on itself, which is a deadlock.
+- A deadlock doesn't fail a script. It's reported, the step is sent to the library, and the script goes on with the tasks that can still run. A kernel that refuses the lock instead of blocking may mismatch. A script with a later step for a deadlocked task is rejected whole.
+- The C glue is only ISO C. So a kernel that suspends its own process, or closes descriptors that it didn't open, stalls the harness, whatever the timeout.
+- No script is blamed for a fault as the library first loads, or as it exits after the suite. README.md says what each gives. The kernel's `atexit` handlers are run, since coverage and leak checkers rely on them.

@@ -82,6 +82,20 @@ a sandboxed process of its own. The tests are written for the sample kernel, who
 `read-crash`, `destroy-crash`, `create-crash`, `late-crash`, `unlock-exit`, `cycle-hang`,
 `read-hang`, `destroy-hang` and `create-hang`.
 
+The glue is only ISO C, which limits how it can end a kernel. One that suspends its own process, or
+closes descriptors that it didn't open, stalls the harness with no table, whatever the timeout.
+
+No script is blamed for a fault as the library first loads, or as it exits after the suite.
+
+| The library | What you get |
+|-|-|
+| crashes as it loads | The exit code 2, and no table |
+| hangs as it loads | The harness stalls with no table, whatever the timeout |
+| crashes as it exits, as in an `atexit` handler | The table, and then the exit code 101 |
+| hangs as it exits | The table, and ten seconds later the exit code 101 |
+
+When it's loaded again after a fault, a crash or a hang there counts as one in the next run's setup.
+
 ## What's proved
 These are about the harness. Nothing is proved about a kernel, or about any of the C code.
 
