@@ -114,7 +114,7 @@ These are about the harness. Nothing is proved about a kernel, or about any of t
   and mutex that it names. None is by a blocked task, or unlocks a mutex that its task doesn't hold.
 - No line is skipped. Every other line with words declares one of the script's tasks or mutexes.
 
-**Running a script**
+**Each run of a script**
 - The library is given the script's priority range, its base priorities and its number of mutexes.
 - A pass means that every step was sent to the library, once and in order, and that every task's
   priority agreed with the model before the first step and after each one.
@@ -141,7 +141,7 @@ These are about the harness. Nothing is proved about a kernel, or about any of t
 - If the second run's result or detail differs, the lines about it are printed, and are made from
   that run and that record. Otherwise no line is added, and the table's detail stays as it was.
 - A script that reaches the library joins the record, and one that doesn't leaves it alone. A crash
-  or a reading that's out of range empties it, so a second run is at most its first entry.
+  or a reading that's out of range empties it. So after a second run, it has that script at most.
 
 ### Where the proofs stop
 - They cover the calls that return. Apart from the model's own loops, they don't show that the

@@ -39,3 +39,10 @@ test "$code" = 1
 test "$(grep -cxF 'crashes  crash   died at step 3' out)" = 200
 test "$(grep -cxF 'passes   pass    2 steps' out)" = 200
 expect_line '200 passed, 0 mismatched, 200 crashed, 0 rejected'
+
+# Only the last of very many scripts meets the damage, and its second run is a long one.
+code=0
+"$PROGRAM" --build late-crash --timeout 1m $(yes passes | head -n 5000) crashes long > out 2> err || code=$?
+test "$code" = 1
+expect_line '  before it, that process ran 5,001 scripts, from passes to crashes'
+expect_line '  on its own: pass, 20,001 steps'
