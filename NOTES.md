@@ -1,7 +1,7 @@
 # Notes
 
 ## Open questions
-- **Should a process that dies between two scripts count as a crash?** That takes a thread or a timer that the kernel left running. Today it only shows on standard error, and the next script silently gets a new process. The harness still takes the earlier scripts to have run in that one, so a crash there may get a needless second run, and name too many scripts.
+There are none.
 
 ## Rules that must always hold
 1. I'm held to the right priority: the highest of a task's base priority and those of all the tasks blocked on it, directly or through a chain.
@@ -13,23 +13,30 @@
 7. A crash is never dropped or turned into a pass, whatever a second run does.
 8. If a script would get another result on its own than the crash that I'm shown, I'm told, along with what its process ran first.
 9. A script that passes has sent at least one step to my kernel.
+10. No boost outlives its cause. After a timeout or a priority change, each task is expected at exactly the highest present base priority among itself and the tasks still blocked behind it, even in a cycle.
+11. A script passes only if my kernel agreed on every holder after every step. After a wrong holder, it's sent no further step.
+12. A timeout for a wait that doesn't exist, or a base priority outside the range, never reaches my kernel.
 
 ## Other rules
-- Priorities are also compared before the first step, and a difference there is "at setup". Only priorities are compared, and not who holds each mutex.
-- A script stops at its first mismatch or crash, so a deadlock later in it isn't reported. Every task that differs at that step is shown.
-- A priority outside the range is a mismatch. The library's process is then replaced, with no teardown.
+- Priorities and holders are also compared before the first step, and a difference there is "at setup".
+- A script stops at its first mismatch or crash, so a deadlock later in it isn't reported. Every task that differs at that step is shown, and then every mutex, in the order declared.
+- A priority outside the range is a mismatch, and so is a holder that's none of the script's tasks. The library's process is then replaced, with no teardown.
 - A hang, an exit or a garbled answer counts as a crash. So does a crash in the teardown, even after a mismatch, and then both are shown.
 - Scripts share a process. A crash of any kind, at any stage, gets one second run, unless the script was its process's first. If the second run leaves its process alive, the suite goes on in it, with that script as its first.
+- A process that dies between two scripts is a crash at the setup of the next one that reaches the library, with the usual second run. If the process had run no script yet, or no script follows, none is blamed.
 - Among the scripts that a process ran, one that the library couldn't make a scheduler for counts, and one that was rejected for its text doesn't. Several are given as "2 scripts, from FIRST to LAST".
 - A second run uses the script as it was first read, and has the whole timeout again. Its deadlocks and mismatch aren't printed, but its crash's trace and what the kernel prints still go to standard error.
-- The timeout covers a whole reading, with every task's priority. Suspending the run, as by Ctrl-Z, uses up at most a tenth of it each time.
+- The timeout covers a whole reading, with every task's priority and every mutex's holder. A crash in any part of it leaves nothing to compare. Suspending the run, as by Ctrl-Z, uses up at most a tenth of it each time.
 - A script that can't be read, isn't UTF-8, or that the library can't make a scheduler for, is rejected. The others still run.
 - A script with no steps is rejected, and none of it is sent. If one of its lines has a mistake, that's the reason given.
 - A script may end with mutexes held and tasks blocked.
 - Names are case-sensitive, and a task and a mutex may share one. Priorities are 32-bit signed numbers.
 - A larger priority is more urgent.
-- A released mutex goes to the waiter with the highest effective priority, and among equals to the one that has waited longest. A kernel that breaks ties another way is only noticed once a priority differs.
+- A released mutex goes to the waiter with the highest effective priority, and among equals to the one that has waited longest. A change of priority keeps a waiter's place among equals. A task that times out and waits again is a new arrival.
+- A timeout ends a task's wait without giving it the mutex, and it keeps what it holds. A base priority can change while its task is blocked or deadlocked.
+- Every base priority in a report is the one at that step. A step's priority is shown as a plain number, so `priority t +07` is shown as `priority t 7`.
 - "Nested" means holding several mutexes at once. A task that locks a mutex it holds is blocked on itself, which is a deadlock.
-- A deadlock doesn't fail a script. It's reported, the step is sent to the library, and the script goes on with the tasks that can still run. A kernel that refuses the lock instead of blocking may mismatch. A script with a later step for a deadlocked task is rejected whole.
+- A deadlock doesn't fail a script. It's reported, the step is sent to the library, and the script goes on with the tasks that can still run. A kernel that refuses the lock instead of blocking may mismatch. A script with a later lock or unlock for a deadlocked task is rejected whole, and the reason names the line that last closed the cycle.
+- A timeout by a task in a cycle ends that deadlock. If the cycle closes again, it's reported and counted again, but one that merely stands isn't.
 - The C glue is only ISO C. So a kernel that suspends its own process, or closes descriptors that it didn't open, stalls the harness, whatever the timeout.
 - No script is blamed for a fault as the library first loads, or as it exits after the suite. README.md says what each gives. The kernel's `atexit` handlers are run, since coverage and leak checkers rely on them.
