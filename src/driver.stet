@@ -72,16 +72,16 @@ pub fn Driver.send(self, script: Script, index: Size) {
   }
 
   // The library gets this step, once, and no other.
-  claim before Kernel.lock(_, task, mutex) { script.steps[index].says(:lock, task, mutex) }
-  claim before Kernel.unlock(_, task, mutex) { script.steps[index].says(:unlock, task, mutex) }
+  claim before Kernel.lock(_, task, mutex) { script.steps[index].says(:lock(mutex), task) }
+  claim before Kernel.unlock(_, task, mutex) { script.steps[index].says(:unlock(mutex), task) }
   claim Kernel.lock.calls.size + Kernel.unlock.calls.size <= 1
   claim if succeeds { Kernel.lock returned :ok or Kernel.unlock returned :ok }
 
   step = script.steps[index]
   @contained(() => {
     is_answered = match step.action {
-      :lock => @scheduler.lock(step.task, step.mutex) is :ok
-      :unlock => @scheduler.unlock(step.task, step.mutex) is :ok
+      :lock(mutex) => @scheduler.lock(step.task, mutex) is :ok
+      :unlock(mutex) => @scheduler.unlock(step.task, mutex) is :ok
     }
 
     if not is_answered { fail NoAnswer {} }

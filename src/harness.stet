@@ -205,7 +205,7 @@ fn play(
     if findings.mismatch is not none { break }
 
     stage = :step(index)
-    model.apply(step.action, step.task, step.mutex) catch _ { panic("a Script was rehearsed") }
+    model.apply(step.action, step.task) catch _ { panic("a Script was rehearsed") }
 
     // Only the task that has just blocked can have closed a cycle.
     if model.deadlock_of(step.task) is some(cycle) {

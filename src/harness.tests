@@ -216,10 +216,11 @@ test "both ends of the range are in it" {
 type FewPriorities = Int where 0 <= it <= 3
 type FewTasks = Int where 0 <= it < 6
 type FewMutexes = Int where 0 <= it < 4
+type Verb = lock | unlock
 
 test "the correct kernel passes any script, and each deadlocked task is reported once" (
   bases: [FewPriorities; 6],
-  steps: List<(Action, FewTasks, FewMutexes)>,
+  steps: List<(Verb, FewTasks, FewMutexes)>,
 ) {
   var text = "mutex m0\nmutex m1\nmutex m2\nmutex m3\n"
   for task, base in bases { text.add("task t{task} {base}\n") }
@@ -228,10 +229,15 @@ test "the correct kernel passes any script, and each deadlocked task is reported
   text.add("task spare 0\nmutex spare\nlock spare spare\n")
 
   var model = parsed(text).starting_model()
-  for (action, drawn_task, mutex) in steps {
-    task = if action == :unlock { model.holders[mutex] else drawn_task } else { drawn_task }
-    model.apply(action, task, mutex) catch _ { continue }
-    text.add("{action.name} t{task} m{mutex}\n")
+  for (verb, drawn_task, mutex) in steps {
+    action: Action = match verb {
+      :lock => :lock(mutex)
+      :unlock => :unlock(mutex)
+    }
+
+    task = if verb == :unlock { model.holders[mutex] else drawn_task } else { drawn_task }
+    model.apply(action, task) catch _ { continue }
+    text.add("{verb.name} t{task} m{mutex}\n")
   }
 
   findings = run(Driver.open("correct", 1m), parsed(text))

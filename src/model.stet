@@ -5,13 +5,20 @@ import ./inheritance { Priority, Standing, TaskId }
 // A mutex's position in its script.
 pub type MutexId = Size
 
-pub type Action = lock | unlock
+// What a step does to its task.
+pub type Action = lock(MutexId) | unlock(MutexId)
+
+pub fn Action.fits(self, mutex_count: Int) -> Bool {
+  match self {
+    :lock(mutex) | :unlock(mutex) => mutex < mutex_count
+  }
+}
 
 // `turn` orders the waits by when they began.
 pub data Wait { mutex: MutexId, turn: Int }
 
 // A step that no task could take, whatever the kernel.
-pub type Misstep = blocked_on(MutexId) | not_the_holder
+pub type Misstep = blocked_on(MutexId) | not_holding(MutexId)
 
 pub type Model {
   pub readonly bases: List<Priority>,
@@ -73,40 +80,35 @@ pub fn Model.new(bases: [Priority], mutex_count: Size) -> Model {
 
 pub fn Model.priority(self, task: TaskId) -> Priority { @standings[task].priority }
 
-pub fn Model.apply(edit self, action: Action, task: TaskId, mutex: MutexId) {
-  require task < @bases.size and mutex < @holders.size
+pub fn Model.apply(edit self, action: Action, task: TaskId) {
+  require task < @bases.size and action.fits(@holders.size)
   claim terminates
   claim @bases == old @bases and @holders.size == old @holders.size
-  claim fails == not (old self).allows(action, task, mutex)
-  claim if succeeds {
-    (action == :lock) == (@holders[mutex] == task or @waits_for(task, mutex))
+  claim fails == not (old self).allows(action, task)
+
+  // The claims about a script replay it with this function, so it has to say all that a step does.
+  claim if succeeds and action is :lock(mutex) {
+    @holders[mutex] == ((old @holders)[mutex] else task)
+      and @waits_for(task, mutex) == ((old @holders)[mutex] is not none)
   }
 
-  // Nothing else changes. The claims about a script replay it with this function, so it has to
-  // say all that a step does.
-  claim if succeeds {
-    @holders[mutex]
-      == if action == :unlock {
-        (old self).next_holder(mutex)
-      } else {
-        (old @holders)[mutex] else task
-      }
+  claim if succeeds and action is :unlock(mutex) {
+    @holders[mutex] == (old self).next_holder(mutex)
+      and @holders[mutex] != task
+      and not @waits_for(task, mutex)
   }
 
   claim every other in 0..@holders.size {
-    other == mutex or @holders[other] == (old @holders)[other]
+    (action is :lock(mutex) | :unlock(mutex) and mutex == other)
+      or @holders[other] == (old @holders)[other]
   }
 
   claim every other in 0..@waits.size {
-    if succeeds and action == :unlock and @holders[mutex] == other {
+    if succeeds and action is :unlock(mutex) and @holders[mutex] == other {
       @waits[other] is none
     } else {
-      (action == :lock and other == task) or @waits[other] == (old @waits)[other]
+      (action is :lock(_) and other == task) or @waits[other] == (old @waits)[other]
     }
-  }
-
-  claim if succeeds and action == :lock {
-    @waits_for(task, mutex) == ((old @holders)[mutex] is not none)
   }
 
   // A step can only deadlock the task that takes it, and the others in that task's cycle.
@@ -123,17 +125,17 @@ pub fn Model.apply(edit self, action: Action, task: TaskId, mutex: MutexId) {
   }
 
   match action {
-    :lock => @lock(task, mutex)
-    :unlock => @unlock(task, mutex)
+    :lock(mutex) => @lock(task, mutex)
+    :unlock(mutex) => @unlock(task, mutex)
   }
 }
 
 // A blocked task can do nothing, and only a mutex's holder can unlock it.
-pub spec fn Model.allows(self, action: Action, task: Int, mutex: Int) -> Bool {
-  0 <= task < @waits.size
-    and 0 <= mutex < @holders.size
-    and @waits[task] is none
-    and (action == :lock or @holders[mutex] == task)
+pub spec fn Model.allows(self, action: Action, task: Int) -> Bool {
+  0 <= task < @waits.size and match action {
+    :lock(mutex) => mutex < @holders.size and @waits[task] is none
+    :unlock(mutex) => mutex < @holders.size and @waits[task] is none and @holders[mutex] == task
+  }
 }
 
 // Takes the mutex if it's free. Otherwise the task blocks, even if it's the holder itself.
@@ -210,7 +212,7 @@ fn Model.unlock(edit self, task: TaskId, mutex: MutexId) {
   }
 
   if @waits[task] is some(wait) { fail Misstep.blocked_on(wait.mutex) }
-  if @holders[mutex] != task { fail Misstep.not_the_holder }
+  if @holders[mutex] != task { fail Misstep.not_holding(mutex) }
 
   successor = @next_holder(mutex)
   @holders[mutex] = successor

@@ -72,14 +72,21 @@ fn Plain.priority(self, task: TaskId) -> Priority {
 }
 
 // Returns false if the step can't be taken.
-fn Plain.apply(edit self, action: Action, task: TaskId, mutex: MutexId) -> Bool {
-  if @is_blocked(task) { return false }
-  if action == :lock {
-    @queues[mutex].push(task)
-    return true
+fn Plain.apply(edit self, action: Action, task: TaskId) -> Bool {
+  match action {
+    :lock(mutex) => @lock(task, mutex)
+    :unlock(mutex) => @unlock(task, mutex)
   }
+}
 
-  if @queues[mutex].first() != task { return false }
+fn Plain.lock(edit self, task: TaskId, mutex: MutexId) -> Bool {
+  if @is_blocked(task) { return false }
+  @queues[mutex].push(task)
+  true
+}
+
+fn Plain.unlock(edit self, task: TaskId, mutex: MutexId) -> Bool {
+  if @is_blocked(task) or @queues[mutex].first() != task { return false }
   var queue = copy @queues[mutex][1..]
   if queue.map(waiter => @priority(waiter)).max() is some(highest) {
     next = queue.find_where(waiter => @priority(waiter) == highest) else panic("one is highest")
@@ -94,29 +101,35 @@ fn Plain.apply(edit self, action: Action, task: TaskId, mutex: MutexId) -> Bool 
 type FewPriorities = Int where -1 <= it <= 3
 type FewTasks = Int where 0 <= it < 6
 type FewMutexes = Int where 0 <= it < 4
+type Verb = lock | unlock
 
 test "the model agrees with a plain one" (
   bases: [FewPriorities; 6],
-  steps: List<(Action, FewTasks, FewMutexes)>,
+  steps: List<(Verb, FewTasks, FewMutexes)>,
 ) {
   var plain = Plain { bases: bases.map(base => base), queues: [[], [], [], []] }
   var model = Model.new(plain.bases, 4)
-  for (action, drawn_task, mutex) in steps {
+  for (verb, drawn_task, mutex) in steps {
+    action: Action = match verb {
+      :lock => :lock(mutex)
+      :unlock => :unlock(mutex)
+    }
+
     // Most unlocks are by the holder, or few of them could be taken.
-    task = if action == :unlock and drawn_task > 0 {
+    task = if verb == :unlock and drawn_task > 0 {
       plain.queues[mutex].first() else drawn_task
     } else {
       drawn_task
     }
 
     before = model.priority(task)
-    if plain.apply(action, task, mutex) {
-      model.apply(action, task, mutex)
+    if plain.apply(action, task) {
+      model.apply(action, task)
     } else {
-      expect model.apply(action, task, mutex) fails _
+      expect model.apply(action, task) fails _
     }
 
-    if action == :unlock { expect model.priority(task) <= before }
+    if verb == :unlock { expect model.priority(task) <= before }
     expect model.holders == plain.queues.map(queue => queue.first())
     for each_task in 0..6 {
       expect model.priority(each_task) == plain.priority(each_task)

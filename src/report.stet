@@ -116,7 +116,12 @@ fn stage_name(stage: Stage) -> Text {
 fn describe_stage(script: Script, stage: Stage) -> Text {
   :step(index) = stage else return stage_name(stage)
   step = script.steps[index]
-  statement = "{step.action.name} {script.tasks[step.task].name} {script.mutexes[step.mutex]}"
+  task = script.tasks[step.task].name
+  statement = match step.action {
+    :lock(mutex) => "lock {task} {script.mutexes[mutex]}"
+    :unlock(mutex) => "unlock {task} {script.mutexes[mutex]}"
+  }
+
   "{stage_name(stage)} (line {step.line}: {statement})"
 }
 

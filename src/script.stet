@@ -13,10 +13,10 @@ pub PriorityRange is Shown {
 }
 
 pub data Task { name: Text, base: Priority }
-pub data Step { line: Int, action: Action, task: TaskId, mutex: MutexId }
+pub data Step { line: Int, action: Action, task: TaskId }
 
-pub spec fn Step.says(self, action: Action, task: Int, mutex: Int) -> Bool {
-  @action == action and @task == task and @mutex == mutex
+pub spec fn Step.says(self, action: Action, task: Int) -> Bool {
+  @action == action and @task == task
 }
 
 pub type Script {
@@ -26,7 +26,7 @@ pub type Script {
   pub readonly steps: List<Step> = [],
 }
   // **No unknown names.** Each step is about a task and a mutex that the script declares.
-  claim every step in @steps { step.task < @tasks.size and step.mutex < @mutexes.size }
+  claim every step in @steps { step.task < @tasks.size and step.action.fits(@mutexes.size) }
   claim every task in @tasks { @range.lowest <= task.base <= @range.highest }
 
 pub type Problem =
@@ -65,6 +65,12 @@ pub fn Rejection.message(self) -> Text {
 
 // The names that have been declared so far. Tasks and mutexes are named separately.
 data Names { tasks: Map<Text, TaskId> = Map(), mutexes: Map<Text, MutexId> = Map() }
+
+fn Names.task(self, name: Str) -> TaskId { @tasks.get(name) else fail Problem.unknown_task(name) }
+
+fn Names.mutex(self, name: Str) -> MutexId {
+  @mutexes.get(name) else fail Problem.unknown_mutex(name)
+}
 
 pub fn Script.parse(text: Str, range: PriorityRange) -> Script {
   // **What's accepted is what was written.** A line that names an unknown task or mutex can't be
@@ -128,11 +134,12 @@ spec fn is_step(words: [Str]) -> Bool {
 
 spec fn Script.spells(self, step: Step, words: [Str]) -> Bool {
   words.size == 3
-    and words[0] == step.action.name
     and step.task < @tasks.size
     and words[1] == @tasks[step.task].name
-    and step.mutex < @mutexes.size
-    and words[2] == @mutexes[step.mutex]
+    and match step.action {
+      :lock(mutex) => words[0] == "lock" and @mutexes.get(mutex) == words[2]
+      :unlock(mutex) => words[0] == "unlock" and @mutexes.get(mutex) == words[2]
+    }
 }
 
 spec fn Script.has_declared(self, words: [Str]) -> Bool {
@@ -175,12 +182,10 @@ fn Script.add_statement(edit self, edit names: Names, line: Int, words: [Str]) {
       names.mutexes[name] = @mutexes.size
       @mutexes.push(name)
     }
-    [verb, task_name, mutex_name] => {
-      action = Action.from_name(verb) else fail Problem.not_a_statement
-      task = names.tasks.get(task_name) else fail Problem.unknown_task(task_name)
-      mutex = names.mutexes.get(mutex_name) else fail Problem.unknown_mutex(mutex_name)
-      @steps.push(Step { line, action, task, mutex })
-    }
+    ["lock", task, mutex] =>
+      @steps.push(Step { line, task: names.task(task), action: :lock(names.mutex(mutex)) })
+    ["unlock", task, mutex] =>
+      @steps.push(Step { line, task: names.task(task), action: :unlock(names.mutex(mutex)) })
     else => fail Problem.not_a_statement
   }
 }
@@ -199,14 +204,14 @@ fn Script.rehearse(self) {
   for index, step in @steps {
     invariant identical(rehearsal, @model_after(index)) and @can_take(index)
 
-    rehearsal.apply(step.action, step.task, step.mutex) catch misstep {
+    rehearsal.apply(step.action, step.task) catch misstep {
       task = @tasks[step.task].name
       problem: Problem = match misstep {
         :blocked_on(mutex) => match rehearsal.deadlock_ahead_of(step.task) {
           some(cycle) => :deadlocked(task, @mutexes[mutex], closing_line_of(cycle, @steps[..index]))
           none => :blocked(task, @mutexes[mutex])
         }
-        :not_the_holder => :not_the_holder(task, @mutexes[step.mutex])
+        :not_holding(mutex) => :not_the_holder(task, @mutexes[mutex])
       }
 
       fail Rejection { line: step.line, problem }
@@ -225,7 +230,7 @@ fn closing_line_of(cycle: [Link], taken: [Step]) -> Int {
 // The model allows each of the first `count` steps, when its turn comes.
 spec fn Script.can_take(self, count: Int) -> Bool {
   count <= @steps.size and every index in 0..count {
-    @model_after(index).allows(@steps[index].action, @steps[index].task, @steps[index].mutex)
+    @model_after(index).allows(@steps[index].action, @steps[index].task)
   }
 }
 
@@ -245,6 +250,6 @@ pub spec fn Script.model_after(self, count: Int) -> Model {
 // This is only for `model_after`, since a spec function can't call a method that edits.
 fn stepped(model: Model, step: Step) -> Model {
   var next = copy model
-  next.apply(step.action, step.task, step.mutex) catch _ {}
+  next.apply(step.action, step.task) catch _ {}
   next
 }

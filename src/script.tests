@@ -7,10 +7,8 @@ test "a script's names become positions" {
   )
   expect script.tasks == [Task { name: "low", base: 0 }, Task { name: "high", base: 255 }]
   expect script.mutexes == ["a", "low"]
-  expect script.steps == [
-    Step { line: 7, action: :lock, task: 1, mutex: 1 },
-    Step { line: 8, action: :unlock, task: 1, mutex: 1 },
-  ]
+  expect script.steps
+    == [Step { line: 7, action: :lock(1), task: 1 }, Step { line: 8, action: :unlock(1), task: 1 }]
 }
 
 expect Script.parse("", bytes) fails Rejection { line: none, problem: :no_steps }
@@ -125,10 +123,8 @@ test "a script reads back as it was written, whatever its names and its layout" 
 
   script = Script.parse(text, bytes)
   expect script.tasks == [Task { name: task, base: 1 }] and script.mutexes == [mutex]
-  expect script.steps == [
-    Step { line: 4, action: :lock, task: 0, mutex: 0 },
-    Step { line: 5, action: :unlock, task: 0, mutex: 0 },
-  ]
+  expect script.steps
+    == [Step { line: 4, action: :lock(0), task: 0 }, Step { line: 5, action: :unlock(0), task: 0 }]
 }
 
 test "a declared name with any mark and more text after it is unknown" {
