@@ -37,6 +37,10 @@ void rtk_lock(rtk_scheduler *scheduler, size_t task, size_t mutex);
 // that has waited longest. The task holds the mutex, and isn't blocked.
 void rtk_unlock(rtk_scheduler *scheduler, size_t task, size_t mutex);
 
+// The task stops waiting for the mutex, without getting it. It keeps what it holds, and can run
+// again. The task is blocked on that mutex, and may be deadlocked.
+void rtk_timeout(rtk_scheduler *scheduler, size_t task, size_t mutex);
+
 // Returns the task's effective priority.
 int32_t rtk_priority(rtk_scheduler *scheduler, size_t task);
 

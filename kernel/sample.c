@@ -24,6 +24,7 @@ typedef enum {
   DESTROY_HANG,   // It hangs where DESTROY_CRASH crashes.
   UNLOCK_EXIT,    // It prints a message and calls exit(0) where UNLOCK_CRASH crashes.
   LATE_CRASH,     // It damages its process there, and crashes when it's next asked for a scheduler.
+  STALE_BOOST,    // A timeout ends the wait, but changes no priority.
   BUILD_COUNT
 } Build;
 
@@ -43,6 +44,7 @@ const char *const rtk_builds[BUILD_COUNT + 1] = {
   [DESTROY_HANG] = "destroy-hang",
   [UNLOCK_EXIT] = "unlock-exit",
   [LATE_CRASH] = "late-crash",
+  [STALE_BOOST] = "stale-boost",
 };
 
 typedef struct Task Task;
@@ -53,6 +55,7 @@ struct Task {
   Mutex *held;  // The latest that it took comes first.
   Mutex *blocked_on;
   Task *next_waiter;
+  bool is_unsettled;  // This is only set during settle_chain.
 };
 
 struct Mutex {
@@ -170,6 +173,27 @@ static int32_t residual_priority(Build build, Task *task) {
   return priority;
 }
 
+static Task *blocker_of(Task *task) { return task->blocked_on ? task->blocked_on->holder : NULL; }
+
+// Works out the priorities of a task and of those that it's blocked behind. They all drop to their
+// bases first, or the tasks of a cycle would keep each other boosted. No build has a bug here.
+static void settle_chain(Task *start) {
+  Task *last = start;
+  for (Task *task = start; task && !task->is_unsettled; task = blocker_of(task)) {
+    task->is_unsettled = true;
+    task->priority = task->base;
+    last = task;
+  }
+
+  for (Task *task = start; task && task->is_unsettled; task = blocker_of(task)) {
+    task->is_unsettled = false;
+    task->priority = residual_priority(CORRECT, task);
+  }
+
+  // If the chain ends in a cycle, only its last task is sure to have heard from all the others.
+  boost_chain(CORRECT, last);
+}
+
 void rtk_lock(rtk_scheduler *scheduler, size_t task_number, size_t mutex_number) {
   Task *task = &scheduler->tasks[task_number];
   Mutex *mutex = &scheduler->mutexes[mutex_number];
@@ -206,6 +230,16 @@ void rtk_unlock(rtk_scheduler *scheduler, size_t task_number, size_t mutex_numbe
   }
 
   task->priority = residual_priority(scheduler->build, task);
+}
+
+void rtk_timeout(rtk_scheduler *scheduler, size_t task_number, size_t mutex_number) {
+  Task *task = &scheduler->tasks[task_number];
+  Mutex *mutex = &scheduler->mutexes[mutex_number];
+  Task **link = &mutex->waiters;
+  while (*link != task) link = &(*link)->next_waiter;
+  *link = task->next_waiter;
+  task->blocked_on = NULL;
+  if (scheduler->build != STALE_BOOST) settle_chain(mutex->holder);
 }
 
 int32_t rtk_priority(rtk_scheduler *scheduler, size_t task_number) {

@@ -71,21 +71,31 @@ pub fn Driver.send(self, script: Script, index: Size) {
     task < script.tasks.size and mutex < script.mutexes.size
   }
 
+  claim before Kernel.timeout(_, task, mutex) {
+    task < script.tasks.size and mutex < script.mutexes.size
+  }
+
   // The library gets this step, once, and no other.
   claim before Kernel.lock(_, task, mutex) { script.steps[index].says(:lock(mutex), task) }
   claim before Kernel.unlock(_, task, mutex) { script.steps[index].says(:unlock(mutex), task) }
-  claim Kernel.lock.calls.size + Kernel.unlock.calls.size <= 1
-  claim if succeeds { Kernel.lock returned :ok or Kernel.unlock returned :ok }
+  claim before Kernel.timeout(_, task, mutex) { script.steps[index].says(:timeout(mutex), task) }
+  claim Kernel.lock.calls.size + Kernel.unlock.calls.size + Kernel.timeout.calls.size <= 1
+  claim if succeeds { has_taken_a_step() }
 
   step = script.steps[index]
   @contained(() => {
     is_answered = match step.action {
       :lock(mutex) => @scheduler.lock(step.task, mutex) is :ok
       :unlock(mutex) => @scheduler.unlock(step.task, mutex) is :ok
+      :timeout(mutex) => @scheduler.timeout(step.task, mutex) is :ok
     }
 
     if not is_answered { fail NoAnswer {} }
   })
+}
+
+pub spec fn has_taken_a_step() -> Bool {
+  Kernel.lock returned :ok or Kernel.unlock returned :ok or Kernel.timeout returned :ok
 }
 
 pub fn Driver.priorities(self, script: Script) -> List<Priority> {

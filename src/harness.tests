@@ -82,7 +82,7 @@ test "a deadlock is reported once, and the script goes on" {
 type DiesInUnlock {}
 
 DiesInUnlock is Kernel {
-  forward builds, end_process, open, start, lock, priorities, last_reading, stop
+  forward builds, end_process, open, start, lock, priorities, last_reading, stop, timeout
 
   fn unlock(self, _scheduler: Scheduler, _task: TaskId, _mutex: MutexId) -> Kernel.unlock {
     panic("the process died")
@@ -92,7 +92,7 @@ DiesInUnlock is Kernel {
 type DiesInStop {}
 
 DiesInStop is Kernel {
-  forward builds, end_process, open, start, lock, unlock, priorities, last_reading
+  forward builds, end_process, open, start, lock, unlock, priorities, last_reading, timeout
 
   fn stop(self, _scheduler: Scheduler) -> Kernel.stop { panic("the process died") }
 }
@@ -100,7 +100,7 @@ DiesInStop is Kernel {
 type HangsInLock {}
 
 HangsInLock is Kernel {
-  forward builds, open, start, unlock, priorities, last_reading, stop
+  forward builds, open, start, unlock, priorities, last_reading, stop, timeout
 
   fn end_process(self) { panic("the process died") }
 
@@ -145,7 +145,7 @@ test "a garbled answer is a crash" with Kernel = HangsInLock {} {
 type NeverEnds {}
 
 NeverEnds is Kernel {
-  forward builds, open, start, lock, unlock, priorities, last_reading, stop
+  forward builds, open, start, lock, unlock, priorities, last_reading, stop, timeout
 
   fn end_process(self) {}
 }
@@ -175,6 +175,12 @@ test "a garbled answer to any later call is a crash at that stage" with Kernel =
   expect Kernel.end_process.calls.size == 1
 }
 
+test "a garbled answer to a timeout is a crash at that step" with Kernel = NeverEnds {} {
+  Kernel.timeout.answer_next(:malformed)
+  expect run_on("correct", "lock low a\nlock high a\ntimeout high a")
+    == Findings { crash: Crash { stage: :step(2), fault: :garbled } }
+}
+
 test "a reading with too few or too many tasks is a crash" with Kernel = NeverEnds {} {
   Kernel.priorities.answer_next(:ok(List.filled(each(0, 2, 4), Priority(1))))
   expect run_on("correct", chain) == Findings { crash: Crash { stage: :setup, fault: :garbled } }
@@ -186,7 +192,7 @@ test "a reading with too few or too many tasks is a crash" with Kernel = NeverEn
 type ReadsTooFar {}
 
 ReadsTooFar is Kernel {
-  forward builds, open, start, lock, unlock, stop
+  forward builds, open, start, lock, unlock, stop, timeout
 
   fn end_process(self) {}
 
@@ -216,12 +222,11 @@ test "both ends of the range are in it" {
 type FewPriorities = Int where 0 <= it <= 3
 type FewTasks = Int where 0 <= it < 6
 type FewMutexes = Int where 0 <= it < 4
-type Verb = lock | unlock
+type Verb = lock | unlock | timeout
+data Draw { verb: Verb, task: FewTasks, mutex: FewMutexes }
 
-test "the correct kernel passes any script, and each deadlocked task is reported once" (
-  bases: [FewPriorities; 6],
-  steps: List<(Verb, FewTasks, FewMutexes)>,
-) {
+// Makes a script of the drawn steps that can be taken.
+fn drawn_script(bases: [FewPriorities; 6], draws: [Draw]) -> Script {
   var text = "mutex m0\nmutex m1\nmutex m2\nmutex m3\n"
   for task, base in bases { text.add("task t{task} {base}\n") }
 
@@ -229,23 +234,61 @@ test "the correct kernel passes any script, and each deadlocked task is reported
   text.add("task spare 0\nmutex spare\nlock spare spare\n")
 
   var model = parsed(text).starting_model()
-  for (verb, drawn_task, mutex) in steps {
-    action: Action = match verb {
-      :lock => :lock(mutex)
-      :unlock => :unlock(mutex)
+  for draw in draws {
+    awaited = model.waits[draw.task]?.mutex else draw.mutex
+    (action, task, operand) = match draw.verb {
+      :lock => (Action.lock(draw.mutex), Size(draw.task), "m{draw.mutex}")
+      :unlock =>
+        (Action.unlock(draw.mutex), model.holders[draw.mutex] else draw.task, "m{draw.mutex}")
+      :timeout => (Action.timeout(awaited), Size(draw.task), "m{awaited}")
     }
 
-    task = if verb == :unlock { model.holders[mutex] else drawn_task } else { drawn_task }
     model.apply(action, task) catch _ { continue }
-    text.add("{verb.name} t{task} m{mutex}\n")
+    text.add("{draw.verb.name} t{task} {operand}\n")
   }
 
-  findings = run(Driver.open("correct", 1m), parsed(text))
+  parsed(text)
+}
+
+test "the correct kernel passes any script, and a task is reported each time that it's deadlocked" (
+  bases: [FewPriorities; 6],
+  draws: List<Draw>,
+) {
+  script = drawn_script(bases, draws)
+  findings = run(Driver.open("correct", 1m), script)
   expect findings.mismatch is none and findings.crash is none
 
-  links = findings.deadlocks.flat_map(deadlock => deadlock.cycle)
-  for task in 0..6 {
-    expect links.count(link => link.waiter == task)
-      == if model.deadlock_of(task) is none { 0 } else { 1 }
+  var model = script.starting_model()
+  for index, step in script.steps {
+    were_deadlocked = List.filled_by(6, task => model.deadlock_of(task) is not none)
+    model.apply(step.action, step.task)
+    links = findings.deadlocks.flat_map(it => if it.stage == :step(index) { it.cycle } else { [] })
+    for task, was_deadlocked in were_deadlocked {
+      expect links.count(link => link.waiter == task)
+        == if was_deadlocked or model.deadlock_of(task) is none { 0 } else { 1 }
+    }
   }
+}
+
+test "a build only goes wrong at the kind of step that has its bug" (
+  bases: [FewPriorities; 6],
+  draws: List<Draw>,
+) {
+  (build, verb) = each(
+    ("shallow-boost", Verb.lock),
+    ("drop-to-base", Verb.unlock),
+    ("sticky-boost", Verb.unlock),
+    ("stale-boost", Verb.timeout),
+  )
+  script = drawn_script(bases, draws)
+  findings = run(Driver.open(build, 1m), script)
+  expect findings.crash is none
+
+  mismatch = findings.mismatch else return
+  expect mismatch.stage is :step(index)
+    and verb == match script.steps[index].action {
+      :lock(_) => Verb.lock
+      :unlock(_) => Verb.unlock
+      :timeout(_) => Verb.timeout
+    }
 }

@@ -70,6 +70,10 @@ static void kernel_Scheduler_unlock(Scheduler *self, int64_t task, int64_t mutex
   rtk_unlock(instance_of(self), (size_t)task, (size_t)mutex);
 }
 
+static void kernel_Scheduler_timeout(Scheduler *self, int64_t task, int64_t mutex) {
+  rtk_timeout(instance_of(self), (size_t)task, (size_t)mutex);
+}
+
 // The range is only for the operation's guarded claim.
 static IntList kernel_Scheduler_priorities(Scheduler *self, int64_t lowest, int64_t highest) {
   (void)lowest, (void)highest;

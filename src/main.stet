@@ -5,7 +5,7 @@ import cli
 import io
 import printf
 import system
-import ./driver { Driver, NoScheduler }
+import ./driver { Driver, NoScheduler, has_taken_a_step }
 import ./harness
 import ./inheritance { Priority }
 import ./kernel { Kernel }
@@ -30,6 +30,7 @@ Options is cli.Cli { scripts as "SCRIPT", build as "--build NAME" }
 claim never uses Kernel.start except [Driver.start]
 claim never uses Kernel.lock except [Driver.send]
 claim never uses Kernel.unlock except [Driver.send]
+claim never uses Kernel.timeout except [Driver.send]
 claim never uses Driver.start except [harness.run]
 claim never uses Driver.send except [harness.run]
 claim never uses harness.run except [run_once]
@@ -59,7 +60,7 @@ fn check_script(
   }
 
   // **A pass tested something.** The library took at least one step.
-  claim if result.verdict == :pass { Kernel.lock returned :ok or Kernel.unlock returned :ok }
+  claim if result.verdict == :pass { has_taken_a_step() }
 
   name = file.text()
   text = io.read_text(file.path()) catch e { return reject(name, "{e.reason}") }

@@ -125,6 +125,52 @@ test "every task that differs is shown, each with its own chain" {
     """)
 }
 
+const cast = "task low 1\ntask mid 5\ntask high 9\nmutex a\nmutex b\n"
+const ladder = cast + "lock low a\nlock mid b\nlock mid a\nlock high b\n"
+
+fn write_script(name: Str, text: Str) { Fs.files["{name}.tasks"] = concat([text]) }
+
+fn write_timeout_scripts() {
+  write_script("chain", ladder + "timeout high b\ntimeout mid a\nunlock mid b\nunlock low a\n")
+  write_script("middle", ladder + "timeout mid a\nunlock mid b\nunlock high b\n")
+}
+
+test "a timeout is counted like any step" {
+  write_timeout_scripts()
+  expect exit_code_of("--build correct chain.tasks middle.tasks") == 0
+  expect Stdout.out == """
+    script        result  detail
+    chain.tasks   pass    8 steps
+    middle.tasks  pass    7 steps
+
+    2 passed, 0 mismatched, 0 crashed, 0 rejected
+
+    """
+}
+
+test "a boost that outlasts a timeout is a mismatch" {
+  write_timeout_scripts()
+  expect exit_code_of("--build stale-boost chain.tasks middle.tasks") == 1
+  expect Stdout.out == """
+    chain.tasks: mismatch at step 5 (line 10: timeout high b)
+      low: expected 5, but the library reports 9
+        mid (base 5) is blocked on a, held by low
+      mid: expected 5, but the library reports 9
+        5 is its base priority, and no more urgent task is blocked behind it
+
+    middle.tasks: mismatch at step 5 (line 10: timeout mid a)
+      low: expected 1, but the library reports 9
+        1 is its base priority, and no more urgent task is blocked behind it
+
+    script        result    detail
+    chain.tasks   mismatch  differs at step 5
+    middle.tasks  mismatch  differs at step 5
+
+    0 passed, 2 mismatched, 0 crashed, 0 rejected
+
+    """
+}
+
 test "an unknown name on the last line keeps the whole script from the library" {
   expect exit_code_of("typo") == 2
   expect Stdout.out.starts_with("typo: rejected: line 4: unknown mutex \u{fffd}[2Jn\n")
@@ -138,11 +184,11 @@ test "a script whose lines end in a bare CR is run, and not taken for one long c
 }
 
 test "a script with no steps is rejected, and vouches for no kernel" {
-  cast = "task low 1\ntask high 9\nmutex a\nmutex b\n"
+  names = "task low 1\ntask high 9\nmutex a\nmutex b\n"
   Fs.files["empty.tasks"] = []
   Fs.files["notes.tasks"] = concat(["# to be written\n\n"])
-  Fs.files["names.tasks"] = concat([cast])
-  Fs.files["twice.tasks"] = concat([cast, "mutex a\n"])
+  Fs.files["names.tasks"] = concat([names])
+  Fs.files["twice.tasks"] = concat([names, "mutex a\n"])
   Fs.files["three.tasks"] = concat(["task low 1\ntask mid 5\ntask high 9\nmutex a\nlock low a\n"])
   files = "empty.tasks notes.tasks names.tasks twice.tasks three.tasks"
   expect exit_code_of("--build {each("shallow-boost", "create-crash")} {files}") == 2
@@ -194,7 +240,7 @@ test "the library is given the priority range" {
 type SlowToStop { delay: Duration }
 
 SlowToStop is Kernel {
-  forward builds, open, start, lock, unlock, priorities, last_reading
+  forward builds, open, start, lock, unlock, priorities, last_reading, timeout
 
   fn end_process(self) {}
 
@@ -215,7 +261,7 @@ test "a call counts as hung once it has taken longer than the timeout" {
 type WorksInStop { ticks: Int }
 
 WorksInStop is Kernel {
-  forward builds, open, start, lock, unlock, priorities, last_reading
+  forward builds, open, start, lock, unlock, priorities, last_reading, timeout
 
   fn end_process(self) {}
 
@@ -349,7 +395,7 @@ FakeProcess is Process {
 type FatedKernel {}
 
 FatedKernel is Kernel {
-  forward builds, open, unlock
+  forward builds, open, unlock, timeout
 
   fn end_process(self) { Process.end() }
 

@@ -6,11 +6,11 @@ import ./inheritance { Priority, Standing, TaskId }
 pub type MutexId = Size
 
 // What a step does to its task.
-pub type Action = lock(MutexId) | unlock(MutexId)
+pub type Action = lock(MutexId) | unlock(MutexId) | timeout(MutexId)
 
 pub fn Action.fits(self, mutex_count: Int) -> Bool {
   match self {
-    :lock(mutex) | :unlock(mutex) => mutex < mutex_count
+    :lock(mutex) | :unlock(mutex) | :timeout(mutex) => mutex < mutex_count
   }
 }
 
@@ -18,7 +18,7 @@ pub fn Action.fits(self, mutex_count: Int) -> Bool {
 pub data Wait { mutex: MutexId, turn: Int }
 
 // A step that no task could take, whatever the kernel.
-pub type Misstep = blocked_on(MutexId) | not_holding(MutexId)
+pub type Misstep = blocked_on(MutexId) | not_holding(MutexId) | not_waiting_for(MutexId)
 
 pub type Model {
   pub readonly bases: List<Priority>,
@@ -106,35 +106,41 @@ pub fn Model.apply(edit self, action: Action, task: TaskId) {
   claim every other in 0..@waits.size {
     if succeeds and action is :unlock(mutex) and @holders[mutex] == other {
       @waits[other] is none
+    } else if succeeds and action is :timeout(_) and other == task {
+      @waits[other] is none
     } else {
       (action is :lock(_) and other == task) or @waits[other] == (old @waits)[other]
     }
   }
 
-  // A step can only deadlock the task that takes it, and the others in that task's cycle.
+  // Only a lock can deadlock a task: the one that takes it, and the others in that task's cycle.
   claim every other in 0..@bases.size {
     if @is_deadlocked(other) and not (old self).is_deadlocked(other) {
-      @is_deadlocked(task) and inheritance.leads_to(@blockers, task, other)
+      action is :lock(_) and @is_deadlocked(task) and inheritance.leads_to(@blockers, task, other)
     }
   } by {
     inheritance.new_cycles_pass_through(old @blockers, @blockers, task, other)
+    inheritance.free_tasks_lead_nowhere(@blockers, task, task)
   }
 
-  claim if succeeds { not (old self).is_deadlocked(task) } by {
+  claim if succeeds and action is :lock(_) | :unlock(_) { not (old self).is_deadlocked(task) } by {
     inheritance.free_tasks_lead_nowhere(old @blockers, task, task)
   }
 
   match action {
     :lock(mutex) => @lock(task, mutex)
     :unlock(mutex) => @unlock(task, mutex)
+    :timeout(mutex) => @time_out(task, mutex)
   }
 }
 
-// A blocked task can do nothing, and only a mutex's holder can unlock it.
+// A blocked task can't lock or unlock, only a mutex's holder can unlock it, and only a wait that
+// exists can time out.
 pub spec fn Model.allows(self, action: Action, task: Int) -> Bool {
   0 <= task < @waits.size and match action {
     :lock(mutex) => mutex < @holders.size and @waits[task] is none
     :unlock(mutex) => mutex < @holders.size and @waits[task] is none and @holders[mutex] == task
+    :timeout(mutex) => @waits_for(task, mutex)
   }
 }
 
@@ -218,6 +224,21 @@ fn Model.unlock(edit self, task: TaskId, mutex: MutexId) {
   @holders[mutex] = successor
   if successor is some(waiter) { @waits[waiter] = none }
 
+  @blockers = blockers_of(@holders, @waits)
+  @standings = inheritance.standings_of(@bases, @blockers)
+}
+
+// Ends the task's wait, without giving it the mutex.
+fn Model.time_out(edit self, task: TaskId, mutex: MutexId) {
+  require task < @bases.size
+  claim @bases == old @bases and @holders == old @holders
+  claim fails == not (old self).waits_for(task, mutex)
+  claim if fails { identical(self, old self) } else { @waits[task] is none }
+  claim every other in 0..@waits.size { other == task or @waits[other] == (old @waits)[other] }
+
+  if @waits[task]?.mutex != mutex { fail Misstep.not_waiting_for(mutex) }
+
+  @waits[task] = none
   @blockers = blockers_of(@holders, @waits)
   @standings = inheritance.standings_of(@bases, @blockers)
 }

@@ -45,6 +45,15 @@ test "locking a mutex twice is a deadlock" {
   expect model.unlock(0, 0) fails :blocked_on(0)
 }
 
+test "a task that times out of its own mutex still holds it" {
+  var model = Model.new([3], 1)
+  model.lock(0, 0)
+  model.lock(0, 0)
+  model.time_out(0, 0)
+  expect model.holders == [0] and model.deadlock_of(0) is none
+  expect model.time_out(0, 0) fails :not_waiting_for(0)
+}
+
 // The spec's rules, written the slow way, with a queue for each mutex whose head is its holder.
 data Plain { bases: List<Priority>, queues: List<List<TaskId>> }
 
@@ -76,6 +85,7 @@ fn Plain.apply(edit self, action: Action, task: TaskId) -> Bool {
   match action {
     :lock(mutex) => @lock(task, mutex)
     :unlock(mutex) => @unlock(task, mutex)
+    :timeout(mutex) => @time_out(task, mutex)
   }
 }
 
@@ -98,10 +108,17 @@ fn Plain.unlock(edit self, task: TaskId, mutex: MutexId) -> Bool {
   true
 }
 
+fn Plain.time_out(edit self, task: TaskId, mutex: MutexId) -> Bool {
+  if @queues[mutex].is_empty() { return false }
+  place = @queues[mutex][1..].find(task) else return false
+  _ = @queues[mutex].remove(place + 1)
+  true
+}
+
 type FewPriorities = Int where -1 <= it <= 3
 type FewTasks = Int where 0 <= it < 6
 type FewMutexes = Int where 0 <= it < 4
-type Verb = lock | unlock
+type Verb = lock | unlock | timeout
 
 test "the model agrees with a plain one" (
   bases: [FewPriorities; 6],
@@ -110,12 +127,15 @@ test "the model agrees with a plain one" (
   var plain = Plain { bases: bases.map(base => base), queues: [[], [], [], []] }
   var model = Model.new(plain.bases, 4)
   for (verb, drawn_task, mutex) in steps {
+    // Most timeouts are of the task's own wait, and most unlocks are by the holder, or few of them
+    // could be taken.
     action: Action = match verb {
       :lock => :lock(mutex)
       :unlock => :unlock(mutex)
+      :timeout =>
+        :timeout(if drawn_task > 0 { model.waits[drawn_task]?.mutex else mutex } else { mutex })
     }
 
-    // Most unlocks are by the holder, or few of them could be taken.
     task = if verb == :unlock and drawn_task > 0 {
       plain.queues[mutex].first() else drawn_task
     } else {

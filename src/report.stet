@@ -120,6 +120,7 @@ fn describe_stage(script: Script, stage: Stage) -> Text {
   statement = match step.action {
     :lock(mutex) => "lock {task} {script.mutexes[mutex]}"
     :unlock(mutex) => "unlock {task} {script.mutexes[mutex]}"
+    :timeout(mutex) => "timeout {task} {script.mutexes[mutex]}"
   }
 
   "{stage_name(stage)} (line {step.line}: {statement})"

@@ -39,6 +39,7 @@ pub type Problem =
   | blocked(task: Text, mutex: Text)
   | deadlocked(task: Text, mutex: Text, closing_line: Int)
   | not_the_holder(task: Text, mutex: Text)
+  | not_waiting(task: Text, mutex: Text)
   | no_steps
 
 // `line` is none if the problem is with the whole script.
@@ -46,8 +47,7 @@ pub data Rejection { line: Int?, problem: Problem }
 
 pub fn Rejection.message(self) -> Text {
   reason = match @problem {
-    :not_a_statement =>
-      "expected task NAME PRIORITY, mutex NAME, lock TASK MUTEX or unlock TASK MUTEX"
+    :not_a_statement => "expected task NAME PRIORITY, mutex NAME, lock TASK MUTEX, unlock TASK MUTEX or timeout TASK MUTEX"
     :bad_priority(word, range) => "the priority {word} isn't a whole number from {range}"
     :repeated_task(name) => "there's already a task named {name}"
     :repeated_mutex(name) => "there's already a mutex named {name}"
@@ -57,6 +57,7 @@ pub fn Rejection.message(self) -> Text {
     :deadlocked(task, mutex, closing_line) =>
       "{task} can't run, as it's blocked on {mutex} by the deadlock at line {closing_line}"
     :not_the_holder(task, mutex) => "{task} doesn't hold {mutex}"
+    :not_waiting(task, mutex) => "{task} isn't waiting for {mutex}"
     :no_steps => "it has no steps"
   }
 
@@ -106,7 +107,7 @@ fn words_of(line: Str) -> List<Str> {
   words
 }
 
-// The steps are the lines that begin with `lock` or `unlock`, in order. Any other line with words
+// The steps are the lines that begin with a step's word, in order. Any other line with words
 // declares one of the tasks or mutexes, and each of those comes from such a line.
 spec fn Script.is_written_in(self, lines: [Str]) -> Bool {
   (every index, line in lines {
@@ -129,7 +130,7 @@ spec fn Script.is_written_in(self, lines: [Str]) -> Bool {
 }
 
 spec fn is_step(words: [Str]) -> Bool {
-  words.size > 0 and (words[0] == "lock" or words[0] == "unlock")
+  words.size > 0 and (words[0] == "lock" or words[0] == "unlock" or words[0] == "timeout")
 }
 
 spec fn Script.spells(self, step: Step, words: [Str]) -> Bool {
@@ -139,6 +140,7 @@ spec fn Script.spells(self, step: Step, words: [Str]) -> Bool {
     and match step.action {
       :lock(mutex) => words[0] == "lock" and @mutexes.get(mutex) == words[2]
       :unlock(mutex) => words[0] == "unlock" and @mutexes.get(mutex) == words[2]
+      :timeout(mutex) => words[0] == "timeout" and @mutexes.get(mutex) == words[2]
     }
 }
 
@@ -186,6 +188,8 @@ fn Script.add_statement(edit self, edit names: Names, line: Int, words: [Str]) {
       @steps.push(Step { line, task: names.task(task), action: :lock(names.mutex(mutex)) })
     ["unlock", task, mutex] =>
       @steps.push(Step { line, task: names.task(task), action: :unlock(names.mutex(mutex)) })
+    ["timeout", task, mutex] =>
+      @steps.push(Step { line, task: names.task(task), action: :timeout(names.mutex(mutex)) })
     else => fail Problem.not_a_statement
   }
 }
@@ -212,6 +216,7 @@ fn Script.rehearse(self) {
           none => :blocked(task, @mutexes[mutex])
         }
         :not_holding(mutex) => :not_the_holder(task, @mutexes[mutex])
+        :not_waiting_for(mutex) => :not_waiting(task, @mutexes[mutex])
       }
 
       fail Rejection { line: step.line, problem }

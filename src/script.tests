@@ -46,8 +46,33 @@ test refusal {
   "lock t m\nlock t m\nlock u m"               => "accepted"
 }
 
+test "a timeout has to name a wait that exists" {
+  (lines, outcome) = each(
+    ("timeout ghost phantom", "line 4: unknown task ghost"),
+    ("timeout t phantom", "line 4: unknown mutex phantom"),
+    ("timeout t m", "line 4: t isn't waiting for m"),
+    ("lock t m\ntimeout t m", "line 5: t isn't waiting for m"),
+    ("mutex n\nlock t m\nlock u m\ntimeout u n", "line 7: u isn't waiting for n"),
+    ("lock t m\nlock u m\nunlock t m\ntimeout u m", "line 7: u isn't waiting for m"),
+    ("lock t m\nlock u m\ntimeout u m\ntimeout u m", "line 7: u isn't waiting for m"),
+    ("lock t m\nlock u m\ntimeout u m\nunlock u m", "line 7: u doesn't hold m"),
+    ("lock t m\nlock t m\ntimeout t m\nunlock t m", "accepted"),
+  )
+  expect refusal(lines) == outcome
+}
+
 test "a line of any other shape is refused" {
-  line = each("task v", "task v 1 2", "mutex", "mutex a b", "lock t", "lock t m m", "grab t m")
+  line = each(
+    "task v",
+    "task v 1 2",
+    "mutex",
+    "mutex a b",
+    "lock t",
+    "lock t m m",
+    "grab t m",
+    "timeout t",
+    "timeout t m m",
+  )
   expect Script.parse(line, bytes) fails Rejection { line: 1, problem: :not_a_statement }
 }
 
@@ -56,6 +81,7 @@ table Word | text: Str {
   mutex    | "mutex "
   lock     | "lock "
   unlock   | "unlock "
+  timeout  | "timeout "
   name     | "a "
   number   | "1 "
   huge     | "99999999999999999999 "
@@ -70,7 +96,8 @@ test "any jumble of words is read, or refused at one of its lines or for having 
   _ = Script.parse(text, bytes) catch rejection {
     if rejection.problem == :no_steps {
       expect rejection.line is none
-      expect text.lines().all(line => line.words().first() is not some("lock" | "unlock"))
+      expect text.lines()
+        .all(line => line.words().first() is not some("lock" | "unlock" | "timeout"))
     } else {
       expect rejection.line is some(line) and 1 <= line <= text.lines().size
     }
@@ -144,19 +171,23 @@ fn task_in_cycle(blockers: [Int?], start: Int) -> Int? {
 
 // Each task holds a mutex of its own, so a lock of another's blocks it on that task.
 test "a step by a blocked task is blamed on a deadlock just when its chain leads to one" (
-  locks: List<(FewTasks, FewTasks)>,
+  draws: List<(FewTasks, FewTasks)>,
 ) {
   var lines = [0, 1, 2, 3, 4].flat_map(n => ["task t{n} 1", "mutex m{n}", "lock t{n} m{n}"])
   var blockers = List<Int?>.filled(5, none), closing_lines = Map<Int, Int>()
-  for (task, holder) in locks {
-    if blockers[task] is not none { continue }
-    blockers[task] = holder
-    lines.push("lock t{task} m{holder}")
-    for other in 0..5 {
-      if task_in_cycle(blockers, other) is some(member) {
-        _ = closing_lines.get_or_insert(member, lines.size)
-      }
+  for (task, holder) in draws {
+    if blockers[task] is some(awaited) {
+      if holder > 1 { continue }
+      blockers[task] = none
+      lines.push("timeout t{task} m{awaited}")
+    } else {
+      blockers[task] = holder
+      lines.push("lock t{task} m{holder}")
     }
+
+    members = [0, 1, 2, 3, 4].filter_map(other => task_in_cycle(blockers, other))
+    closing_lines.retain((member, _) => members.has(member))
+    for member in members { _ = closing_lines.get_or_insert(member, lines.size) }
   }
 
   for task, blocker in blockers {

@@ -63,3 +63,8 @@ test "$(grep -c 'rtk: halted' err)" = 4
 "$PROGRAM" --build correct $suite > expected
 "$PROGRAM" --build late-crash $suite > out
 diff expected out
+
+suite='timeout.tasks'
+timeout='pass 10 steps'
+expect_rows correct 0 "$timeout"
+expect_rows stale-boost 1 'mismatch differs at step 5'
