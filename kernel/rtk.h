@@ -41,6 +41,10 @@ void rtk_unlock(rtk_scheduler *scheduler, size_t task, size_t mutex);
 // again. The task is blocked on that mutex, and may be deadlocked.
 void rtk_timeout(rtk_scheduler *scheduler, size_t task, size_t mutex);
 
+// Changes the task's base priority, even if it's blocked or deadlocked. A waiter keeps its place
+// among equals. The priority is within the configured range.
+void rtk_set_base_priority(rtk_scheduler *scheduler, size_t task, int32_t priority);
+
 // Returns the task's effective priority.
 int32_t rtk_priority(rtk_scheduler *scheduler, size_t task);
 

@@ -25,6 +25,7 @@ typedef enum {
   UNLOCK_EXIT,    // It prints a message and calls exit(0) where UNLOCK_CRASH crashes.
   LATE_CRASH,     // It damages its process there, and crashes when it's next asked for a scheduler.
   STALE_BOOST,    // A timeout ends the wait, but changes no priority.
+  BLIND_PRIORITY, // A new base priority becomes the task's effective one, and changes no other's.
   BUILD_COUNT
 } Build;
 
@@ -45,6 +46,7 @@ const char *const rtk_builds[BUILD_COUNT + 1] = {
   [UNLOCK_EXIT] = "unlock-exit",
   [LATE_CRASH] = "late-crash",
   [STALE_BOOST] = "stale-boost",
+  [BLIND_PRIORITY] = "blind-priority",
 };
 
 typedef struct Task Task;
@@ -240,6 +242,12 @@ void rtk_timeout(rtk_scheduler *scheduler, size_t task_number, size_t mutex_numb
   *link = task->next_waiter;
   task->blocked_on = NULL;
   if (scheduler->build != STALE_BOOST) settle_chain(mutex->holder);
+}
+
+void rtk_set_base_priority(rtk_scheduler *scheduler, size_t task_number, int32_t priority) {
+  Task *task = &scheduler->tasks[task_number];
+  task->base = task->priority = priority;
+  if (scheduler->build != BLIND_PRIORITY) settle_chain(task);
 }
 
 int32_t rtk_priority(rtk_scheduler *scheduler, size_t task_number) {

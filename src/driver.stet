@@ -75,11 +75,20 @@ pub fn Driver.send(self, script: Script, index: Size) {
     task < script.tasks.size and mutex < script.mutexes.size
   }
 
+  claim before Kernel.set_base(_, task, base) {
+    task < script.tasks.size and script.range.lowest <= base <= script.range.highest
+  }
+
   // The library gets this step, once, and no other.
   claim before Kernel.lock(_, task, mutex) { script.steps[index].says(:lock(mutex), task) }
   claim before Kernel.unlock(_, task, mutex) { script.steps[index].says(:unlock(mutex), task) }
   claim before Kernel.timeout(_, task, mutex) { script.steps[index].says(:timeout(mutex), task) }
-  claim Kernel.lock.calls.size + Kernel.unlock.calls.size + Kernel.timeout.calls.size <= 1
+  claim before Kernel.set_base(_, task, base) { script.steps[index].says(:priority(base), task) }
+  claim Kernel.lock.calls.size
+      + Kernel.unlock.calls.size
+      + Kernel.timeout.calls.size
+      + Kernel.set_base.calls.size
+    <= 1
   claim if succeeds { has_taken_a_step() }
 
   step = script.steps[index]
@@ -88,6 +97,7 @@ pub fn Driver.send(self, script: Script, index: Size) {
       :lock(mutex) => @scheduler.lock(step.task, mutex) is :ok
       :unlock(mutex) => @scheduler.unlock(step.task, mutex) is :ok
       :timeout(mutex) => @scheduler.timeout(step.task, mutex) is :ok
+      :priority(base) => @scheduler.set_base(step.task, base) is :ok
     }
 
     if not is_answered { fail NoAnswer {} }
@@ -95,7 +105,10 @@ pub fn Driver.send(self, script: Script, index: Size) {
 }
 
 pub spec fn has_taken_a_step() -> Bool {
-  Kernel.lock returned :ok or Kernel.unlock returned :ok or Kernel.timeout returned :ok
+  Kernel.lock returned :ok
+    or Kernel.unlock returned :ok
+    or Kernel.timeout returned :ok
+    or Kernel.set_base returned :ok
 }
 
 pub fn Driver.priorities(self, script: Script) -> List<Priority> {

@@ -207,8 +207,9 @@ fn play(
     stage = :step(index)
     model.apply(step.action, step.task) catch _ { panic("a Script was rehearsed") }
 
-    // Only the task that has just blocked can have closed a cycle.
-    if model.deadlock_of(step.task) is some(cycle) {
+    // Only the task that has just blocked can have closed a cycle. After any other step, its
+    // cycle is one that was there before.
+    if step.action is :lock(_) and model.deadlock_of(step.task) is some(cycle) {
       findings.deadlocks.push(Deadlock { stage, cycle })
     }
 

@@ -20,10 +20,15 @@ test "a correct kernel has no findings" {
   expect run_on("correct", each("lock low a", chain, nested)) == Findings {}
 }
 
+test "a kernel is only asked for a timeout or a priority change by a script that has one" {
+  _ = run_on("correct", each(chain, nested, cycle))
+  expect Kernel.timeout never called and Kernel.set_base never called
+}
+
 test "a boost that stops short is explained by the whole chain" {
   links: List<Link> = [
-    Link { waiter: 2, mutex: 1, holder: 1 },
-    Link { waiter: 1, mutex: 0, holder: 0 },
+    Link { waiter: 2, base: 9, mutex: 1, holder: 1 },
+    Link { waiter: 1, base: 5, mutex: 0, holder: 0 },
   ]
   expect run_on("shallow-boost", chain).mismatch == Mismatch {
     stage: :step(3),
@@ -35,7 +40,7 @@ test "a boost that stops short is explained by the whole chain" {
 
 test "a residual priority that's too low or too high is a mismatch" {
   (build, reported) = each(("drop-to-base", 1), ("sticky-boost", 9))
-  links: List<Link> = [Link { waiter: 1, mutex: 0, holder: 0 }]
+  links: List<Link> = [Link { waiter: 1, base: 5, mutex: 0, holder: 0 }]
   expect run_on(build, nested).mismatch == Mismatch {
     stage: :step(4),
     differences: [Difference { task: 0, expected: 5, reported, chain: links }],
@@ -69,8 +74,8 @@ test "a kernel that only goes wrong late in a long script is caught there" {
 
 test "a deadlock is reported once, and the script goes on" {
   links: List<Link> = [
-    Link { waiter: 1, mutex: 0, holder: 0 },
-    Link { waiter: 0, mutex: 1, holder: 1 },
+    Link { waiter: 1, base: 5, mutex: 0, holder: 0 },
+    Link { waiter: 0, base: 1, mutex: 1, holder: 1 },
   ]
   expect run_on("correct", cycle)
     == Findings { deadlocks: [Deadlock { stage: :step(3), cycle: links }] }
@@ -82,7 +87,7 @@ test "a deadlock is reported once, and the script goes on" {
 type DiesInUnlock {}
 
 DiesInUnlock is Kernel {
-  forward builds, end_process, open, start, lock, priorities, last_reading, stop, timeout
+  forward builds, end_process, open, start, lock, priorities, last_reading, stop, timeout, set_base
 
   fn unlock(self, _scheduler: Scheduler, _task: TaskId, _mutex: MutexId) -> Kernel.unlock {
     panic("the process died")
@@ -92,7 +97,16 @@ DiesInUnlock is Kernel {
 type DiesInStop {}
 
 DiesInStop is Kernel {
-  forward builds, end_process, open, start, lock, unlock, priorities, last_reading, timeout
+  forward builds,
+    end_process,
+    open,
+    start,
+    lock,
+    unlock,
+    priorities,
+    last_reading,
+    timeout,
+    set_base
 
   fn stop(self, _scheduler: Scheduler) -> Kernel.stop { panic("the process died") }
 }
@@ -100,7 +114,7 @@ DiesInStop is Kernel {
 type HangsInLock {}
 
 HangsInLock is Kernel {
-  forward builds, open, start, unlock, priorities, last_reading, stop, timeout
+  forward builds, open, start, unlock, priorities, last_reading, stop, timeout, set_base
 
   fn end_process(self) { panic("the process died") }
 
@@ -145,7 +159,7 @@ test "a garbled answer is a crash" with Kernel = HangsInLock {} {
 type NeverEnds {}
 
 NeverEnds is Kernel {
-  forward builds, open, start, lock, unlock, priorities, last_reading, stop, timeout
+  forward builds, open, start, lock, unlock, priorities, last_reading, stop, timeout, set_base
 
   fn end_process(self) {}
 }
@@ -175,9 +189,11 @@ test "a garbled answer to any later call is a crash at that stage" with Kernel =
   expect Kernel.end_process.calls.size == 1
 }
 
-test "a garbled answer to a timeout is a crash at that step" with Kernel = NeverEnds {} {
+test "a garbled answer to a timeout or a priority change is a crash at that step"
+    with Kernel = NeverEnds {} {
   Kernel.timeout.answer_next(:malformed)
-  expect run_on("correct", "lock low a\nlock high a\ntimeout high a")
+  Kernel.set_base.answer_next(:malformed)
+  expect run_on("correct", "lock low a\nlock high a\n{each("timeout high a", "priority high 3")}")
     == Findings { crash: Crash { stage: :step(2), fault: :garbled } }
 }
 
@@ -192,7 +208,7 @@ test "a reading with too few or too many tasks is a crash" with Kernel = NeverEn
 type ReadsTooFar {}
 
 ReadsTooFar is Kernel {
-  forward builds, open, start, lock, unlock, stop, timeout
+  forward builds, open, start, lock, unlock, stop, timeout, set_base
 
   fn end_process(self) {}
 
@@ -222,8 +238,8 @@ test "both ends of the range are in it" {
 type FewPriorities = Int where 0 <= it <= 3
 type FewTasks = Int where 0 <= it < 6
 type FewMutexes = Int where 0 <= it < 4
-type Verb = lock | unlock | timeout
-data Draw { verb: Verb, task: FewTasks, mutex: FewMutexes }
+type Verb = lock | unlock | timeout | priority
+data Draw { verb: Verb, task: FewTasks, mutex: FewMutexes, base: FewPriorities }
 
 // Makes a script of the drawn steps that can be taken.
 fn drawn_script(bases: [FewPriorities; 6], draws: [Draw]) -> Script {
@@ -241,6 +257,7 @@ fn drawn_script(bases: [FewPriorities; 6], draws: [Draw]) -> Script {
       :unlock =>
         (Action.unlock(draw.mutex), model.holders[draw.mutex] else draw.task, "m{draw.mutex}")
       :timeout => (Action.timeout(awaited), Size(draw.task), "m{awaited}")
+      :priority => (Action.priority(draw.base), Size(draw.task), "{draw.base}")
     }
 
     model.apply(action, task) catch _ { continue }
@@ -279,6 +296,7 @@ test "a build only goes wrong at the kind of step that has its bug" (
     ("drop-to-base", Verb.unlock),
     ("sticky-boost", Verb.unlock),
     ("stale-boost", Verb.timeout),
+    ("blind-priority", Verb.priority),
   )
   script = drawn_script(bases, draws)
   findings = run(Driver.open(build, 1m), script)
@@ -290,5 +308,6 @@ test "a build only goes wrong at the kind of step that has its bug" (
       :lock(_) => Verb.lock
       :unlock(_) => Verb.unlock
       :timeout(_) => Verb.timeout
+      :priority(_) => Verb.priority
     }
 }

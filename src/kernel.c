@@ -74,6 +74,10 @@ static void kernel_Scheduler_timeout(Scheduler *self, int64_t task, int64_t mute
   rtk_timeout(instance_of(self), (size_t)task, (size_t)mutex);
 }
 
+static void kernel_Scheduler_set_base(Scheduler *self, int64_t task, int64_t base) {
+  rtk_set_base_priority(instance_of(self), (size_t)task, (int32_t)base);
+}
+
 // The range is only for the operation's guarded claim.
 static IntList kernel_Scheduler_priorities(Scheduler *self, int64_t lowest, int64_t highest) {
   (void)lowest, (void)highest;

@@ -28,6 +28,7 @@ pub port Kernel {
   Scheduler.lock(self, task: TaskId, mutex: MutexId) within forever
   Scheduler.unlock(self, task: TaskId, mutex: MutexId) within forever
   Scheduler.timeout(self, task: TaskId, mutex: MutexId) within forever
+  Scheduler.set_base(self, task: TaskId, base: Priority) within forever
 
   // Returns the effective priority of each task.
   Scheduler.priorities(self, lowest: Priority, highest: Priority) within forever -> List<Priority>

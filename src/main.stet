@@ -31,6 +31,7 @@ claim never uses Kernel.start except [Driver.start]
 claim never uses Kernel.lock except [Driver.send]
 claim never uses Kernel.unlock except [Driver.send]
 claim never uses Kernel.timeout except [Driver.send]
+claim never uses Kernel.set_base except [Driver.send]
 claim never uses Driver.start except [harness.run]
 claim never uses Driver.send except [harness.run]
 claim never uses harness.run except [run_once]

@@ -171,6 +171,146 @@ test "a boost that outlasts a timeout is a mismatch" {
     """
 }
 
+fn write_priority_scripts() {
+  write_script(
+    "holder",
+    cast + "lock low a\npriority low 3\nlock high a\npriority low 2\nunlock low a\n",
+  )
+  write_script("waiter", ladder + "priority high 12\npriority high 0\npriority mid 0\n")
+  write_script("alone", "task idle 0\npriority idle 255\n")
+}
+
+test "a priority change is counted like any step" {
+  write_priority_scripts()
+  build = each("correct", "stale-boost")
+  expect exit_code_of("--build {build} holder.tasks waiter.tasks alone.tasks") == 0
+  expect Stdout.out == """
+    script        result  detail
+    holder.tasks  pass    5 steps
+    waiter.tasks  pass    7 steps
+    alone.tasks   pass    1 step
+
+    3 passed, 0 mismatched, 0 crashed, 0 rejected
+
+    """
+}
+
+test "a priority change that ignores inheritance is a mismatch, shown with the present bases" {
+  write_priority_scripts()
+  expect exit_code_of("--build blind-priority holder.tasks waiter.tasks alone.tasks") == 1
+  expect Stdout.out == """
+    holder.tasks: mismatch at step 4 (line 9: priority low 2)
+      low: expected 9, but the library reports 2
+        high (base 9) is blocked on a, held by low
+
+    waiter.tasks: mismatch at step 5 (line 10: priority high 12)
+      low: expected 12, but the library reports 9
+        high (base 12) is blocked on b, held by mid
+        mid (base 5) is blocked on a, held by low
+      mid: expected 12, but the library reports 9
+        high (base 12) is blocked on b, held by mid
+
+    script        result    detail
+    holder.tasks  mismatch  differs at step 4
+    waiter.tasks  mismatch  differs at step 5
+    alone.tasks   pass      1 step
+
+    1 passed, 2 mismatched, 0 crashed, 0 rejected
+
+    """
+}
+
+test "a task that should be at its base priority is shown with the present one" {
+  write_script("lowered", cast + "lock low a\npriority low +03\nlock high a\ntimeout high a\n")
+  expect exit_code_of("--build stale-boost lowered.tasks") == 1
+  expect Stdout.out.contains("\n    3 is its base priority, and no more urgent task")
+}
+
+const knot = "task left 2\ntask right 4\ntask high 9\nmutex a\nmutex b\n"
+  + "lock left a\nlock right b\nlock left b\nlock right a\n"
+
+const retied_knot = knot
+  + "lock high a\ntimeout high a\npriority right 1\ntimeout left b\npriority left 3\n"
+  + "lock left b\ntimeout right a\nunlock right b\nunlock left b\n"
+
+test "a cycle is reported each time that it closes, and not while it stands" {
+  write_script("cycle", retied_knot)
+  expect exit_code_of("--build correct cycle.tasks") == 0
+  expect Stdout.out == """
+    cycle.tasks: deadlock at step 4 (line 9: lock right a)
+      right (base 4) is blocked on a, held by left
+      left (base 2) is blocked on b, held by right
+    cycle.tasks: deadlock at step 10 (line 15: lock left b)
+      left (base 3) is blocked on b, held by right
+      right (base 1) is blocked on a, held by left
+
+    script       result  detail
+    cycle.tasks  pass    13 steps, 2 deadlocks
+
+    1 passed, 0 mismatched, 0 crashed, 0 rejected
+
+    """
+}
+
+test "a boost that's left in a cycle is a mismatch" {
+  write_script("cycle", retied_knot)
+  expect exit_code_of("--build stale-boost cycle.tasks") == 1
+  expect Stdout.out == """
+    cycle.tasks: deadlock at step 4 (line 9: lock right a)
+      right (base 4) is blocked on a, held by left
+      left (base 2) is blocked on b, held by right
+    cycle.tasks: mismatch at step 6 (line 11: timeout high a)
+      left: expected 4, but the library reports 9
+        right (base 4) is blocked on a, held by left
+      right: expected 4, but the library reports 9
+        4 is its base priority, and no more urgent task is blocked behind it
+
+    script       result    detail
+    cycle.tasks  mismatch  1 deadlock, differs at step 6
+
+    0 passed, 1 mismatched, 0 crashed, 0 rejected
+
+    """
+}
+
+test "a script with an impossible timeout or priority never reaches the library" {
+  write_script("other", cast + "lock low a\nlock high a\ntimeout high b\n")
+  write_script("served", cast + "lock low a\nlock high a\nunlock low a\ntimeout high a\n")
+  write_script("range", cast + "priority low 256\n")
+  write_script("ghost", cast + "priority ghost 256\n")
+  write_script("short", cast + "lock low a\nlock high a\ntimeout high\n")
+  write_script("stuck", knot + "timeout left b\nlock left b\npriority right 7\nunlock right b\n")
+  files = "other.tasks served.tasks range.tasks ghost.tasks short.tasks stuck.tasks"
+  expect exit_code_of("--build correct {files}") == 2 and Kernel.start never called
+
+  statements = "task NAME PRIORITY, mutex NAME, lock TASK MUTEX, unlock TASK MUTEX, "
+    + "timeout TASK MUTEX or priority TASK PRIORITY"
+  expect Stdout.out == """
+    other.tasks: rejected: line 8: high isn't waiting for b
+
+    served.tasks: rejected: line 9: high isn't waiting for a
+
+    range.tasks: rejected: line 6: the priority 256 isn't a whole number from 0 to 255
+
+    ghost.tasks: rejected: line 6: unknown task ghost
+
+    short.tasks: rejected: line 8: expected {statements}
+
+    stuck.tasks: rejected: line 13: right can't run, as it's blocked on a by the deadlock at line 11
+
+    script        result    detail
+    other.tasks   rejected  line 8: high isn't waiting for b
+    served.tasks  rejected  line 9: high isn't waiting for a
+    range.tasks   rejected  line 6: the priority 256 isn't a whole number from 0 to 255
+    ghost.tasks   rejected  line 6: unknown task ghost
+    short.tasks   rejected  line 8: expected {statements}
+    stuck.tasks   rejected  line 13: right can't run, as it's blocked on a by the deadlock at line 11
+
+    0 passed, 0 mismatched, 0 crashed, 6 rejected
+
+    """
+}
+
 test "an unknown name on the last line keeps the whole script from the library" {
   expect exit_code_of("typo") == 2
   expect Stdout.out.starts_with("typo: rejected: line 4: unknown mutex \u{fffd}[2Jn\n")
@@ -240,7 +380,7 @@ test "the library is given the priority range" {
 type SlowToStop { delay: Duration }
 
 SlowToStop is Kernel {
-  forward builds, open, start, lock, unlock, priorities, last_reading, timeout
+  forward builds, open, start, lock, unlock, priorities, last_reading, timeout, set_base
 
   fn end_process(self) {}
 
@@ -261,7 +401,7 @@ test "a call counts as hung once it has taken longer than the timeout" {
 type WorksInStop { ticks: Int }
 
 WorksInStop is Kernel {
-  forward builds, open, start, lock, unlock, priorities, last_reading, timeout
+  forward builds, open, start, lock, unlock, priorities, last_reading, timeout, set_base
 
   fn end_process(self) {}
 
@@ -395,7 +535,7 @@ FakeProcess is Process {
 type FatedKernel {}
 
 FatedKernel is Kernel {
-  forward builds, open, unlock, timeout
+  forward builds, open, unlock, timeout, set_base
 
   fn end_process(self) { Process.end() }
 

@@ -6,11 +6,12 @@ import ./inheritance { Priority, Standing, TaskId }
 pub type MutexId = Size
 
 // What a step does to its task.
-pub type Action = lock(MutexId) | unlock(MutexId) | timeout(MutexId)
+pub type Action = lock(MutexId) | unlock(MutexId) | timeout(MutexId) | priority(Priority)
 
 pub fn Action.fits(self, mutex_count: Int) -> Bool {
   match self {
     :lock(mutex) | :unlock(mutex) | :timeout(mutex) => mutex < mutex_count
+    :priority(_) => true
   }
 }
 
@@ -83,7 +84,7 @@ pub fn Model.priority(self, task: TaskId) -> Priority { @standings[task].priorit
 pub fn Model.apply(edit self, action: Action, task: TaskId) {
   require task < @bases.size and action.fits(@holders.size)
   claim terminates
-  claim @bases == old @bases and @holders.size == old @holders.size
+  claim @bases.size == old @bases.size and @holders.size == old @holders.size
   claim fails == not (old self).allows(action, task)
 
   // The claims about a script replay it with this function, so it has to say all that a step does.
@@ -96,6 +97,11 @@ pub fn Model.apply(edit self, action: Action, task: TaskId) {
     @holders[mutex] == (old self).next_holder(mutex)
       and @holders[mutex] != task
       and not @waits_for(task, mutex)
+  }
+
+  claim every other in 0..@bases.size {
+    @bases[other]
+      == if action is :priority(base) and other == task { base } else { (old @bases)[other] }
   }
 
   claim every other in 0..@holders.size {
@@ -131,6 +137,7 @@ pub fn Model.apply(edit self, action: Action, task: TaskId) {
     :lock(mutex) => @lock(task, mutex)
     :unlock(mutex) => @unlock(task, mutex)
     :timeout(mutex) => @time_out(task, mutex)
+    :priority(base) => @set_base(task, base)
   }
 }
 
@@ -141,6 +148,7 @@ pub spec fn Model.allows(self, action: Action, task: Int) -> Bool {
     :lock(mutex) => mutex < @holders.size and @waits[task] is none
     :unlock(mutex) => mutex < @holders.size and @waits[task] is none and @holders[mutex] == task
     :timeout(mutex) => @waits_for(task, mutex)
+    :priority(_) => true
   }
 }
 
@@ -243,6 +251,17 @@ fn Model.time_out(edit self, task: TaskId, mutex: MutexId) {
   @standings = inheritance.standings_of(@bases, @blockers)
 }
 
+// If the task is waiting, it keeps its turn.
+fn Model.set_base(edit self, task: TaskId, base: Priority) {
+  require task < @bases.size
+  claim @bases.size == old @bases.size and @bases[task] == base
+  claim every other in 0..@bases.size { other == task or @bases[other] == (old @bases)[other] }
+  claim @holders == old @holders and @waits == old @waits
+
+  @bases[task] = base
+  @standings = inheritance.standings_of(@bases, @blockers)
+}
+
 // The most urgent task that waits for the mutex. Among equals, it's the one that came first.
 fn Model.next_holder(self, mutex: MutexId) -> TaskId? {
   claim if result is some(next) { next < @waits.size and @waits_for(next, mutex) }
@@ -291,14 +310,15 @@ spec fn Model.waits_on_holder(self, waiter: Int, holder: Int) -> Bool {
   @waits[waiter] is some(wait) and @holders[wait.mutex] == holder
 }
 
-// One link of a blocked chain.
-pub data Link { waiter: TaskId, mutex: MutexId, holder: TaskId }
+// One link of a blocked chain. `base` is the waiter's base priority at the time.
+pub data Link { waiter: TaskId, base: Priority, mutex: MutexId, holder: TaskId }
 
 // Each link's waiter really waits for its mutex, which its holder really holds. The first waiter is
 // `from`, each holder is the next waiter, and the last holder is `to`.
 pub spec fn Model.is_chain(self, links: [Link], from: Int, to: Int) -> Bool {
   (every link in links {
     link.waiter < @waits.size
+      and link.base == @bases[link.waiter]
       and @waits_for(link.waiter, link.mutex)
       and @holders[link.mutex] == link.holder
   })
@@ -323,7 +343,7 @@ pub spec fn Model.explains(self, links: [Link], task: Int) -> Bool {
 fn Model.link_from(self, waiter: TaskId) -> Link {
   wait = @waits[waiter] else panic("a task in the middle of a chain is blocked")
   holder = @blockers[waiter] else panic("a mutex that's waited for has a holder")
-  Link { waiter, mutex: wait.mutex, holder }
+  Link { waiter, base: @bases[waiter], mutex: wait.mutex, holder }
 }
 
 // The chain that gives a task its priority. It's empty if the task is at its base priority.

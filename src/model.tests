@@ -22,8 +22,10 @@ test "a mutex goes to a boosted waiter before one with a higher base priority" {
   model.lock(2, 1)
   model.lock(2, 0)
   model.lock(3, 1)
-  expect model.chain_to(0)
-    == [Link { waiter: 3, mutex: 1, holder: 2 }, Link { waiter: 2, mutex: 0, holder: 0 }]
+  expect model.chain_to(0) == [
+    Link { waiter: 3, base: 9, mutex: 1, holder: 2 },
+    Link { waiter: 2, base: 2, mutex: 0, holder: 0 },
+  ]
   model.unlock(0, 0)
   expect model.holders == [2, 2] and model.priorities() == [1, 5, 9, 9]
 }
@@ -41,7 +43,7 @@ test "locking a mutex twice is a deadlock" {
   model.lock(0, 0)
   expect model.deadlock_of(0) is none
   model.lock(0, 0)
-  expect model.deadlock_of(0) == [Link { waiter: 0, mutex: 0, holder: 0 }]
+  expect model.deadlock_of(0) == [Link { waiter: 0, base: 3, mutex: 0, holder: 0 }]
   expect model.unlock(0, 0) fails :blocked_on(0)
 }
 
@@ -52,6 +54,17 @@ test "a task that times out of its own mutex still holds it" {
   model.time_out(0, 0)
   expect model.holders == [0] and model.deadlock_of(0) is none
   expect model.time_out(0, 0) fails :not_waiting_for(0)
+}
+
+test "the tasks of a cycle don't keep a boost whose cause has gone" {
+  var model = Model.new([2, 4, 9], 2)
+  for (task, mutex) in [(0, 0), (1, 1), (0, 1), (1, 0), (2, 0)] { model.lock(task, mutex) }
+  expect model.priorities() == [9, 9, 9]
+
+  if each(true, false) { model.time_out(2, 0) } else { model.set_base(2, 0) }
+  expect model.priorities()[..2] == [4, 4]
+  model.set_base(1, 1)
+  expect model.priorities()[..2] == [2, 2]
 }
 
 // The spec's rules, written the slow way, with a queue for each mutex whose head is its holder.
@@ -86,6 +99,10 @@ fn Plain.apply(edit self, action: Action, task: TaskId) -> Bool {
     :lock(mutex) => @lock(task, mutex)
     :unlock(mutex) => @unlock(task, mutex)
     :timeout(mutex) => @time_out(task, mutex)
+    :priority(base) => {
+      @bases[task] = base
+      true
+    }
   }
 }
 
@@ -118,20 +135,21 @@ fn Plain.time_out(edit self, task: TaskId, mutex: MutexId) -> Bool {
 type FewPriorities = Int where -1 <= it <= 3
 type FewTasks = Int where 0 <= it < 6
 type FewMutexes = Int where 0 <= it < 4
-type Verb = lock | unlock | timeout
+type Verb = lock | unlock | timeout | priority
 
 test "the model agrees with a plain one" (
   bases: [FewPriorities; 6],
-  steps: List<(Verb, FewTasks, FewMutexes)>,
+  steps: List<(Verb, FewTasks, FewMutexes, FewPriorities)>,
 ) {
   var plain = Plain { bases: bases.map(base => base), queues: [[], [], [], []] }
   var model = Model.new(plain.bases, 4)
-  for (verb, drawn_task, mutex) in steps {
+  for (verb, drawn_task, mutex, base) in steps {
     // Most timeouts are of the task's own wait, and most unlocks are by the holder, or few of them
     // could be taken.
     action: Action = match verb {
       :lock => :lock(mutex)
       :unlock => :unlock(mutex)
+      :priority => :priority(base)
       :timeout =>
         :timeout(if drawn_task > 0 { model.waits[drawn_task]?.mutex else mutex } else { mutex })
     }
@@ -161,6 +179,7 @@ test "the model agrees with a plain one" (
       for link in model.chain_to(each_task) {
         queue = plain.queues[link.mutex]
         expect link.waiter == reached and queue[1..].has(link.waiter) and queue[0] == link.holder
+        expect link.base == plain.bases[link.waiter]
         reached = link.holder
       }
 

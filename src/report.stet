@@ -121,6 +121,7 @@ fn describe_stage(script: Script, stage: Stage) -> Text {
     :lock(mutex) => "lock {task} {script.mutexes[mutex]}"
     :unlock(mutex) => "unlock {task} {script.mutexes[mutex]}"
     :timeout(mutex) => "timeout {task} {script.mutexes[mutex]}"
+    :priority(base) => "priority {task} {base}"
   }
 
   "{stage_name(stage)} (line {step.line}: {statement})"
@@ -129,7 +130,7 @@ fn describe_stage(script: Script, stage: Stage) -> Text {
 fn describe_link(script: Script, link: Link) -> Text {
   waiter = script.tasks[link.waiter]
   holder = script.tasks[link.holder]
-  "{waiter.name} (base {waiter.base}) is blocked on {script.mutexes[link.mutex]}, held by {holder.name}"
+  "{waiter.name} (base {link.base}) is blocked on {script.mutexes[link.mutex]}, held by {holder.name}"
 }
 
 fn explain(script: Script, difference: Difference) -> List<Text> {
@@ -145,7 +146,9 @@ fn explain(script: Script, difference: Difference) -> List<Text> {
 
   for link in difference.chain { lines.push("    {describe_link(script, link)}") }
   if difference.chain.is_empty() {
-    lines.push("    {task.base} is its base priority, and no more urgent task is blocked behind it")
+    lines.push(
+      "    {difference.expected} is its base priority, and no more urgent task is blocked behind it"
+    )
   }
 
   lines

@@ -10,7 +10,7 @@ expect report_of(Findings {})
   == Report { name: "s", verdict: :pass, summary: "3 steps", details: [] }
 
 test "a deadlock is shown, and doesn't fail the script" {
-  deadlock = Deadlock { stage: :step(2), cycle: [Link { waiter: 0, mutex: 0, holder: 0 }] }
+  deadlock = Deadlock { stage: :step(2), cycle: [Link { waiter: 0, base: 1, mutex: 0, holder: 0 }] }
   report = report_of(Findings { deadlocks: [deadlock] })
   expect report.verdict == :pass and report.summary == "3 steps, 1 deadlock"
   expect report.details
@@ -23,7 +23,7 @@ test "a mismatch and a crash after it are both shown" {
       task: 0,
       expected: 9,
       reported: 1,
-      chain: [Link { waiter: 1, mutex: 0, holder: 0 }],
+      chain: [Link { waiter: 1, base: 9, mutex: 0, holder: 0 }],
     },
     Difference { task: 1, expected: 9, reported: 1, chain: [] },
   ]

@@ -27,7 +27,11 @@ pub type Script {
 }
   // **No unknown names.** Each step is about a task and a mutex that the script declares.
   claim every step in @steps { step.task < @tasks.size and step.action.fits(@mutexes.size) }
+  // **No base priority is outside the range,** at the start or after any step.
   claim every task in @tasks { @range.lowest <= task.base <= @range.highest }
+  claim every step in @steps {
+    if step.action is :priority(base) { @range.lowest <= base <= @range.highest }
+  }
 
 pub type Problem =
   | not_a_statement
@@ -47,7 +51,7 @@ pub data Rejection { line: Int?, problem: Problem }
 
 pub fn Rejection.message(self) -> Text {
   reason = match @problem {
-    :not_a_statement => "expected task NAME PRIORITY, mutex NAME, lock TASK MUTEX, unlock TASK MUTEX or timeout TASK MUTEX"
+    :not_a_statement => "expected task NAME PRIORITY, mutex NAME, lock TASK MUTEX, unlock TASK MUTEX, timeout TASK MUTEX or priority TASK PRIORITY"
     :bad_priority(word, range) => "the priority {word} isn't a whole number from {range}"
     :repeated_task(name) => "there's already a task named {name}"
     :repeated_mutex(name) => "there's already a mutex named {name}"
@@ -130,7 +134,11 @@ spec fn Script.is_written_in(self, lines: [Str]) -> Bool {
 }
 
 spec fn is_step(words: [Str]) -> Bool {
-  words.size > 0 and (words[0] == "lock" or words[0] == "unlock" or words[0] == "timeout")
+  words.size > 0
+    and (words[0] == "lock"
+      or words[0] == "unlock"
+      or words[0] == "timeout"
+      or words[0] == "priority")
 }
 
 spec fn Script.spells(self, step: Step, words: [Str]) -> Bool {
@@ -141,6 +149,7 @@ spec fn Script.spells(self, step: Step, words: [Str]) -> Bool {
       :lock(mutex) => words[0] == "lock" and @mutexes.get(mutex) == words[2]
       :unlock(mutex) => words[0] == "unlock" and @mutexes.get(mutex) == words[2]
       :timeout(mutex) => words[0] == "timeout" and @mutexes.get(mutex) == words[2]
+      :priority(base) => words[0] == "priority" and words[2].to_int() == base
     }
 }
 
@@ -175,7 +184,7 @@ fn Script.add_statement(edit self, edit names: Names, line: Int, words: [Str]) {
     [] => {}
     ["task", name, priority] => {
       if names.tasks.has(name) { fail Problem.repeated_task(name) }
-      base = parse_priority(priority, @range) else fail Problem.bad_priority(priority, @range)
+      base = parse_priority(priority, @range)
       names.tasks[name] = @tasks.size
       @tasks.push(Task { name, base })
     }
@@ -190,13 +199,18 @@ fn Script.add_statement(edit self, edit names: Names, line: Int, words: [Str]) {
       @steps.push(Step { line, task: names.task(task), action: :unlock(names.mutex(mutex)) })
     ["timeout", task, mutex] =>
       @steps.push(Step { line, task: names.task(task), action: :timeout(names.mutex(mutex)) })
+    ["priority", task, base] => @steps.push(Step {
+      line,
+      task: names.task(task),
+      action: :priority(parse_priority(base, @range)),
+    })
     else => fail Problem.not_a_statement
   }
 }
 
-fn parse_priority(word: Str, range: PriorityRange) -> Priority? {
-  number = try word.to_int()
-  if range.has(number) { Priority(number) } else { none }
+fn parse_priority(word: Str, range: PriorityRange) -> Priority {
+  if word.to_int() is some(number) and range.has(number) { return Priority(number) }
+  fail Problem.bad_priority(word, range)
 }
 
 // Plays the script on the model alone, to find a step that no task could take. A kernel may do
@@ -224,11 +238,11 @@ fn Script.rehearse(self) {
   }
 }
 
-// A cycle is closed by the last step that any of its tasks takes.
+// A cycle is closed by the last lock that any of its tasks takes.
 fn closing_line_of(cycle: [Link], taken: [Step]) -> Int {
   members = Set.of(cycle.map(link => link.waiter))
-  closing =
-    taken.last_where(step => members.has(step.task)) else panic("a blocked task has taken a step")
+  closing = taken.last_where(step => step.action is :lock(_) and members.has(step.task))
+    else panic("a blocked task has tried a lock")
   closing.line
 }
 

@@ -61,6 +61,18 @@ test "a timeout has to name a wait that exists" {
   expect refusal(lines) == outcome
 }
 
+test "any task's priority may change, to one in the range" {
+  (lines, outcome) = each(
+    ("priority ghost 256", "line 4: unknown task ghost"),
+    ("priority t 256", "line 4: the priority 256 isn't a whole number from 0 to 255"),
+    ("priority t -1", "line 4: the priority -1 isn't a whole number from 0 to 255"),
+    ("priority t m", "line 4: the priority m isn't a whole number from 0 to 255"),
+    ("priority t 0\npriority t 255", "accepted"),
+    ("lock t m\nlock t m\nlock u m\npriority t 3\npriority u 4", "accepted"),
+  )
+  expect refusal(lines) == outcome
+}
+
 test "a line of any other shape is refused" {
   line = each(
     "task v",
@@ -72,6 +84,8 @@ test "a line of any other shape is refused" {
     "grab t m",
     "timeout t",
     "timeout t m m",
+    "priority t",
+    "priority t 1 2",
   )
   expect Script.parse(line, bytes) fails Rejection { line: 1, problem: :not_a_statement }
 }
@@ -82,6 +96,7 @@ table Word | text: Str {
   lock     | "lock "
   unlock   | "unlock "
   timeout  | "timeout "
+  priority | "priority "
   name     | "a "
   number   | "1 "
   huge     | "99999999999999999999 "
@@ -97,7 +112,7 @@ test "any jumble of words is read, or refused at one of its lines or for having 
     if rejection.problem == :no_steps {
       expect rejection.line is none
       expect text.lines()
-        .all(line => line.words().first() is not some("lock" | "unlock" | "timeout"))
+        .all(line => line.words().first() is not some("lock" | "unlock" | "timeout" | "priority"))
     } else {
       expect rejection.line is some(line) and 1 <= line <= text.lines().size
     }
@@ -177,7 +192,11 @@ test "a step by a blocked task is blamed on a deadlock just when its chain leads
   var blockers = List<Int?>.filled(5, none), closing_lines = Map<Int, Int>()
   for (task, holder) in draws {
     if blockers[task] is some(awaited) {
-      if holder > 1 { continue }
+      if holder > 1 {
+        lines.push("priority t{task} {holder}")
+        continue
+      }
+
       blockers[task] = none
       lines.push("timeout t{task} m{awaited}")
     } else {

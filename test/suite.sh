@@ -64,7 +64,19 @@ test "$(grep -c 'rtk: halted' err)" = 4
 "$PROGRAM" --build late-crash $suite > out
 diff expected out
 
-suite='timeout.tasks'
-timeout='pass 10 steps'
-expect_rows correct 0 "$timeout"
-expect_rows stale-boost 1 'mismatch differs at step 5'
+suite='priority.tasks timeout.tasks'
+priority='pass 12 steps' timeout='pass 10 steps'
+expect_rows correct 0 "$priority" "$timeout"
+expect_rows stale-boost 1 "$priority" 'mismatch differs at step 5'
+expect_rows blind-priority 1 'mismatch differs at step 5' "$timeout"
+
+# This script meets none of the other builds' bugs, as it has no unlock, and its one chain is only
+# ever boosted from end to end by a priority change.
+printf '%s\n' 'task low 5' 'task mid 5' 'task high 5' 'mutex a' 'mutex b' \
+  'lock low a' 'lock mid b' 'lock mid a' 'lock high b' 'priority low 1' 'priority high 9' \
+  'priority high 7' 'timeout high b' 'priority mid 3' 'timeout mid a' > calm.tasks
+suite='calm.tasks'
+for name in shallow-boost drop-to-base sticky-boost wild-priority unlock-crash destroy-crash \
+  create-crash late-crash unlock-exit cycle-hang destroy-hang create-hang; do
+  expect_rows "$name" 0 'pass 10 steps'
+done
