@@ -48,4 +48,9 @@ void rtk_set_base_priority(rtk_scheduler *scheduler, size_t task, int32_t priori
 // Returns the task's effective priority.
 int32_t rtk_priority(rtk_scheduler *scheduler, size_t task);
 
+#define RTK_NO_HOLDER SIZE_MAX
+
+// Returns the task that holds the mutex, or RTK_NO_HOLDER if it's free.
+size_t rtk_holder(rtk_scheduler *scheduler, size_t mutex);
+
 #endif

@@ -26,6 +26,7 @@ typedef enum {
   LATE_CRASH,     // It damages its process there, and crashes when it's next asked for a scheduler.
   STALE_BOOST,    // A timeout ends the wait, but changes no priority.
   BLIND_PRIORITY, // A new base priority becomes the task's effective one, and changes no other's.
+  LAST_COME,      // A released mutex goes to its latest waiter, however urgent the others are.
   BUILD_COUNT
 } Build;
 
@@ -47,6 +48,7 @@ const char *const rtk_builds[BUILD_COUNT + 1] = {
   [LATE_CRASH] = "late-crash",
   [STALE_BOOST] = "stale-boost",
   [BLIND_PRIORITY] = "blind-priority",
+  [LAST_COME] = "last-come",
 };
 
 typedef struct Task Task;
@@ -162,6 +164,13 @@ static Task **top_waiter(Mutex *mutex) {
   return top;
 }
 
+// Returns the link to the latest waiter, which holds NULL if there are none.
+static Task **last_waiter(Mutex *mutex) {
+  Task **last = &mutex->waiters;
+  while (*last && (*last)->next_waiter) last = &(*last)->next_waiter;
+  return last;
+}
+
 static int32_t residual_priority(Build build, Task *task) {
   if (build == DROP_TO_BASE) return task->base;
   if (build == WILD_PRIORITY && !task->held && task->priority > task->base) return INT32_MIN;
@@ -223,12 +232,14 @@ void rtk_unlock(rtk_scheduler *scheduler, size_t task_number, size_t mutex_numbe
   }
   release(task, mutex);
 
-  // The successor is the most urgent waiter, so those that stay behind can't boost it.
-  Task **top = top_waiter(mutex);
-  Task *successor = *top;
+  Task **next = scheduler->build == LAST_COME ? last_waiter(mutex) : top_waiter(mutex);
+  Task *successor = *next;
   if (successor) {
-    *top = successor->next_waiter;
+    *next = successor->next_waiter;
     acquire(successor, mutex);
+
+    // In any other build it's the most urgent waiter, so those that stay behind can't boost it.
+    if (scheduler->build == LAST_COME) settle_chain(successor);
   }
 
   task->priority = residual_priority(scheduler->build, task);
@@ -255,4 +266,9 @@ int32_t rtk_priority(rtk_scheduler *scheduler, size_t task_number) {
   if (scheduler->build == READ_CRASH && task->blocked_on && task->held) raise(SIGSEGV);
   if (scheduler->build == READ_HANG && task->blocked_on && task->held) hang();
   return task->priority;
+}
+
+size_t rtk_holder(rtk_scheduler *scheduler, size_t mutex_number) {
+  Task *holder = scheduler->mutexes[mutex_number].holder;
+  return holder ? (size_t)(holder - scheduler->tasks) : RTK_NO_HOLDER;
 }

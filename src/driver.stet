@@ -2,8 +2,7 @@
 // The library has a process of its own. If that ends, the next call starts a new one.
 import reopen
 import tasks
-import ./inheritance { Priority }
-import ./kernel { Kernel, Scheduler }
+import ./kernel { Kernel, Reading, Scheduler }
 import ./script { Script }
 
 const timeout_slices = 10
@@ -16,9 +15,10 @@ pub data UnknownBuild { known: List<Text> }
 // The library couldn't make a scheduler for the script, as when it has too many tasks.
 pub data NoScheduler {}
 
-// The library reported a priority outside the configured range. That's most likely damaged memory,
-// so its process has been ended, to keep the damage from the next script.
-pub data OutOfRange { reported: List<Priority> }
+// The library reported a priority outside the configured range, or a holder that's none of the
+// tasks. That's most likely damaged memory, so its process has been ended, to keep the damage from
+// the next script.
+pub data OutOfRange { reported: Reading }
 
 // After any of these, the process that had the script's scheduler is gone.
 pub table Fault | message: Str {
@@ -111,45 +111,50 @@ pub spec fn has_taken_a_step() -> Bool {
     or Kernel.set_base returned :ok
 }
 
-pub fn Driver.priorities(self, script: Script) -> List<Priority> {
-  claim before Kernel.priorities(_, lowest, highest) {
+pub fn Driver.reading(self, script: Script) -> Reading {
+  claim before Kernel.reading(_, lowest, highest) {
     lowest == script.range.lowest and highest == script.range.highest
   }
 
   // The result is a fresh reading, just as the library gave it.
-  claim Kernel.priorities.calls.size <= 1
+  claim Kernel.reading.calls.size <= 1
   claim if succeeds {
-    Kernel.priorities returned :ok(result) and result.size == script.tasks.size
+    Kernel.reading returned :ok(result) and is_whole(result, script)
   }
 
   // A reading that's called out of range really is, and the next script won't get its process.
   claim if fails OutOfRange(reading) {
     Kernel.last_reading returned :ok(reading.reported)
-      and reading.reported.size == script.tasks.size
-      and reading.reported.any(priority => not script.range.has(priority))
+      and is_whole(reading.reported, script)
+      and (reading.reported.priorities.any(priority => not script.range.has(priority))
+        or reading.reported.holders.any(holder => holder < -1 or holder >= script.tasks.size))
       and end_process called
   }
 
   range = script.range
   @contained(() => {
-    :ok(reported) = @scheduler.priorities(range.lowest, range.highest) else fail NoAnswer {}
+    :ok(reported) = @scheduler.reading(range.lowest, range.highest) else fail NoAnswer {}
 
-    // The glue's count of the tasks is in memory that a buggy kernel can overwrite.
-    if reported.size != script.tasks.size { fail NoAnswer {} }
+    // The glue's counts of the tasks and mutexes are in memory that a buggy kernel can overwrite.
+    if not is_whole(reported, script) { fail NoAnswer {} }
     reported
   }) catch fault {
     // An answer that the guarded claim refuses is a panic, as a crash is. But only then does the
     // process live on, and still have that answer.
     refused = @last_reading()
-    if refused.all(priority => range.has(priority)) { fail fault }
+    if refused.is_in_range(range.lowest, range.highest) { fail fault }
 
     end_process()
-    if refused.size != script.tasks.size { fail Fault.garbled }
+    if not is_whole(refused, script) { fail Fault.garbled }
     fail OutOfRange { reported: refused }
   }
 }
 
-fn Driver.last_reading(self) -> List<Priority> {
+fn is_whole(reading: Reading, script: Script) -> Bool {
+  reading.priorities.size == script.tasks.size and reading.holders.size == script.mutexes.size
+}
+
+fn Driver.last_reading(self) -> Reading {
   @contained(() => {
     :ok(reading) = @scheduler.last_reading() else fail NoAnswer {}
     reading

@@ -1,7 +1,8 @@
 // Runs one script on both the library and the model, and compares them after every step.
 import ./driver { Driver, Fault, NoScheduler, OutOfRange }
 import ./inheritance { Priority, TaskId }
-import ./model { Link, Model }
+import ./kernel { Reading, no_holder }
+import ./model { Link, Model, MutexId }
 import ./script { Script }
 
 // A step is named by its index in the script's steps.
@@ -10,7 +11,15 @@ pub type Stage = setup | step(Size) | teardown
 // `chain` explains the expected priority. It's empty if that's the task's base priority.
 pub data Difference { task: TaskId, expected: Priority, reported: Priority, chain: List<Link> }
 
-pub data Mismatch { stage: Stage, differences: List<Difference> }
+pub type Holder = free | task(TaskId) | unknown
+pub data WrongHolder { mutex: MutexId, expected: Holder, reported: Holder }
+
+pub data Mismatch {
+  stage: Stage,
+  differences: List<Difference> = [],
+  wrong_holders: List<WrongHolder> = [],
+}
+
 pub data Deadlock { stage: Stage, cycle: List<Link> }
 pub data Crash { stage: Stage, fault: Fault }
 
@@ -19,7 +28,7 @@ pub data Findings {
   deadlocks: List<Deadlock> = [],
   mismatch: Mismatch? = none,
   crash: Crash? = none,
-  is_out_of_range: Bool = false,  // The mismatch's reading was outside the priority range.
+  is_out_of_range: Bool = false,  // The mismatch has a wild priority or an unknown holder.
 }
 
 pub fn Findings.spares_process(self) -> Bool { @crash is none and not @is_out_of_range }
@@ -27,15 +36,15 @@ pub fn Findings.spares_process(self) -> Bool { @crash is none and not @is_out_of
 pub fn run(driver: Driver, script: Script) -> Findings {
   // The library is started, and read. Then each step is sent in order, and followed by one reading.
   claim before Driver.start(_, started) { started == script and Driver.start never called }
-  claim before Driver.priorities(_, read) {
-    read == script and Driver.start returned _ and Driver.priorities.calls.size == steps_sent()
+  claim before Driver.reading(_, read) {
+    read == script and Driver.start returned _ and Driver.reading.calls.size == steps_sent()
   }
 
   claim before Driver.send(_, sent, index) {
     sent == script
       and index == steps_sent()
       and agreed_until(script, index + 1)
-      and Driver.priorities.calls.size == index + 1
+      and Driver.reading.calls.size == index + 1
   }
 
   // **A pass.** Every step was sent, and every reading agreed with the model.
@@ -47,26 +56,24 @@ pub fn run(driver: Driver, script: Script) -> Findings {
 
   // **A mismatch** is about the last reading, which is the first that differed.
   claim if succeeds and result.mismatch is some(mismatch) {
-    mismatch.stage.is_after(steps_sent()) and mismatch.differences.size > 0
+    mismatch.stage.is_after(steps_sent()) and mismatch.lists_something()
   }
 
   claim if succeeds and result.mismatch is not none { agreed_until(script, steps_sent()) }
 
   claim if succeeds and result.mismatch is some(mismatch) {
-    Driver.priorities failed OutOfRange(_)
-      or (last Driver.priorities returned reading and lists(mismatch, script, reading))
+    Driver.reading failed OutOfRange(_)
+      or (last Driver.reading returned reading and lists(mismatch, script, reading))
   }
 
   claim if succeeds and result.mismatch is some(mismatch) {
-    Driver.priorities never failed OutOfRange(_)
-      or any Driver.priorities failed OutOfRange(reading) {
-        lists(mismatch, script, reading.reported)
-      }
+    Driver.reading never failed OutOfRange(_)
+      or any Driver.reading failed OutOfRange(reading) { lists(mismatch, script, reading.reported) }
   }
 
   // A reading that differed is never dropped, even if a crash comes after it.
   claim if succeeds and result.mismatch is none {
-    Driver.priorities never failed OutOfRange(_) and every steps, call in Driver.priorities.calls {
+    Driver.reading never failed OutOfRange(_) and every steps, call in Driver.reading.calls {
       if call.result is some(reading) { agrees(script.model_after(steps), reading) }
     }
   }
@@ -101,7 +108,7 @@ pub fn run(driver: Driver, script: Script) -> Findings {
         // This reading is compared with the same model that it would have been in `play`.
         prove stage.is_after(steps_sent()) and identical(model, script.model_after(steps_sent()))
         findings.mismatch =
-          compare(stage, model, reading.reported) else panic("the model's priorities are in range")
+          compare(stage, model, reading.reported) else panic("the model is always in range")
         findings.is_out_of_range = true
       }
       NoScheduler(refusal) => fail refusal
@@ -109,7 +116,7 @@ pub fn run(driver: Driver, script: Script) -> Findings {
   }
 
   // A step is only sent after a reading. Without this, a mismatch's claims take a long search.
-  prove steps_sent() <= Driver.priorities.calls.size
+  prove steps_sent() <= Driver.reading.calls.size
   findings
 }
 
@@ -117,8 +124,8 @@ spec fn steps_sent() -> Int { Driver.send.calls.size }
 
 // Each of the first `count` readings agreed with the model, as it was after the steps before it.
 spec fn agreed_until(script: Script, count: Int) -> Bool {
-  count <= Driver.priorities.calls.size and every steps in 0..count {
-    Driver.priorities.calls[steps].result is some(reading)
+  count <= Driver.reading.calls.size and every steps in 0..count {
+    Driver.reading.calls[steps].result is some(reading)
       and agrees(script.model_after(steps), reading)
   }
 }
@@ -158,14 +165,14 @@ spec fn is_closed_at(script: Script, index: Int, task: Int) -> Bool {
 }
 
 // The mismatch has just the differences between the reading and the model after the steps so far.
-spec fn lists(mismatch: Mismatch, script: Script, reading: [Priority]) -> Bool {
-  are_differences(mismatch.differences, script.model_after(steps_sent()), reading)
+spec fn lists(mismatch: Mismatch, script: Script, reading: Reading) -> Bool {
+  mismatch.is_between(script.model_after(steps_sent()), reading)
 }
 
 spec fn has_failed_with(fault: Fault) -> Bool {
   Driver.start failed Fault(fault)
     or Driver.send failed Fault(fault)
-    or Driver.priorities failed Fault(fault)
+    or Driver.reading failed Fault(fault)
     or Driver.stop failed Fault(fault)
 }
 
@@ -186,18 +193,18 @@ fn play(
   proved require findings == Findings {}
 
   driver.start(script)
-  findings.mismatch = compare(stage, model, driver.priorities(script))
+  findings.mismatch = compare(stage, model, driver.reading(script))
   for index, step in script.steps {
-    invariant steps_sent() == index and Driver.priorities.calls.size == index + 1
+    invariant steps_sent() == index and Driver.reading.calls.size == index + 1
     invariant stage.is_after(steps_sent()) and identical(model, script.model_after(index))
     invariant agreed_until(script, index)
     invariant has_every_deadlock(findings.deadlocks, script, index)
     invariant are_real_deadlocks(findings.deadlocks, script, index)
     invariant if findings.mismatch is some(mismatch) {
       mismatch.stage == stage
-        and mismatch.differences.size > 0
-        and last Driver.priorities returned reading
-        and are_differences(mismatch.differences, model, reading)
+        and mismatch.lists_something()
+        and last Driver.reading returned reading
+        and mismatch.is_between(model, reading)
     } else {
       agreed_until(script, index + 1)
     }
@@ -214,7 +221,7 @@ fn play(
     }
 
     driver.send(script, index)
-    findings.mismatch = compare(stage, model, driver.priorities(script))
+    findings.mismatch = compare(stage, model, driver.reading(script))
   }
 
   // Left until the next script began, a crash here would be blamed on that one.
@@ -222,14 +229,23 @@ fn play(
   driver.stop()
 }
 
-fn compare(stage: Stage, model: Model, reported: [Priority]) -> Mismatch? {
-  require reported.size == model.bases.size
-  claim (result is none) == agrees(model, reported)
+fn compare(stage: Stage, model: Model, reading: Reading) -> Mismatch? {
+  require reading.priorities.size == model.bases.size and reading.holders.size == model.holders.size
+  claim (result is none) == agrees(model, reading)
   claim if result is some(mismatch) {
-    mismatch.stage == stage
-      and mismatch.differences.size > 0
-      and are_differences(mismatch.differences, model, reported)
+    mismatch.stage == stage and mismatch.lists_something() and mismatch.is_between(model, reading)
   }
+
+  differences = compare_priorities(model, reading.priorities)
+  wrong_holders = compare_holders(model, reading.holders)
+  if differences.is_empty() and wrong_holders.is_empty() { return none }
+  Mismatch { stage, differences, wrong_holders }
+}
+
+fn compare_priorities(model: Model, reported: [Priority]) -> List<Difference> {
+  require reported.size == model.bases.size
+  claim result.is_empty() == priorities_agree(model, reported)
+  claim are_differences(result, model, reported)
 
   var differences = List<Difference>()
   for task, priority in reported {
@@ -244,13 +260,64 @@ fn compare(stage: Stage, model: Model, reported: [Priority]) -> Mismatch? {
     }
   }
 
-  if differences.is_empty() { none } else { Mismatch { stage, differences } }
+  differences
 }
 
-spec fn agrees(model: Model, reported: [Priority]) -> Bool {
+fn compare_holders(model: Model, reported: [Int]) -> List<WrongHolder> {
+  require reported.size == model.holders.size
+  claim result.is_empty() == holders_agree(model, reported)
+  claim are_wrong_holders(result, model, reported)
+
+  var wrong_holders = List<WrongHolder>()
+  for mutex, number in reported {
+    expected = model.holders[mutex] else no_holder
+    if number != expected {
+      wrong_holders.push(WrongHolder {
+        mutex,
+        expected: holder_of(expected, model.bases.size),
+        reported: holder_of(number, model.bases.size),
+      })
+    }
+  }
+
+  wrong_holders
+}
+
+fn holder_of(number: Int, task_count: Size) -> Holder {
+  if number == no_holder {
+    :free
+  } else if 0 <= number < task_count {
+    :task(number)
+  } else {
+    :unknown
+  }
+}
+
+spec fn agrees(model: Model, reading: Reading) -> Bool {
   opaque
+  priorities_agree(model, reading.priorities) and holders_agree(model, reading.holders)
+}
+
+spec fn priorities_agree(model: Model, reported: [Priority]) -> Bool {
   reported.size == model.standings.size
     and every task in 0..reported.size { reported[task] == model.standings[task].priority }
+}
+
+spec fn holders_agree(model: Model, reported: [Int]) -> Bool {
+  reported.size == model.holders.size
+    and every mutex in 0..reported.size { is_holder(reported[mutex], model.holders[mutex]) }
+}
+
+spec fn is_holder(number: Int, holder: TaskId?) -> Bool {
+  if holder is some(task) { number == task } else { number == no_holder }
+}
+
+spec fn Mismatch.lists_something(self) -> Bool { @differences.size + @wrong_holders.size > 0 }
+
+spec fn Mismatch.is_between(self, model: Model, reading: Reading) -> Bool {
+  opaque
+  are_differences(@differences, model, reading.priorities)
+    and are_wrong_holders(@wrong_holders, model, reading.holders)
 }
 
 // Each task that differs is listed once, in order, with both priorities and the chain that explains
@@ -273,4 +340,34 @@ spec fn is_real(difference: Difference, model: Model, reported: [Priority]) -> B
     and difference.expected == model.standings[difference.task].priority
     and difference.reported != difference.expected
     and model.explains(difference.chain, difference.task)
+}
+
+// Each mutex whose holder differs is listed once, in order, with both holders. No other is listed.
+spec fn are_wrong_holders(wrong_holders: [WrongHolder], model: Model, reported: [Int]) -> Bool {
+  opaque
+  reported.size == model.holders.size
+    and (every wrong in wrong_holders { is_wrong(wrong, model, reported) })
+    and (every at in 1..wrong_holders.size {
+      wrong_holders[at - 1].mutex < wrong_holders[at].mutex
+    })
+    and every mutex in 0..reported.size {
+      is_holder(reported[mutex], model.holders[mutex])
+        or any wrong in wrong_holders { wrong.mutex == mutex }
+    }
+}
+
+spec fn is_wrong(wrong: WrongHolder, model: Model, reported: [Int]) -> Bool {
+  wrong.mutex < reported.size
+    and wrong.mutex < model.holders.size
+    and wrong.expected != wrong.reported
+    and wrong.expected.stands_for(model.holders[wrong.mutex] else no_holder, model.bases.size)
+    and wrong.reported.stands_for(reported[wrong.mutex], model.bases.size)
+}
+
+spec fn Holder.stands_for(self, number: Int, task_count: Int) -> Bool {
+  match self {
+    :free => number == no_holder
+    :task(task) => number == task and task < task_count
+    :unknown => number < no_holder or number >= task_count
+  }
 }

@@ -47,29 +47,56 @@ test "a residual priority that's too low or too high is a mismatch" {
   }
 }
 
-test "a wrong priority is found wherever it first comes, from the setup to the last step" {
-  readings: List<List<Priority>> = [
-    [1, 5, 9],
-    [1, 5, 9],
-    [1, 5, 9],
-    [5, 5, 9],
-    [9, 9, 9],
-    [1, 9, 9],
-    [1, 5, 9],
+// Gives the right readings for the first steps of `chain`, and returns the one that's due next.
+fn read_rightly(count: Size) -> Reading {
+  readings: List<Reading> = [
+    Reading { priorities: [1, 5, 9], holders: [no_holder, no_holder] },
+    Reading { priorities: [1, 5, 9], holders: [0, no_holder] },
+    Reading { priorities: [1, 5, 9], holders: [0, 1] },
+    Reading { priorities: [5, 5, 9], holders: [0, 1] },
+    Reading { priorities: [9, 9, 9], holders: [0, 1] },
+    Reading { priorities: [1, 9, 9], holders: [1, 1] },
+    Reading { priorities: [1, 5, 9], holders: [1, 2] },
   ]
+  for reading in readings[..count] { Kernel.reading.answer_next(:ok(reading)) }
+  readings[count]
+}
+
+test "a wrong priority is found wherever it first comes, from the setup to the last step" {
   wrong_at = each(0..7)
-  for reading in readings[..wrong_at] { Kernel.priorities.answer_next(:ok(reading)) }
-  Kernel.priorities.answer_next(:ok([0, readings[wrong_at][1], 8]))
+  right = read_rightly(wrong_at)
+  Kernel.reading.answer_next(:ok(Reading { ..right, priorities: [0, right.priorities[1], 8] }))
 
   mismatch = run_on("correct", chain).mismatch else panic("the wrong reading passed")
   expect mismatch.stage == if wrong_at == 0 { Stage.setup } else { Stage.step(wrong_at - 1) }
   expect mismatch.differences.map(difference => difference.task) == [0, 2]
+  expect mismatch.wrong_holders == []
+}
+
+test "a wrong holder is found wherever it first comes, and no step is sent after it" {
+  wrong_at = each(0..7)
+  mutex = each(0, 1)
+  (number, reported) = each((no_holder, Holder.free), (0, Holder.task(0)), (2, Holder.task(2)))
+  var reading = read_rightly(wrong_at)
+  right = replace(edit reading.holders[mutex], number)
+  if right == number { return }
+  Kernel.reading.answer_next(:ok(reading))
+
+  expected: Holder = if right == no_holder { :free } else { :task(right) }
+  expect run_on("correct", chain) == Findings {
+    mismatch: Mismatch {
+      stage: if wrong_at == 0 { Stage.setup } else { Stage.step(wrong_at - 1) },
+      wrong_holders: [WrongHolder { mutex, expected, reported }],
+    },
+  }
+
+  expect Kernel.lock.calls.size + Kernel.unlock.calls.size == wrong_at and Kernel.stop called
 }
 
 test "a kernel that only goes wrong late in a long script is caught there" {
   findings = run_on("shallow-boost", "lock low a\nunlock low a\n".repeat(150) + chain)
   expect findings.mismatch?.stage == Stage.step(303)
-  expect Kernel.priorities.calls.size == 305
+  expect Kernel.reading.calls.size == 305
 }
 
 test "a deadlock is reported once, and the script goes on" {
@@ -87,7 +114,7 @@ test "a deadlock is reported once, and the script goes on" {
 type DiesInUnlock {}
 
 DiesInUnlock is Kernel {
-  forward builds, end_process, open, start, lock, priorities, last_reading, stop, timeout, set_base
+  forward builds, end_process, open, start, lock, reading, last_reading, stop, timeout, set_base
 
   fn unlock(self, _scheduler: Scheduler, _task: TaskId, _mutex: MutexId) -> Kernel.unlock {
     panic("the process died")
@@ -97,16 +124,7 @@ DiesInUnlock is Kernel {
 type DiesInStop {}
 
 DiesInStop is Kernel {
-  forward builds,
-    end_process,
-    open,
-    start,
-    lock,
-    unlock,
-    priorities,
-    last_reading,
-    timeout,
-    set_base
+  forward builds, end_process, open, start, lock, unlock, reading, last_reading, timeout, set_base
 
   fn stop(self, _scheduler: Scheduler) -> Kernel.stop { panic("the process died") }
 }
@@ -114,7 +132,7 @@ DiesInStop is Kernel {
 type HangsInLock {}
 
 HangsInLock is Kernel {
-  forward builds, open, start, unlock, priorities, last_reading, stop, timeout, set_base
+  forward builds, open, start, unlock, reading, last_reading, stop, timeout, set_base
 
   fn end_process(self) { panic("the process died") }
 
@@ -159,7 +177,7 @@ test "a garbled answer is a crash" with Kernel = HangsInLock {} {
 type NeverEnds {}
 
 NeverEnds is Kernel {
-  forward builds, open, start, lock, unlock, priorities, last_reading, stop, timeout, set_base
+  forward builds, open, start, lock, unlock, reading, last_reading, stop, timeout, set_base
 
   fn end_process(self) {}
 }
@@ -179,7 +197,7 @@ test "a priority outside the range is a mismatch, and its process isn't used aga
 test "a garbled answer to any later call is a crash at that stage" with Kernel = NeverEnds {} {
   stage = each(Stage.setup, Stage.step(0), Stage.step(4), Stage.teardown)
   match stage {
-    :setup => Kernel.priorities.answer_next(:malformed)
+    :setup => Kernel.reading.answer_next(:malformed)
     :step(0) => Kernel.lock.answer_next(:malformed)
     :step(_) => Kernel.unlock.answer_next(:malformed)
     :teardown => Kernel.stop.answer_next(:malformed)
@@ -197,38 +215,57 @@ test "a garbled answer to a timeout or a priority change is a crash at that step
     == Findings { crash: Crash { stage: :step(2), fault: :garbled } }
 }
 
-test "a reading with too few or too many tasks is a crash" with Kernel = NeverEnds {} {
-  Kernel.priorities.answer_next(:ok(List.filled(each(0, 2, 4), Priority(1))))
+test "a reading with too few or too many tasks or mutexes is a crash" with Kernel = NeverEnds {} {
+  (task_count, mutex_count) = each((0, 2), (2, 2), (4, 2), (3, 0), (3, 1), (3, 3))
+  Kernel.reading.answer_next(:ok(Reading {
+    priorities: List.filled(task_count, Priority(1)),
+    holders: List.filled(mutex_count, no_holder),
+  }))
+
   expect run_on("correct", chain) == Findings { crash: Crash { stage: :setup, fault: :garbled } }
   expect Kernel.end_process called
 }
 
-// A kernel has overwritten the glue's count of the tasks, so the reading runs on into other memory,
-// and the guarded claim refuses it.
-type ReadsTooFar {}
+// The guarded claim refuses this kernel's first reading.
+type ReadsWildly { refused: Reading }
 
-ReadsTooFar is Kernel {
+ReadsWildly is Kernel {
   forward builds, open, start, lock, unlock, stop, timeout, set_base
 
   fn end_process(self) {}
 
-  fn priorities(
-    self,
-    _scheduler: Scheduler,
-    _lowest: Priority,
-    _highest: Priority,
-  ) -> Kernel.priorities {
+  fn reading(self, _scheduler: Scheduler, _lowest: Priority, _highest: Priority) -> Kernel.reading {
     panic("the guarded claim refused the reading")
   }
 
-  fn last_reading(self, _scheduler: Scheduler) -> Kernel.last_reading { :ok([1, 5, 9, -77]) }
+  fn last_reading(self, _scheduler: Scheduler) -> Kernel.last_reading { :ok(@refused) }
 }
 
-test "a reading that's both too long and out of range has its process ended"
-    with Kernel = ReadsTooFar {} {
+// A kernel has overwritten one of the glue's counts, so the reading runs on into other memory.
+test "a reading that's both too long and out of range has its process ended" {
   sim.allow_panics(1)
-  expect run_on("correct", chain) == Findings { crash: Crash { stage: :setup, fault: :garbled } }
-  expect Kernel.end_process called
+  refused = each(
+    Reading { priorities: [1, 5, 9, -77], holders: [no_holder, no_holder] },
+    Reading { priorities: [1, 5, 9], holders: [no_holder, no_holder, -77] },
+  )
+  with Kernel = ReadsWildly { refused } {
+    expect run_on("correct", chain) == Findings { crash: Crash { stage: :setup, fault: :garbled } }
+    expect Kernel.end_process called
+  }
+}
+
+test "an unknown holder is a mismatch, and its process isn't used again" {
+  sim.allow_panics(1)
+  refused = Reading { priorities: [1, 5, 9], holders: [2, each(3, -2, Int.max_value())] }
+  wrong_holders: List<WrongHolder> = [
+    WrongHolder { mutex: 0, expected: :free, reported: :task(2) },
+    WrongHolder { mutex: 1, expected: :free, reported: :unknown },
+  ]
+  with Kernel = ReadsWildly { refused } {
+    expect run_on("correct", chain)
+      == Findings { mismatch: Mismatch { stage: :setup, wrong_holders }, is_out_of_range: true }
+    expect Kernel.end_process called and Kernel.lock never called and Kernel.stop never called
+  }
 }
 
 test "both ends of the range are in it" {
@@ -297,12 +334,14 @@ test "a build only goes wrong at the kind of step that has its bug" (
     ("sticky-boost", Verb.unlock),
     ("stale-boost", Verb.timeout),
     ("blind-priority", Verb.priority),
+    ("last-come", Verb.unlock),
   )
   script = drawn_script(bases, draws)
   findings = run(Driver.open(build, 1m), script)
   expect findings.crash is none
 
   mismatch = findings.mismatch else return
+  expect mismatch.wrong_holders.size == if build == "last-come" { 1 } else { 0 }
   expect mismatch.stage is :step(index)
     and verb == match script.steps[index].action {
       :lock(_) => Verb.lock

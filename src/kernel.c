@@ -6,10 +6,12 @@
 #include "rtk.h"
 #include "stet.h"
 
+enum { NO_HOLDER = -1 };  // This is no_holder in kernel.stet.
+
 // There's no lock, since the only call that can overlap another is end_process.
 struct Scheduler {
   rtk_scheduler *instance;  // This is NULL between scripts.
-  IntList reading;          // It has a place for each task.
+  Reading reading;          // It has a place for each task and each mutex.
   char build[];
 };
 
@@ -18,6 +20,18 @@ struct Scheduler {
 static rtk_scheduler *instance_of(Scheduler *self) {
   if (!self->instance) abort();
   return self->instance;
+}
+
+// calloc may return NULL for no items, so the list has a spare.
+static IntList zeros(size_t size) {
+  IntList list = {calloc(size + 1, sizeof(int64_t)), size};
+  if (!list.data) abort();
+  return list;
+}
+
+static void free_reading(Reading reading) {
+  free(reading.priorities.data);
+  free(reading.holders.data);
 }
 
 static TextList kernel_builds(void) {
@@ -37,7 +51,7 @@ static Scheduler *kernel_Scheduler_open(Text build) {
 
 static void kernel_free_Scheduler(Scheduler *self) {
   if (self->instance) rtk_destroy(self->instance);
-  free(self->reading.data);
+  free_reading(self->reading);
   free(self);
 }
 
@@ -47,9 +61,8 @@ static bool kernel_Scheduler_start(Scheduler *self, int64_t lowest, int64_t high
   int32_t *base_priorities = stet_allocate(bases.size * sizeof *base_priorities);
   for (size_t task = 0; task < bases.size; task++) base_priorities[task] = (int32_t)bases.data[task];
 
-  free(self->reading.data);
-  self->reading = (IntList){calloc(bases.size + 1, sizeof(int64_t)), bases.size};
-  if (!self->reading.data) abort();
+  free_reading(self->reading);
+  self->reading = (Reading){.priorities = zeros(bases.size), .holders = zeros((size_t)mutex_count)};
 
   self->instance = rtk_create(&(rtk_config){
     .build = self->build,
@@ -79,16 +92,20 @@ static void kernel_Scheduler_set_base(Scheduler *self, int64_t task, int64_t bas
 }
 
 // The range is only for the operation's guarded claim.
-static IntList kernel_Scheduler_priorities(Scheduler *self, int64_t lowest, int64_t highest) {
+static Reading kernel_Scheduler_reading(Scheduler *self, int64_t lowest, int64_t highest) {
   (void)lowest, (void)highest;
   rtk_scheduler *instance = instance_of(self);
-  for (size_t task = 0; task < self->reading.size; task++) {
-    self->reading.data[task] = rtk_priority(instance, task);
+  for (size_t task = 0; task < self->reading.priorities.size; task++) {
+    self->reading.priorities.data[task] = rtk_priority(instance, task);
+  }
+  for (size_t mutex = 0; mutex < self->reading.holders.size; mutex++) {
+    size_t holder = rtk_holder(instance, mutex);
+    self->reading.holders.data[mutex] = holder == RTK_NO_HOLDER ? NO_HOLDER : (int64_t)holder;
   }
   return self->reading;
 }
 
-static IntList kernel_Scheduler_last_reading(Scheduler *self) { return self->reading; }
+static Reading kernel_Scheduler_last_reading(Scheduler *self) { return self->reading; }
 
 static void kernel_Scheduler_stop(Scheduler *self) {
   rtk_destroy(instance_of(self));

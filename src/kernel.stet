@@ -5,6 +5,17 @@ import ./model { MutexId }
 // Holds the library's scheduler and its mutex table, from each `start` to its `stop`.
 pub foreign type Scheduler
 
+pub const no_holder = -1
+
+// Each task's effective priority, and each mutex's holder, which is a task's number or `no_holder`.
+// A buggy kernel may give any other number.
+pub data Reading { priorities: List<Priority>, holders: List<Int> }
+
+pub fn Reading.is_in_range(self, lowest: Priority, highest: Priority) -> Bool {
+  @priorities.all(priority => lowest <= priority <= highest)
+    and @holders.all(holder => holder == no_holder or 0 <= holder < @priorities.size)
+}
+
 // The operations that run the kernel's code may never return, so their caller sets a deadline.
 pub port Kernel {
   builds() readonly -> List<Text>
@@ -30,14 +41,11 @@ pub port Kernel {
   Scheduler.timeout(self, task: TaskId, mutex: MutexId) within forever
   Scheduler.set_base(self, task: TaskId, base: Priority) within forever
 
-  // Returns the effective priority of each task.
-  Scheduler.priorities(self, lowest: Priority, highest: Priority) within forever -> List<Priority>
-    guarded claim if result is :ok(reported) {
-      reported.all(priority => lowest <= priority <= highest)
-    }
+  Scheduler.reading(self, lowest: Priority, highest: Priority) within forever -> Reading
+    guarded claim if result is :ok(reported) { reported.is_in_range(lowest, highest) }
 
-  // Returns what `priorities` last read, even if its claim refused that. It's empty after a crash.
-  Scheduler.last_reading(self) within forever -> List<Priority>
+  // Returns what `reading` last read, even if its claim refused that. It's empty after a crash.
+  Scheduler.last_reading(self) within forever -> Reading
 
   Scheduler.stop(self) within forever
 }

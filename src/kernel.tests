@@ -8,12 +8,13 @@ test "the library keeps its tasks and mutexes from one call to the next" {
   scheduler = Scheduler.open("correct")
   expect scheduler.start(0, 9, [1, 9], 1) == :ok(true)
   expect scheduler.lock(0, 0) is :ok and scheduler.lock(1, 0) is :ok
-  expect scheduler.priorities(0, 9) == :ok([9, 9])
+  expect scheduler.reading(0, 9) == :ok(Reading { priorities: [9, 9], holders: [0] })
   expect scheduler.unlock(0, 0) is :ok
-  expect scheduler.priorities(0, 9) == :ok([1, 9])
+  expect scheduler.reading(0, 9) == :ok(Reading { priorities: [1, 9], holders: [1] })
   expect scheduler.stop() is :ok
 
-  expect scheduler.start(0, 9, [], 0) == :ok(true) and scheduler.priorities(0, 9) == :ok([])
+  expect scheduler.start(0, 9, [], 0) == :ok(true)
+    and scheduler.reading(0, 9) == :ok(Reading { priorities: [], holders: [] })
 }
 
 test "the library makes no scheduler for a build that it doesn't have" {
@@ -30,8 +31,9 @@ test "the widest priorities cross to the library and back" {
   lowest = -2_147_483_648
   highest = 2_147_483_647
   scheduler = Scheduler.open("correct")
-  expect scheduler.start(lowest, highest, [highest, lowest], 0) == :ok(true)
-  expect scheduler.priorities(lowest, highest) == :ok([highest, lowest])
+  expect scheduler.start(lowest, highest, [highest, lowest], 1) == :ok(true)
+  expect scheduler.reading(lowest, highest)
+    == :ok(Reading { priorities: [highest, lowest], holders: [no_holder] })
 }
 
 test "a reading just past either end of the range is refused, and can still be fetched" {
@@ -39,6 +41,11 @@ test "a reading just past either end of the range is refused, and can still be f
   (lowest, highest) = each((2, 9), (1, 8))
   scheduler = Scheduler.open("correct")
   expect scheduler.start(0, 9, [1, 9], 0) == :ok(true)
-  expect tasks.isolated(() => scheduler.priorities(lowest, highest)) fails _
-  expect scheduler.last_reading() == :ok([1, 9])
+  expect tasks.isolated(() => scheduler.reading(lowest, highest)) fails _
+  expect scheduler.last_reading() == :ok(Reading { priorities: [1, 9], holders: [] })
+}
+
+test "a holder is in range if it's a task, or stands for none" {
+  (holder, is_in_range) = each((-2, false), (no_holder, true), (0, true), (1, true), (2, false))
+  expect Reading { priorities: [1, 9], holders: [0, holder] }.is_in_range(0, 9) == is_in_range
 }

@@ -3,7 +3,7 @@ import sim
 import system { FakeDisk, FakeEnv, FakeLog, FakeStdout }
 import tasks
 import unicode
-import ./kernel { Kernel, Scheduler }
+import ./kernel { Kernel, Reading, Scheduler, no_holder }
 
 const suite = embed "../suite/"
 
@@ -221,7 +221,7 @@ test "a priority change that ignores inheritance is a mismatch, shown with the p
 }
 
 test "a task that should be at its base priority is shown with the present one" {
-  write_script("lowered", cast + "lock low a\npriority low +03\nlock high a\ntimeout high a\n")
+  write_script("lowered", cast + "lock low a\npriority low 3\nlock high a\ntimeout high a\n")
   expect exit_code_of("--build stale-boost lowered.tasks") == 1
   expect Stdout.out.contains("\n    3 is its base priority, and no more urgent task")
 }
@@ -311,6 +311,54 @@ test "a script with an impossible timeout or priority never reaches the library"
     """
 }
 
+const queue = "task owner 1\ntask first 5\ntask second 5\nmutex a\n"
+  + "lock owner a\nlock first a\nlock second a\n"
+
+const second_is_served = "unlock owner a\nunlock second a\nunlock first a\n"
+
+test "a waiter is ranked by its present priority, and then by when its wait began" {
+  write_script("raised", queue + "priority second 6\n" + second_is_served)
+  write_script(
+    "kept",
+    queue + "priority first 2\npriority first 5\nunlock owner a\nunlock first a\nunlock second a\n",
+  )
+  write_script("again", queue + "timeout first a\nlock first a\n" + second_is_served)
+  expect exit_code_of("--build correct raised.tasks kept.tasks again.tasks") == 0
+  expect Stdout.out == """
+    script        result  detail
+    raised.tasks  pass    7 steps
+    kept.tasks    pass    8 steps
+    again.tasks   pass    8 steps
+
+    3 passed, 0 mismatched, 0 crashed, 0 rejected
+
+    """
+}
+
+test "waking the wrong waiter is a mismatch, even if every priority agrees" {
+  write_script("equal", queue + "unlock owner a\nunlock first a\n")
+  write_script("lower", queue + "priority second 3\nunlock owner a\n")
+  write_script("raised", queue + "priority second 6\n" + second_is_served)
+  expect exit_code_of("--build last-come equal.tasks lower.tasks raised.tasks") == 1
+  expect Stdout.out == """
+    equal.tasks: mismatch at step 4 (line 8: unlock owner a)
+      mutex a: expected held by first, but the library reports held by second
+
+    lower.tasks: mismatch at step 5 (line 9: unlock owner a)
+      second: expected 3, but the library reports 5
+        3 is its base priority, and no more urgent task is blocked behind it
+      mutex a: expected held by first, but the library reports held by second
+
+    script        result    detail
+    equal.tasks   mismatch  differs at step 4
+    lower.tasks   mismatch  differs at step 5
+    raised.tasks  pass      7 steps
+
+    1 passed, 2 mismatched, 0 crashed, 0 rejected
+
+    """
+}
+
 test "an unknown name on the last line keeps the whole script from the library" {
   expect exit_code_of("typo") == 2
   expect Stdout.out.starts_with("typo: rejected: line 4: unknown mutex \u{fffd}[2Jn\n")
@@ -380,7 +428,7 @@ test "the library is given the priority range" {
 type SlowToStop { delay: Duration }
 
 SlowToStop is Kernel {
-  forward builds, open, start, lock, unlock, priorities, last_reading, timeout, set_base
+  forward builds, open, start, lock, unlock, reading, last_reading, timeout, set_base
 
   fn end_process(self) {}
 
@@ -401,7 +449,7 @@ test "a call counts as hung once it has taken longer than the timeout" {
 type WorksInStop { ticks: Int }
 
 WorksInStop is Kernel {
-  forward builds, open, start, lock, unlock, priorities, last_reading, timeout, set_base
+  forward builds, open, start, lock, unlock, reading, last_reading, timeout, set_base
 
   fn end_process(self) {}
 
@@ -462,6 +510,8 @@ table Fate          | result: Str | detail: Str                           | spar
   differs           | "mismatch"  | "differs at step 1"                   | true
   no_scheduler      | "rejected"  | no_scheduler                          | true
   out_of_range      | "mismatch"  | "differs at step 1"                   | false
+  wrong_holder      | "mismatch"  | "differs at step 1"                   | true
+  unknown_holder    | "mismatch"  | "differs at step 1"                   | false
   dies_in_start     | "crash"     | "died at setup"                       | false
   dies_in_lock      | "crash"     | "died at step 1"                      | false
   dies_in_reading   | "crash"     | "died at step 1"                      | false
@@ -476,12 +526,15 @@ fn Fate.details(self, name: Str) -> Text {
   step = "step 1 (line 3: lock t m)"
   differs = "{name}: mismatch at {step}\n  t: expected 1, but the library reports"
   why = "    1 is its base priority, and no more urgent task is blocked behind it\n"
+  held = "{name}: mismatch at {step}\n  mutex m: expected held by t, but the library reports"
   died = "  the library's process died\n"
   match self {
     :passes => ""
     :differs => "{differs} 2\n{why}"
     :no_scheduler => "{name}: rejected: {no_scheduler}\n"
     :out_of_range => "{differs} -1, which is outside the range 0 to 255\n{why}"
+    :wrong_holder => "{held} free\n"
+    :unknown_holder => "{held} held by an unknown task\n"
     :dies_in_start => "{name}: crash at setup\n{died}"
     :dies_in_lock | :dies_in_reading => "{name}: crash at {step}\n{died}"
     :hangs_in_lock => "{name}: crash at {step}\n  the library didn't answer in time\n"
@@ -497,8 +550,8 @@ data Fates { alone: Fate, after_others: Fate }
 port Process {
   begin(script: Size) -> Fate
   fate() -> Fate
-  reading() -> List<Priority>
-  set_reading(priority: Priority)
+  reading() -> Reading
+  set_reading(priority: Priority, holder: Int)
   end()
 }
 
@@ -508,7 +561,7 @@ shared type FakeProcess {
   runs: List<(Int, Int)> = [],
   started: Size = 0,
   current: Fate = :passes,
-  priorities: List<Priority> = [],
+  state: Reading = Reading { priorities: [], holders: [] },
 }
 
 FakeProcess is Process {
@@ -517,17 +570,21 @@ FakeProcess is Process {
     @current = if @started == 0 { fates.alone } else { fates.after_others }
     @runs.push((script, @started))
     @started += 1
-    @priorities = [1]
+    @state = Reading { priorities: [1], holders: List.filled(script + 1, no_holder) }
     @current
   }
 
   fn fate(self) -> Fate { @current }
-  fn reading(self) -> List<Priority> { @priorities }
-  fn set_reading(edit self, priority: Priority) { @priorities = [priority] }
+  fn reading(self) -> Reading { @state }
+
+  fn set_reading(edit self, priority: Priority, holder: Int) {
+    @state.priorities = [priority]
+    @state.holders[0] = holder
+  }
 
   fn end(edit self) {
     @started = 0
-    @priorities = []
+    @state = Reading { priorities: [], holders: [] }
   }
 }
 
@@ -559,23 +616,20 @@ FatedKernel is Kernel {
         _ = tasks.sleep(24h)
         return :canceled
       }
-      :differs | :differs_then_dies | :dies_in_reading => Process.set_reading(2)
-      :out_of_range => Process.set_reading(-1)
-      else => {}
+      :differs | :differs_then_dies | :dies_in_reading => Process.set_reading(2, 0)
+      :out_of_range => Process.set_reading(-1, 0)
+      :wrong_holder => Process.set_reading(1, no_holder)
+      :unknown_holder => Process.set_reading(1, 1)
+      else => Process.set_reading(1, 0)
     }
 
     :ok
   }
 
-  fn priorities(
-    self,
-    _scheduler: Scheduler,
-    _lowest: Priority,
-    _highest: Priority,
-  ) -> Kernel.priorities {
+  fn reading(self, _scheduler: Scheduler, lowest: Priority, highest: Priority) -> Kernel.reading {
     reading = Process.reading()
-    if reading == [2] and Process.fate() == :dies_in_reading { die() }
-    if reading == [-1] { panic("the guarded claim refused the reading") }
+    if reading.priorities == [2] and Process.fate() == :dies_in_reading { die() }
+    if not reading.is_in_range(lowest, highest) { panic("the guarded claim refused the reading") }
     :ok(reading)
   }
 

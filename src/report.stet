@@ -1,6 +1,6 @@
 // Words what happened to each script, and the table at the end of a suite.
 import unicode
-import ./harness { Deadlock, Difference, Findings, Stage }
+import ./harness { Deadlock, Difference, Findings, Holder, Stage, WrongHolder }
 import ./model { Link }
 import ./script { Script }
 
@@ -44,6 +44,8 @@ pub fn Report.of(name: Str, script: Script, findings: Findings) -> Report {
 
       details.append(explain(script, difference))
     }
+
+    details.append(mismatch.wrong_holders.map(wrong => describe_wrong_holder(script, wrong)))
   }
 
   if findings.crash is some(crash) {
@@ -84,10 +86,14 @@ pub spec fn is_verdict(verdict: Verdict, findings: Findings) -> Bool {
     and (verdict == :crash) == (findings.crash is not none)
 }
 
-// No deadlock, differing task or link of a chain is left out, however many there are.
+// No deadlock, differing task, wrong holder or link of a chain is left out, however many there are.
 pub spec fn lines_for(findings: Findings) -> Int {
   lines_for_deadlocks(findings.deadlocks)
-    + (if findings.mismatch is some(it) { 1 + lines_for_differences(it.differences) } else { 0 })
+    + (if findings.mismatch is some(it) {
+      1 + lines_for_differences(it.differences) + it.wrong_holders.size
+    } else {
+      0
+    })
     + (if findings.crash is none { 0 } else { 2 })
 }
 
@@ -152,6 +158,20 @@ fn explain(script: Script, difference: Difference) -> List<Text> {
   }
 
   lines
+}
+
+fn describe_wrong_holder(script: Script, wrong: WrongHolder) -> Text {
+  expected = describe_holder(script, wrong.expected)
+  reported = describe_holder(script, wrong.reported)
+  "  mutex {script.mutexes[wrong.mutex]}: expected {expected}, but the library reports {reported}"
+}
+
+fn describe_holder(script: Script, holder: Holder) -> Text {
+  match holder {
+    :free => "free"
+    :task(task) => "held by {script.tasks[task].name}"
+    :unknown => "held by an unknown task"
+  }
 }
 
 // The table of results, with a row for each script, and then the totals.

@@ -44,6 +44,29 @@ test "a mismatch and a crash after it are both shown" {
   ]
 }
 
+test "wrong holders are shown after the tasks that differ" {
+  text = "task low 1\ntask high 9\nmutex a\nmutex b\nmutex c\npriority low +02"
+  mismatch = Mismatch {
+    stage: :step(0),
+    differences: [Difference { task: 0, expected: 2, reported: 1, chain: [] }],
+    wrong_holders: [
+      WrongHolder { mutex: 0, expected: :free, reported: :task(1) },
+      WrongHolder { mutex: 1, expected: :task(0), reported: :free },
+      WrongHolder { mutex: 2, expected: :task(1), reported: :unknown },
+    ],
+  }
+
+  script = Script.parse(text, PriorityRange { lowest: 0, highest: 9 })
+  expect Report.of("s", script, Findings { mismatch }).details == [
+    "s: mismatch at step 1 (line 6: priority low 2)",
+    "  low: expected 2, but the library reports 1",
+    "    2 is its base priority, and no more urgent task is blocked behind it",
+    "  mutex a: expected free, but the library reports held by high",
+    "  mutex b: expected held by low, but the library reports free",
+    "  mutex c: expected held by high, but the library reports held by an unknown task",
+  ]
+}
+
 test "the table has a row for each script, and counts each once" {
   crashed = report_of(Findings { crash: Crash { stage: :step(0), fault: :died } })
   reports = [

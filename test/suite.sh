@@ -64,11 +64,13 @@ test "$(grep -c 'rtk: halted' err)" = 4
 "$PROGRAM" --build late-crash $suite > out
 diff expected out
 
-suite='priority.tasks timeout.tasks'
-priority='pass 12 steps' timeout='pass 10 steps'
-expect_rows correct 0 "$priority" "$timeout"
-expect_rows stale-boost 1 "$priority" 'mismatch differs at step 5'
-expect_rows blind-priority 1 'mismatch differs at step 5' "$timeout"
+suite='handover.tasks priority.tasks timeout.tasks'
+handover='pass 13 steps' priority='pass 12 steps' timeout='pass 10 steps'
+expect_rows correct 0 "$handover" "$priority" "$timeout"
+expect_rows stale-boost 1 "$handover" "$priority" 'mismatch differs at step 5'
+expect_rows blind-priority 1 'mismatch differs at step 6' 'mismatch differs at step 5' "$timeout"
+expect_rows last-come 1 'mismatch differs at step 4' "$priority" "$timeout"
+expect_line '  mutex a: expected held by first, but the library reports held by second'
 
 # This script meets none of the other builds' bugs, as it has no unlock, and its one chain is only
 # ever boosted from end to end by a priority change.
