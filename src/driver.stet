@@ -38,27 +38,35 @@ pub fn Driver.open(build: Str?, timeout: Duration) -> Driver {
   Driver { scheduler: reopen.after_crash(() => Scheduler.open(chosen)), timeout }
 }
 
-// Makes a fresh scheduler with the script's tasks and mutexes.
-pub fn Driver.start(self, script: Script) {
-  claim before Kernel.start(_, lowest, highest, priorities, mutex_count) {
+// Makes a fresh scheduler with the script's tasks and mutexes. `is_reused` says that an earlier
+// script left its process for this one.
+pub fn Driver.start(self, script: Script, is_reused: Bool) {
+  claim before Kernel.start(_, lowest, highest, priorities, mutex_count, told) {
     lowest == script.range.lowest
       and highest == script.range.highest
       and priorities == script.tasks.map(task => task.base)
       and mutex_count == script.mutexes.size
+      and told == is_reused
   }
 
   claim Kernel.start.calls.size <= 1
-  claim if succeeds { Kernel.start returned :ok(true) }
+  claim if succeeds { Kernel.start returned :ok(:started) }
+  claim if fails NoScheduler(_) { Kernel.start returned :ok(:refused) }
 
   bases = script.tasks.map(task => task.base)
   range = script.range
-  is_started = @contained(() => {
-    :ok(answer) = @scheduler.start(range.lowest, range.highest, bases, script.mutexes.size)
-      else fail NoAnswer {}
+  start = @contained(() => {
+    :ok(answer) = @scheduler.start(
+      range.lowest, range.highest, bases, script.mutexes.size, is_reused,
+    ) else fail NoAnswer {}
     answer
   })
 
-  if not is_started { fail NoScheduler {} }
+  match start {
+    :started => {}
+    :refused => fail NoScheduler {}
+    :process_lost => fail Fault.died
+  }
 }
 
 pub fn Driver.send(self, script: Script, index: Size) {

@@ -33,9 +33,13 @@ pub data Findings {
 
 pub fn Findings.spares_process(self) -> Bool { @crash is none and not @is_out_of_range }
 
-pub fn run(driver: Driver, script: Script) -> Findings {
+// `is_reused` says that an earlier script left the library's process for this one.
+pub fn run(driver: Driver, script: Script, is_reused: Bool) -> Findings {
   // The library is started, and read. Then each step is sent in order, and followed by one reading.
-  claim before Driver.start(_, started) { started == script and Driver.start never called }
+  claim before Driver.start(_, started, told) {
+    started == script and told == is_reused and Driver.start never called
+  }
+
   claim before Driver.reading(_, read) {
     read == script and Driver.start returned _ and Driver.reading.calls.size == steps_sent()
   }
@@ -101,7 +105,7 @@ pub fn run(driver: Driver, script: Script) -> Findings {
   claim if succeeds { result.spares_process() == Driver.stop returned _ }
 
   var findings = Findings {}, stage = Stage.setup, model = script.starting_model()
-  play(driver, script, edit stage, edit model, edit findings) catch failure {
+  play(driver, script, is_reused, edit stage, edit model, edit findings) catch failure {
     match failure {
       Fault(fault) => findings.crash = Crash { stage, fault }
       OutOfRange(reading) => {
@@ -185,6 +189,7 @@ spec fn Stage.is_after(self, steps: Int) -> Bool {
 fn play(
   driver: Driver,
   script: Script,
+  is_reused: Bool,
   edit stage: Stage,
   edit model: Model,
   edit findings: Findings,
@@ -192,7 +197,7 @@ fn play(
   proved require stage == :setup and identical(model, script.starting_model())
   proved require findings == Findings {}
 
-  driver.start(script)
+  driver.start(script, is_reused)
   findings.mismatch = compare(stage, model, driver.reading(script))
   for index, step in script.steps {
     invariant steps_sent() == index and Driver.reading.calls.size == index + 1

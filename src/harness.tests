@@ -14,7 +14,9 @@ fn parsed(text: Str) -> Script {
   Script.parse(text, PriorityRange { lowest: 0, highest: 255 })
 }
 
-fn run_on(build: Str, steps: Str) -> Findings { run(Driver.open(build, 1m), parsed(cast + steps)) }
+fn run_on(build: Str, steps: Str) -> Findings {
+  run(Driver.open(build, 1m), parsed(cast + steps), is_reused: false)
+}
 
 test "a correct kernel has no findings" {
   expect run_on("correct", each("lock low a", chain, nested)) == Findings {}
@@ -146,9 +148,9 @@ test "a crash is recorded at its step, and the next script starts afresh"
     with Kernel = DiesInUnlock {} {
   sim.allow_panics(1)
   driver = Driver.open("correct", 1m)
-  expect run(driver, parsed(cast + nested))
+  expect run(driver, parsed(cast + nested), is_reused: false)
     == Findings { crash: Crash { stage: :step(4), fault: :died } }
-  expect run(driver, parsed(cast + "lock high a")) == Findings {}
+  expect run(driver, parsed(cast + "lock high a"), is_reused: false) == Findings {}
 }
 
 test "a crash in the teardown belongs to the script that has just run" with Kernel = DiesInStop {} {
@@ -309,7 +311,7 @@ test "the correct kernel passes any script, and a task is reported each time tha
   draws: List<Draw>,
 ) {
   script = drawn_script(bases, draws)
-  findings = run(Driver.open("correct", 1m), script)
+  findings = run(Driver.open("correct", 1m), script, is_reused: false)
   expect findings.mismatch is none and findings.crash is none
 
   var model = script.starting_model()
@@ -337,7 +339,7 @@ test "a build only goes wrong at the kind of step that has its bug" (
     ("last-come", Verb.unlock),
   )
   script = drawn_script(bases, draws)
-  findings = run(Driver.open(build, 1m), script)
+  findings = run(Driver.open(build, 1m), script, is_reused: false)
   expect findings.crash is none
 
   mismatch = findings.mismatch else return

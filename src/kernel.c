@@ -12,6 +12,7 @@ enum { NO_HOLDER = -1 };  // This is no_holder in kernel.stet.
 struct Scheduler {
   rtk_scheduler *instance;  // This is NULL between scripts.
   Reading reading;          // It has a place for each task and each mutex.
+  bool is_used;             // A handle that was reopened in a new process begins unused.
   char build[];
 };
 
@@ -56,8 +57,11 @@ static void kernel_free_Scheduler(Scheduler *self) {
 }
 
 // Stet's Priority has the range of an int32_t, so nothing is lost in the conversions.
-static bool kernel_Scheduler_start(Scheduler *self, int64_t lowest, int64_t highest, IntList bases,
-                                   int64_t mutex_count) {
+static Start kernel_Scheduler_start(Scheduler *self, int64_t lowest, int64_t highest, IntList bases,
+                                    int64_t mutex_count, bool is_reused) {
+  if (is_reused && !self->is_used) return Start_process_lost;
+  self->is_used = true;
+
   int32_t *base_priorities = stet_allocate(bases.size * sizeof *base_priorities);
   for (size_t task = 0; task < bases.size; task++) base_priorities[task] = (int32_t)bases.data[task];
 
@@ -72,7 +76,7 @@ static bool kernel_Scheduler_start(Scheduler *self, int64_t lowest, int64_t high
     .task_count = bases.size,
     .mutex_count = (size_t)mutex_count,
   });
-  return self->instance != NULL;
+  return self->instance ? Start_started : Start_refused;
 }
 
 static void kernel_Scheduler_lock(Scheduler *self, int64_t task, int64_t mutex) {

@@ -16,6 +16,11 @@ pub fn Reading.is_in_range(self, lowest: Priority, highest: Priority) -> Bool {
     and @holders.all(holder => holder == no_holder or 0 <= holder < @priorities.size)
 }
 
+pub type Start =
+  | started
+  | refused       // The library couldn't make a scheduler.
+  | process_lost  // The earlier script's process has died. No kernel code was run in this new one.
+
 // The operations that run the kernel's code may never return, so their caller sets a deadline.
 pub port Kernel {
   builds() readonly -> List<Text>
@@ -27,14 +32,15 @@ pub port Kernel {
   Scheduler.open(build: Str) -> Scheduler
     require not build.has(0)
 
-  // Returns false if the library couldn't make a scheduler.
+  // `is_reused` says that the process should have been started on an earlier script.
   Scheduler.start(
     self,
     lowest: Priority,
     highest: Priority,
     bases: [Priority],
     mutex_count: Size,
-  ) within forever -> Bool
+    is_reused: Bool,
+  ) within forever -> Start
 
   Scheduler.lock(self, task: TaskId, mutex: MutexId) within forever
   Scheduler.unlock(self, task: TaskId, mutex: MutexId) within forever

@@ -47,7 +47,7 @@ fn check_script(
   edit history: List<Text>,
 ) -> Report {
   // Nothing is sent to the library until the whole script has been accepted.
-  claim before Driver.start(_, started) { Script.parse(range: range) returned started }
+  claim before Driver.start(_, started, _) { Script.parse(range: range) returned started }
   claim before Script.parse(parsed, _) {
     any io.read_text(path) returned whole { path == file.path() and parsed == whole }
   }
@@ -77,7 +77,12 @@ fn reject(name: Str, reason: Str) -> Report {
 
 // A crash may come from damage that an earlier script left, so that script is tried on its own.
 fn run_script(driver: Driver, name: Str, script: Script, edit history: List<Text>) -> Report {
-  claim before run_once(_, run_name, run) { run_name == name and run == script }
+  claim before run_once(_, run_name, run, _) { run_name == name and run == script }
+
+  // The first run looks for the process that the earlier scripts left. A second has a new one.
+  claim before run_once(_, _, _, is_reused) {
+    is_reused == (old history.size > 0 and run_once never called)
+  }
 
   // It runs again just after a crash in a process that had run others, and never a third time.
   claim run_once.calls.size == if result.verdict == :crash and old history.size > 0 { 2 } else { 1 }
@@ -88,8 +93,8 @@ fn run_script(driver: Driver, name: Str, script: Script, edit history: List<Text
     and result.details == first.report.details
     and print_lines(first.report.details) returned _
 
-  claim before run_once(_, _, _) {
-    every run_once(_, _, _) returned first { print_lines(first.report.details) returned _ }
+  claim before run_once(_, _, _, _) {
+    every run_once(_, _, _, _) returned first { print_lines(first.report.details) returned _ }
   }
 
   // **Another result is told,** with what the process ran first. The same one adds nothing.
@@ -114,14 +119,14 @@ fn run_script(driver: Driver, name: Str, script: Script, edit history: List<Text
       history == old history + [name]
     }
 
-  var latest = run_once(driver, name, script)
+  var latest = run_once(driver, name, script, is_reused: not history.is_empty())
   var outcome = latest.report
 
   // This can't wait for the second run, in which some kernels would stall the harness.
   print_lines(outcome.details)
 
   if outcome.verdict == :crash and not history.is_empty() {
-    latest = run_once(driver, name, script)
+    latest = run_once(driver, name, script, is_reused: false)
     if not latest.report.has_same_row(outcome) {
       print_lines(report.describe_second_run(history, latest.report))
       outcome.summary.add(" (on its own: {latest.report.verdict.name})")
@@ -136,18 +141,20 @@ fn run_script(driver: Driver, name: Str, script: Script, edit history: List<Text
 
 data Run { report: Report, spares_process: Bool }
 
-fn run_once(driver: Driver, name: Str, script: Script) -> Run {
+fn run_once(driver: Driver, name: Str, script: Script, is_reused: Bool) -> Run {
+  claim before harness.run(_, run, told) { run == script and told == is_reused }
+
   // A run's report has all that it found. It's only rejected if the library refused to start.
   claim harness.run.calls.size == 1
   claim (result.report.verdict == :rejected) == not harness.run returned _
-  claim every harness.run(_, _) returned findings {
+  claim every harness.run(_, _, _) returned findings {
     report.is_verdict(result.report.verdict, findings)
       and result.report.details.size == report.lines_for(findings)
   }
 
   claim result.spares_process == (Driver.stop returned _ or Driver.start failed NoScheduler(_))
 
-  findings = harness.run(driver, script) catch NoScheduler(_) {
+  findings = harness.run(driver, script, is_reused) catch NoScheduler(_) {
     refusal = Report.rejected(name, "the library couldn't make a scheduler for it")
     return Run { report: refusal, spares_process: true }
   }

@@ -407,8 +407,26 @@ test "a script that's rejected doesn't stop the others" {
   expect Stdout.out.ends_with("1 passed, 0 mismatched, 0 crashed, 1 rejected\n")
 }
 
-test "a script that the library has no scheduler for is rejected" {
-  Kernel.start.answer_next(:ok(false))
+// It narrows the range for a process's first script, so that the sample kernel refuses that one.
+type RefusesFirst {}
+
+RefusesFirst is Kernel {
+  forward builds, end_process, open, lock, unlock, timeout, set_base, reading, last_reading, stop
+
+  fn start(
+    self,
+    scheduler: Scheduler,
+    lowest: Priority,
+    highest: Priority,
+    bases: [Priority],
+    mutex_count: Size,
+    is_reused: Bool,
+  ) -> Kernel.start {
+    scheduler.start(lowest, if is_reused { highest } else { lowest }, bases, mutex_count, is_reused)
+  }
+}
+
+test "a script that the library has no scheduler for is rejected" with Kernel = RefusesFirst {} {
   expect exit_code_of("chain.tasks nested.tasks") == 2
   expect Stdout.out.starts_with("chain.tasks: rejected: the library couldn't make a scheduler")
   expect Stdout.out.ends_with("1 passed, 0 mismatched, 0 crashed, 1 rejected\n")
@@ -507,6 +525,7 @@ test "a wrong command line runs nothing" {
 // What a kernel does with a script of one step, and the row that a run with that fate gets.
 table Fate          | result: Str | detail: Str                           | spares_process: Bool {
   passes            | "pass"      | "1 step"                              | true
+  passes_then_dies  | "pass"      | "1 step"                              | true
   differs           | "mismatch"  | "differs at step 1"                   | true
   no_scheduler      | "rejected"  | no_scheduler                          | true
   out_of_range      | "mismatch"  | "differs at step 1"                   | false
@@ -529,7 +548,7 @@ fn Fate.details(self, name: Str) -> Text {
   held = "{name}: mismatch at {step}\n  mutex m: expected held by t, but the library reports"
   died = "  the library's process died\n"
   match self {
-    :passes => ""
+    :passes | :passes_then_dies => ""
     :differs => "{differs} 2\n{why}"
     :no_scheduler => "{name}: rejected: {no_scheduler}\n"
     :out_of_range => "{differs} -1, which is outside the range 0 to 255\n{why}"
@@ -549,6 +568,7 @@ data Fates { alone: Fate, after_others: Fate }
 // The fake kernel's memory. It's apart from the kernel, since a shared type's methods can't panic.
 port Process {
   begin(script: Size) -> Fate
+  is_used() -> Bool
   fate() -> Fate
   reading() -> Reading
   set_reading(priority: Priority, holder: Int)
@@ -574,6 +594,7 @@ FakeProcess is Process {
     @current
   }
 
+  fn is_used(self) -> Bool { @started > 0 }
   fn fate(self) -> Fate { @current }
   fn reading(self) -> Reading { @state }
 
@@ -603,10 +624,13 @@ FatedKernel is Kernel {
     _highest: Priority,
     _bases: [Priority],
     mutex_count: Size,
+    is_reused: Bool,
   ) -> Kernel.start {
+    if is_reused and not Process.is_used() { return :ok(:process_lost) }
+
     fate = Process.begin(mutex_count - 1)
     if fate == :dies_in_start { die() }
-    :ok(fate != :no_scheduler)
+    :ok(if fate == :no_scheduler { :refused } else { :started })
   }
 
   fn lock(self, _scheduler: Scheduler, _task: Size, _mutex: Size) -> Kernel.lock {
@@ -637,6 +661,7 @@ FatedKernel is Kernel {
 
   fn stop(self, _scheduler: Scheduler) -> Kernel.stop {
     if Process.fate() == :differs_then_dies { die() }
+    if Process.fate() == :passes_then_dies { Process.end() }
     if Process.fate() == :garbles_stop { :malformed } else { :ok }
   }
 }
@@ -664,7 +689,7 @@ fn expect_fair_report(plan: [Fates?]) {
   names = write_suite(plan)
 
   var details = "", rows: List<List<Text>> = [["script", "result", "detail"]]
-  var runs = List<(Int, Int)>(), process = List<Text>()
+  var runs = List<(Int, Int)>(), process = List<Text>(), has_died = false
   for index, name in names {
     fates = plan[index] else {
       details.add("{name}: rejected: line 1: unknown task t\n\n")
@@ -672,9 +697,16 @@ fn expect_fair_report(plan: [Fates?]) {
       continue
     }
 
-    shown = if process.is_empty() { fates.alone } else { fates.after_others }
+    shown = if has_died {
+      Fate.dies_in_start
+    } else if process.is_empty() {
+      fates.alone
+    } else {
+      fates.after_others
+    }
+
     var latest = shown, detail: Text = shown.detail
-    runs.push((index, process.size))
+    if not has_died { runs.push((index, process.size)) }
     details.add(shown.details(name))
     if shown.result == "crash" and not process.is_empty() {
       latest = fates.alone
@@ -690,9 +722,10 @@ fn expect_fair_report(plan: [Fates?]) {
       process = []
     }
 
-    if shown != :passes { details.add("\n") }
+    if shown.result != "pass" { details.add("\n") }
     rows.push([name, shown.result, detail])
     process = if latest.spares_process { process + [name] } else { [] }
+    has_died = latest == :passes_then_dies
   }
 
   [passed, mismatched, crashed, rejected] = ["pass", "mismatch", "crash", "rejected"].map(
