@@ -51,6 +51,13 @@ pub fn run(driver: Driver, script: Script, is_reused: Bool) -> Findings {
       and Driver.reading.calls.size == index + 1
   }
 
+  // **No impossible timeout.** One is only sent for a wait that the steps before it have left.
+  claim before Driver.send(_, _, index) {
+    if script.steps[index].action is :timeout(mutex) {
+      script.model_after(index).waits_for(script.steps[index].task, mutex)
+    }
+  }
+
   // **A pass.** Every step was sent, and every reading agreed with the model.
   claim if succeeds and result.mismatch is none and result.crash is none {
     steps_sent() == script.steps.size

@@ -81,6 +81,31 @@ pub fn Model.new(bases: [Priority], mutex_count: Size) -> Model {
 
 pub fn Model.priority(self, task: TaskId) -> Priority { @standings[task].priority }
 
+// **No boost outlives its cause.** Whatever steps led to a model, each task is at exactly the
+// highest present base priority among itself and the tasks that are still blocked behind it.
+pub proof fn no_boost_outlives_its_cause(model: Model, task: Int) {
+  require 0 <= task < model.bases.size
+  claim model.standings[task].priority >= model.bases[task]
+  claim every behind in 0..model.bases.size {
+    if inheritance.leads_to(model.blockers, behind, task) {
+      model.standings[task].priority >= model.bases[behind]
+    }
+  } by {
+    prove every links: Int {
+      if inheritance.follow(model.blockers, behind, links) == task {
+        model.standings[task].priority >= model.bases[behind]
+      }
+    } by {
+      inheritance.boosts_are_transitive(model.bases, model.blockers, model.standings, behind, links)
+    }
+  }
+
+  claim model.standings[task].priority == model.bases[task] or any behind in 0..model.bases.size {
+    inheritance.leads_to(model.blockers, behind, task)
+      and model.standings[task].priority == model.bases[behind]
+  }
+}
+
 pub fn Model.apply(edit self, action: Action, task: TaskId) {
   require task < @bases.size and action.fits(@holders.size)
   claim terminates
@@ -293,7 +318,7 @@ fn Model.next_holder(self, mutex: MutexId) -> TaskId? {
   (try best).0
 }
 
-spec fn Model.waits_for(self, task: Int, mutex: Int) -> Bool {
+pub spec fn Model.waits_for(self, task: Int, mutex: Int) -> Bool {
   @waits[task] is some(wait) and wait.mutex == mutex
 }
 
