@@ -22,6 +22,13 @@ test "a correct kernel has no findings" {
   expect run_on("correct", each("lock low a", chain, nested)) == Findings {}
 }
 
+test "the correct kernel settles a long cycle, whichever of its tasks changes" {
+  ring = "mutex c\nlock low a\nlock mid b\nlock high c\nlock low b\nlock mid c\nlock high a\n"
+  task = each("low", "mid", "high")
+  findings = run_on("correct", "{ring}priority {task} 12\npriority {task} 0")
+  expect findings.mismatch is none and findings.crash is none and findings.deadlocks.size == 1
+}
+
 test "a kernel is only asked for a timeout or a priority change by a script that has one" {
   _ = run_on("correct", each(chain, nested, cycle))
   expect Kernel.timeout never called and Kernel.set_base never called

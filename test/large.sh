@@ -24,6 +24,18 @@ expect_line 'ring    pass    4,000 steps, 1 deadlock'
 expect_line 'long    pass    20,001 steps'
 test "$(grep -c 'is blocked on' out)" = 2000
 
+# The ring's priorities fall one after another. It's then broken and closed again, and at last undone.
+{
+  cat ring
+  awk 'BEGIN {
+    for (i = 1999; i > 0; i--) print "priority t" i, 0
+    for (i = 1; i < 20; i++) print "timeout t" i, "m" i - 1 "\nlock t" i, "m" i - 1
+    for (i = 1; i < 2000; i++) print "timeout t" i, "m" i - 1
+  }'
+} > untied
+"$PROGRAM" --max-priority 1999 --timeout 1m untied > out
+expect_line 'untied  pass    8,036 steps, 20 deadlocks'
+
 # This build only goes wrong at the very last step.
 { cat long; printf 'mutex n\nlock a n\nlock b m\nunlock a n\n'; } > late
 code=0
