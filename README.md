@@ -1,9 +1,10 @@
 # inherit
 
 A harness for a real-time kernel's priority inheritance. It drives a C kernel library through task
-scripts, and after every step compares each task's priority with its own model. It prints the first
-step that differs, with the blocked chain that explains the expected value. If the library crashes
-or hangs, that's recorded against the script, and the suite goes on with a fresh scheduler.
+scripts, and after every step compares each task's priority and each mutex's holder with its own
+model. It prints the first step that differs, with the blocked chain that explains the expected
+value. If the library crashes or hangs, that's recorded against the script, and the suite goes on
+with a fresh scheduler.
 
 ## Running it
 Build it with `stet build`, which needs a C compiler. It writes tmp/main, and the folder
@@ -20,6 +21,12 @@ tmp/main.foreign that has to stay beside it.
     suite/nested.tasks  pass      8 steps
 
     1 passed, 1 mismatched, 0 crashed, 0 rejected
+
+A wrong holder is a mismatch even if every priority agrees. It gets a line after any tasks that differ:
+
+      mutex a: expected held by first, but the library reports held by second
+
+Either side may be `free`. A holder that's none of the script's tasks is `held by an unknown task`.
 
 | Option | Default | What it sets |
 |-|-|-|
@@ -51,6 +58,9 @@ totals and the exit code too. If the second run's result or detail is different,
 
     1 passed, 0 mismatched, 1 crashed, 0 rejected
 
+A process that dies between two scripts, as by a thread or a timer that the kernel left running, is a
+crash at the next one's setup, and is reported in the same way.
+
 A mismatch can also come from what an earlier script left, but it isn't run again. To tell, run that
 script alone.
 
@@ -59,28 +69,48 @@ A script is a file with one statement on each line, which may end in LF, CR LF o
 begins with `#` starts a comment. A name is any other word, and is declared before it's used. The
 steps run in the order that they're written. There are more scripts in suite/.
 
-    task low 1      # a name and a base priority
+    task low 1        # a name and a base priority
     task high 9
     mutex a
     lock low a
-    lock high a     # high blocks, and low rises to 9
-    unlock low a    # high gets the mutex, and low drops to 1
+    lock high a       # high blocks, and low rises to 9
+    timeout high a    # high stops waiting, and low drops to 1
+    lock high a
+    priority high 7   # high's base priority changes, and low drops from 9 to 7
+    unlock low a      # high gets the mutex, and low drops to 1
 
 A script is rejected, and none of it is sent to the library, if it has an unknown or repeated name,
-a base priority outside the range, a step by a blocked task, or an unlock by a task that isn't the
-holder. A script with no steps is rejected too, even if it declares tasks.
+a base priority outside the range, a lock or an unlock by a blocked task, an unlock by a task that
+isn't the holder, or a timeout by a task that isn't waiting for that mutex. A script with no steps is
+rejected too, even if it declares tasks.
 
 A deadlock is reported with its cycle, and doesn't fail the script. But its tasks, and any that wait
-behind them, stay blocked. If one has a later step, the script is rejected, and the reason names the
-line that closed the cycle.
+behind them, stay blocked until a timeout ends a wait. If one locks or unlocks meanwhile, the script
+is rejected, and the reason names the line that last closed the cycle. A cycle is reported and
+counted each time that it closes.
 
 ## Testing your own kernel
 Put its sources in kernel/, with a file that implements kernel/rtk.h on top of them. Name them in
 place of kernel/sample.c on the `// cc:` line of src/kernel.c, and build again. The library runs in
-a sandboxed process of its own. The tests are written for the sample kernel, whose builds are
-`correct`, `shallow-boost`, `drop-to-base`, `sticky-boost`, `wild-priority`, `unlock-crash`,
-`read-crash`, `destroy-crash`, `create-crash`, `late-crash`, `unlock-exit`, `cycle-hang`,
-`read-hang`, `destroy-hang` and `create-hang`.
+a sandboxed process of its own. It has to supply all of these, and kernel/rtk.h says what each does.
+
+| Your kernel supplies | It's used |
+|-|-|
+| `rtk_builds` | Once, before the suite |
+| `rtk_create`, `rtk_destroy` | At each script's setup and teardown |
+| `rtk_lock`, `rtk_unlock` | For a `lock` or an `unlock` step |
+| `rtk_timeout`, which ends a task's wait | Only for a `timeout` step |
+| `rtk_set_base_priority` | Only for a `priority` step |
+| `rtk_priority` | For every task, at the setup and after each step |
+| `rtk_holder`, which gives a task's number or `RTK_NO_HOLDER` | For every mutex, at the same times |
+
+If your kernel has no timed waits, or its priorities can't change, that function can be a stub that
+calls `abort`. Only a script that has the step will reach it.
+
+The tests are written for the sample kernel, whose builds are `correct`, `shallow-boost`,
+`drop-to-base`, `sticky-boost`, `stale-boost`, `blind-priority`, `last-come`, `wild-priority`,
+`unlock-crash`, `read-crash`, `destroy-crash`, `create-crash`, `late-crash`, `unlock-exit`,
+`cycle-hang`, `read-hang`, `destroy-hang` and `create-hang`.
 
 The glue is only ISO C, which limits how it can end a kernel. One that suspends its own process, or
 closes descriptors that it didn't open, stalls the harness with no table, whatever the timeout.
@@ -100,29 +130,37 @@ When it's loaded again after a fault, a crash or a hang there counts as one in t
 These are about the harness. Nothing is proved about a kernel, or about any of the C code.
 
 **The model**
-- Each task is always at the highest base priority among itself and the tasks that are blocked on
-  it, directly or through a chain of any length, even in a cycle.
+- Each task is always at the highest present base priority among itself and the tasks that are
+  blocked on it, directly or through a chain of any length, even in a cycle. So no boost outlives a
+  timeout or a priority change that removes its cause.
 - After an unlock, the releasing task is at exactly the highest of its base priority and the
   effective priorities of the waiters on the mutexes that it still holds. The mutex goes to the most
   urgent waiter, and among equals to the one that came first.
-- A step changes the holder of no mutex but the one that it names.
+- A lock or an unlock changes the holder of no mutex but the one that it names.
+- A timeout ends its task's wait and no other, and changes no holder or base priority. A priority
+  step sets its task's base priority and no other, and changes no holder, wait or order of arrival.
 - Working out priorities, chains and cycles always ends.
 
 **Reading a script**
 - The library is only started on a script that has been accepted in full.
-- An accepted script's steps are its `lock` and `unlock` lines, in order, each with the declared task
-  and mutex that it names. None is by a blocked task, or unlocks a mutex that its task doesn't hold.
+- An accepted script's steps are its `lock`, `unlock`, `timeout` and `priority` lines, in order, each
+  with the declared task, and the declared mutex or the priority, that it names. No blocked task
+  locks or unlocks, and no task unlocks a mutex that it doesn't hold.
 - No line is skipped. Every other line with words declares one of the script's tasks or mutexes.
 
 **Each run of a script**
 - The library is given the script's priority range, its base priorities and its number of mutexes.
+- It's never sent a base priority outside the range, or a timeout for a wait that the model doesn't
+  have. It's only asked for a timeout or a priority change by a step that says so.
 - A pass means that every step was sent to the library, once and in order, and that every task's
-  priority agreed with the model before the first step and after each one.
+  priority and every mutex's holder agreed with the model before the first step and after each one.
 - A script that passes has had at least one step taken by the library.
 - Any reading that differs is a mismatch, and no step is sent after it. The mismatch names that step,
   and lists every task that differs and no other. Each has a chain of real waits that leads to it
   from a task whose base priority is the expected one, unless it should be at its own base priority.
-- Up to where a script stops, every deadlock is reported once, at the step that closes it, with all
+  It also lists every mutex whose holder differs and no other, in order, with both holders.
+- Each link of a chain or a cycle has its waiter's base priority at that step.
+- Up to where a script stops, a deadlock is reported once each time that a step closes it, with all
   the tasks of its cycle. No other cycle is reported.
 - A crash or a hang that the harness notices is recorded against the script, with its kind and its
   step, and makes the script's result a crash. After a hang or a garbled answer, the harness asks
@@ -132,7 +170,7 @@ These are about the harness. Nothing is proved about a kernel, or about any of t
 - Once the command line is accepted and its build is found, every script is checked, in order,
   whatever happened to those before it. The harness then chooses the exit code 0 exactly when all
   of them passed.
-- A script's report is built with a line for every deadlock, differing task and link of a chain.
+- A script's report is built with a line for every deadlock, differing task, wrong holder and link of a chain.
 
 **A second run**
 - A script runs a second time exactly when it crashed and the harness has earlier scripts on record
@@ -152,8 +190,9 @@ These are about the harness. Nothing is proved about a kernel, or about any of t
 - They take a script's lines and words as given, and don't say that a good script is accepted.
 
 ### What's checked at run time
-Each reading is checked against the priority range, and for having one priority for each task. The
-proofs above are about the readings that pass, and those that are recognized as out of range.
+Each reading is checked against the priority range, for holders that are none of the tasks, and for
+having one priority for each task and one holder for each mutex. The proofs above are about the
+readings that pass, and those that are recognized as out of range, as one with an unknown holder is.
 
 ### What's only tested
 - Splitting a script into lines and words, accepting good scripts, refusing a repeated name, and the
@@ -162,6 +201,7 @@ proofs above are about the readings that pass, and those that are recognized as 
 - Noticing a crash, an exit or a hang, the time that `--timeout` allows, even across a pause, and
   getting a fresh process afterward. The scripts in test/ have real crashes and real hangs in the
   setup, a step, a reading and the teardown, and a kernel that calls `exit(0)`.
+- Noticing that a process died between two scripts. test/death.sh kills a real one.
 - That the record of a process's scripts is carried through the suite, and matches the real process.
   Generated suites on a fake kernel are compared with a plain model, and test/blame.sh has real damage.
 - Telling a reading that's out of range from a crash.
