@@ -16,16 +16,23 @@ There are none.
 10. No boost outlives its cause. After a timeout or a priority change, each task is expected at exactly the highest present base priority among itself and the tasks still blocked behind it, even in a cycle.
 11. A script passes only if my kernel agreed on every holder after every step. After a wrong holder, it's sent no further step.
 12. A timeout for a wait that doesn't exist, or a base priority outside the range, never reaches my kernel.
+13. A script that differed at any step never passes, even if every later step agrees.
+14. Every step at which my kernel was seen to differ is shown, once and in order, and no other step is.
+15. Without `--keep-going`, no step is sent after any mismatch.
 
 ## Other rules
 - Priorities and holders are also compared before the first step, and a difference there is "at setup".
-- A script stops at its first mismatch or crash, so a deadlock later in it isn't reported. Every task that differs at that step is shown, and then every mutex, in the order declared.
+- A script stops at a crash, and without `--keep-going` at its first mismatch. A deadlock after where it stops isn't reported.
+- With `--keep-going`, a script goes on after a wrong priority that's in range, even at setup. What's expected follows from the script alone. A wrong holder still ends it (rule 11), whatever the priorities at that step. The step that ends it is shown and counted like the others.
+- A mismatch shows every task that differs at its step, and then every mutex, in the order declared, even if that repeats the step before.
+- A script's deadlocks and mismatches are shown in the order of their steps, and at one step the deadlock comes first. A crash comes last.
+- The table names a script's first difference, and counts the later steps that differ, as in "differs at setup and 1,200 later steps".
 - A priority outside the range is a mismatch, and so is a holder that's none of the script's tasks. The library's process is then replaced, with no teardown.
-- A hang, an exit or a garbled answer counts as a crash. So does a crash in the teardown, even after a mismatch, and then both are shown.
+- A hang, an exit or a garbled answer counts as a crash. So does a crash in the teardown. A crash after any mismatches makes the result a crash, and all of them are shown.
 - Scripts share a process. A crash of any kind, at any stage, gets one second run, unless the script was its process's first. If the second run leaves its process alive, the suite goes on in it, with that script as its first.
 - A process that dies between two scripts is a crash at the setup of the next one that reaches the library, with the usual second run. If the process had run no script yet, or no script follows, none is blamed.
 - Among the scripts that a process ran, one that the library couldn't make a scheduler for counts, and one that was rejected for its text doesn't. Several are given as "2 scripts, from FIRST to LAST".
-- A second run uses the script as it was first read, and has the whole timeout again. Its deadlocks and mismatch aren't printed, but its crash's trace and what the kernel prints still go to standard error.
+- A second run uses the script as it was first read, and has the same options and the whole timeout again. Its deadlocks and mismatches aren't printed, so rule 14 is about the first run. But its crash's trace and what the kernel prints still go to standard error.
 - The timeout covers a whole reading, with every task's priority and every mutex's holder. A crash in any part of it leaves nothing to compare. Suspending the run, as by Ctrl-Z, uses up at most a tenth of it each time.
 - A script that can't be read, isn't UTF-8, or that the library can't make a scheduler for, is rejected. The others still run.
 - A script with no steps is rejected, and none of it is sent. If one of its lines has a mistake, that's the reason given.
