@@ -8,6 +8,14 @@ import ./script { Script }
 // A step is named by its index in the script's steps.
 pub type Stage = setup | step(Size) | teardown
 
+pub fn Stage.is_before(self, other: Stage) -> Bool {
+  match (self, other) {
+    (:teardown, _) | (_, :setup) => false
+    (:step(index), :step(other_index)) => index < other_index
+    else => true
+  }
+}
+
 // `chain` explains the expected priority. It's empty if that's the task's base priority.
 pub data Difference { task: TaskId, expected: Priority, reported: Priority, chain: List<Link> }
 
@@ -23,12 +31,12 @@ pub data Mismatch {
 pub data Deadlock { stage: Stage, cycle: List<Link> }
 pub data Crash { stage: Stage, fault: Fault }
 
-// There's both a mismatch and a crash if the library went wrong, and then crashed in the teardown.
+// Each list is in the order of its stages. A crash comes after all that's in them.
 pub data Findings {
   deadlocks: List<Deadlock> = [],
-  mismatch: Mismatch? = none,
+  mismatches: List<Mismatch> = [],
   crash: Crash? = none,
-  is_out_of_range: Bool = false,  // The mismatch has a wild priority or an unknown holder.
+  is_out_of_range: Bool = false,  // The last mismatch has a wild priority or an unknown holder.
 }
 
 pub fn Findings.spares_process(self) -> Bool { @crash is none and not @is_out_of_range }
@@ -59,31 +67,32 @@ pub fn run(driver: Driver, script: Script, is_reused: Bool) -> Findings {
   }
 
   // **A pass.** Every step was sent, and every reading agreed with the model.
-  claim if succeeds and result.mismatch is none and result.crash is none {
+  claim if succeeds and result.mismatches.is_empty() and result.crash is none {
     steps_sent() == script.steps.size
       and agreed_until(script, script.steps.size + 1)
       and Driver.stop returned _
   }
 
   // **A mismatch** is about the last reading, which is the first that differed.
-  claim if succeeds and result.mismatch is some(mismatch) {
+  claim if succeeds { result.mismatches.size <= 1 }
+  claim if succeeds and result.mismatches.last() is some(mismatch) {
     mismatch.stage.is_after(steps_sent()) and mismatch.lists_something()
   }
 
-  claim if succeeds and result.mismatch is not none { agreed_until(script, steps_sent()) }
+  claim if succeeds and result.mismatches.size > 0 { agreed_until(script, steps_sent()) }
 
-  claim if succeeds and result.mismatch is some(mismatch) {
+  claim if succeeds and result.mismatches.last() is some(mismatch) {
     Driver.reading failed OutOfRange(_)
       or (last Driver.reading returned reading and lists(mismatch, script, reading))
   }
 
-  claim if succeeds and result.mismatch is some(mismatch) {
+  claim if succeeds and result.mismatches.last() is some(mismatch) {
     Driver.reading never failed OutOfRange(_)
       or any Driver.reading failed OutOfRange(reading) { lists(mismatch, script, reading.reported) }
   }
 
   // A reading that differed is never dropped, even if a crash comes after it.
-  claim if succeeds and result.mismatch is none {
+  claim if succeeds and result.mismatches.is_empty() {
     Driver.reading never failed OutOfRange(_) and every steps, call in Driver.reading.calls {
       if call.result is some(reading) { agrees(script.model_after(steps), reading) }
     }
@@ -118,8 +127,9 @@ pub fn run(driver: Driver, script: Script, is_reused: Bool) -> Findings {
       OutOfRange(reading) => {
         // This reading is compared with the same model that it would have been in `play`.
         prove stage.is_after(steps_sent()) and identical(model, script.model_after(steps_sent()))
-        findings.mismatch =
+        findings.mismatches.push(
           compare(stage, model, reading.reported) else panic("the model is always in range")
+        )
         findings.is_out_of_range = true
       }
       NoScheduler(refusal) => fail refusal
@@ -205,14 +215,15 @@ fn play(
   proved require findings == Findings {}
 
   driver.start(script, is_reused)
-  findings.mismatch = compare(stage, model, driver.reading(script))
+  findings.record(compare(stage, model, driver.reading(script)))
   for index, step in script.steps {
     invariant steps_sent() == index and Driver.reading.calls.size == index + 1
     invariant stage.is_after(steps_sent()) and identical(model, script.model_after(index))
     invariant agreed_until(script, index)
     invariant has_every_deadlock(findings.deadlocks, script, index)
     invariant are_real_deadlocks(findings.deadlocks, script, index)
-    invariant if findings.mismatch is some(mismatch) {
+    invariant findings.mismatches.size <= 1
+    invariant if findings.mismatches.last() is some(mismatch) {
       mismatch.stage == stage
         and mismatch.lists_something()
         and last Driver.reading returned reading
@@ -221,7 +232,7 @@ fn play(
       agreed_until(script, index + 1)
     }
 
-    if findings.mismatch is not none { break }
+    if findings.mismatches.size > 0 { break }
 
     stage = :step(index)
     model.apply(step.action, step.task) catch _ { panic("a Script was rehearsed") }
@@ -233,12 +244,16 @@ fn play(
     }
 
     driver.send(script, index)
-    findings.mismatch = compare(stage, model, driver.reading(script))
+    findings.record(compare(stage, model, driver.reading(script)))
   }
 
   // Left until the next script began, a crash here would be blamed on that one.
   stage = :teardown
   driver.stop()
+}
+
+fn Findings.record(edit self, take mismatch: Mismatch?) {
+  if take mismatch is some(found) { @mismatches.push(found) }
 }
 
 fn compare(stage: Stage, model: Model, reading: Reading) -> Mismatch? {

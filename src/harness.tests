@@ -18,6 +18,8 @@ fn run_on(build: Str, steps: Str) -> Findings {
   run(Driver.open(build, 1m), parsed(cast + steps), is_reused: false)
 }
 
+fn Findings.stages(self) -> List<Stage> { @mismatches.map(mismatch => mismatch.stage) }
+
 test "a correct kernel has no findings" {
   expect run_on("correct", each("lock low a", chain, nested)) == Findings {}
 }
@@ -26,7 +28,7 @@ test "the correct kernel settles a long cycle, whichever of its tasks changes" {
   ring = "mutex c\nlock low a\nlock mid b\nlock high c\nlock low b\nlock mid c\nlock high a\n"
   task = each("low", "mid", "high")
   findings = run_on("correct", "{ring}priority {task} 12\npriority {task} 0")
-  expect findings.mismatch is none and findings.crash is none and findings.deadlocks.size == 1
+  expect findings.mismatches == [] and findings.crash is none and findings.deadlocks.size == 1
 }
 
 test "a kernel is only asked for a timeout or a priority change by a script that has one" {
@@ -39,10 +41,12 @@ test "a boost that stops short is explained by the whole chain" {
     Link { waiter: 2, base: 9, mutex: 1, holder: 1 },
     Link { waiter: 1, base: 5, mutex: 0, holder: 0 },
   ]
-  expect run_on("shallow-boost", chain).mismatch == Mismatch {
-    stage: :step(3),
-    differences: [Difference { task: 0, expected: 9, reported: 5, chain: links }],
-  }
+  expect run_on("shallow-boost", chain).mismatches == [
+    Mismatch {
+      stage: :step(3),
+      differences: [Difference { task: 0, expected: 9, reported: 5, chain: links }],
+    },
+  ]
 
   expect Kernel.lock.calls.size == 4 and Kernel.unlock.calls.size == 0
 }
@@ -50,10 +54,12 @@ test "a boost that stops short is explained by the whole chain" {
 test "a residual priority that's too low or too high is a mismatch" {
   (build, reported) = each(("drop-to-base", 1), ("sticky-boost", 9))
   links: List<Link> = [Link { waiter: 1, base: 5, mutex: 0, holder: 0 }]
-  expect run_on(build, nested).mismatch == Mismatch {
-    stage: :step(4),
-    differences: [Difference { task: 0, expected: 5, reported, chain: links }],
-  }
+  expect run_on(build, nested).mismatches == [
+    Mismatch {
+      stage: :step(4),
+      differences: [Difference { task: 0, expected: 5, reported, chain: links }],
+    },
+  ]
 }
 
 // Gives the right readings for the first steps of `chain`, and returns the one that's due next.
@@ -76,7 +82,7 @@ test "a wrong priority is found wherever it first comes, from the setup to the l
   right = read_rightly(wrong_at)
   Kernel.reading.answer_next(:ok(Reading { ..right, priorities: [0, right.priorities[1], 8] }))
 
-  mismatch = run_on("correct", chain).mismatch else panic("the wrong reading passed")
+  [mismatch] = run_on("correct", chain).mismatches else panic("there should be one mismatch")
   expect mismatch.stage == if wrong_at == 0 { Stage.setup } else { Stage.step(wrong_at - 1) }
   expect mismatch.differences.map(difference => difference.task) == [0, 2]
   expect mismatch.wrong_holders == []
@@ -93,10 +99,12 @@ test "a wrong holder is found wherever it first comes, and no step is sent after
 
   expected: Holder = if right == no_holder { :free } else { :task(right) }
   expect run_on("correct", chain) == Findings {
-    mismatch: Mismatch {
-      stage: if wrong_at == 0 { Stage.setup } else { Stage.step(wrong_at - 1) },
-      wrong_holders: [WrongHolder { mutex, expected, reported }],
-    },
+    mismatches: [
+      Mismatch {
+        stage: if wrong_at == 0 { Stage.setup } else { Stage.step(wrong_at - 1) },
+        wrong_holders: [WrongHolder { mutex, expected, reported }],
+      },
+    ],
   }
 
   expect Kernel.lock.calls.size + Kernel.unlock.calls.size == wrong_at and Kernel.stop called
@@ -104,7 +112,7 @@ test "a wrong holder is found wherever it first comes, and no step is sent after
 
 test "a kernel that only goes wrong late in a long script is caught there" {
   findings = run_on("shallow-boost", "lock low a\nunlock low a\n".repeat(150) + chain)
-  expect findings.mismatch?.stage == Stage.step(303)
+  expect findings.stages() == [Stage.step(303)]
   expect Kernel.reading.calls.size == 305
 }
 
@@ -168,7 +176,7 @@ test "a crash in the teardown belongs to the script that has just run" with Kern
 test "a crash in the teardown doesn't hide the mismatch before it" with Kernel = DiesInStop {} {
   sim.allow_panics(1)
   findings = run_on("drop-to-base", nested)
-  expect findings.mismatch?.stage == Stage.step(4) and findings.crash?.stage == Stage.teardown
+  expect findings.stages() == [Stage.step(4)] and findings.crash?.stage == Stage.teardown
 }
 
 test "a kernel that doesn't answer has its process ended" with Kernel = HangsInLock {} {
@@ -196,7 +204,7 @@ test "a priority outside the range is a mismatch, and its process isn't used aga
   sim.allow_panics(1)
   difference = Difference { task: 0, expected: 1, reported: -2_147_483_648, chain: [] }
   expect run_on("wild-priority", nested) == Findings {
-    mismatch: Mismatch { stage: :step(5), differences: [difference] },
+    mismatches: [Mismatch { stage: :step(5), differences: [difference] }],
     is_out_of_range: true,
   }
 
@@ -272,7 +280,7 @@ test "an unknown holder is a mismatch, and its process isn't used again" {
   ]
   with Kernel = ReadsWildly { refused } {
     expect run_on("correct", chain)
-      == Findings { mismatch: Mismatch { stage: :setup, wrong_holders }, is_out_of_range: true }
+      == Findings { mismatches: [Mismatch { stage: :setup, wrong_holders }], is_out_of_range: true }
     expect Kernel.end_process called and Kernel.lock never called and Kernel.stop never called
   }
 }
@@ -319,7 +327,7 @@ test "the correct kernel passes any script, and a task is reported each time tha
 ) {
   script = drawn_script(bases, draws)
   findings = run(Driver.open("correct", 1m), script, is_reused: false)
-  expect findings.mismatch is none and findings.crash is none
+  expect findings.mismatches == [] and findings.crash is none
 
   var model = script.starting_model()
   for index, step in script.steps {
@@ -349,7 +357,7 @@ test "a build only goes wrong at the kind of step that has its bug" (
   findings = run(Driver.open(build, 1m), script, is_reused: false)
   expect findings.crash is none
 
-  mismatch = findings.mismatch else return
+  mismatch = findings.mismatches.first() else return
   expect mismatch.wrong_holders.size == if build == "last-come" { 1 } else { 0 }
   expect mismatch.stage is :step(index)
     and verb == match script.steps[index].action {

@@ -1,6 +1,6 @@
 // Words what happened to each script, and the table at the end of a suite.
 import unicode
-import ./harness { Deadlock, Difference, Findings, Holder, Stage, WrongHolder }
+import ./harness { Deadlock, Difference, Findings, Holder, Mismatch, Stage, WrongHolder }
 import ./model { Link }
 import ./script { Script }
 
@@ -23,29 +23,16 @@ pub fn Report.of(name: Str, script: Script, findings: Findings) -> Report {
   claim is_verdict(result.verdict, findings)
   claim result.details.size == lines_for(findings)
 
-  var details = List<Text>(), events = List<Text>()
-  for done, deadlock in findings.deadlocks {
-    invariant details.size == lines_for_deadlocks(findings.deadlocks[..done])
-
-    details.push("{name}: deadlock at {describe_stage(script, deadlock.stage)}")
-    for link in deadlock.cycle { details.push("  {describe_link(script, link)}") }
-  }
-
+  var details = describe_steps(name, script, findings.deadlocks, findings.mismatches)
+  var events = List<Text>()
   if findings.deadlocks.size > 0 {
     events.push(findings.deadlocks.size.with_noun("deadlock", "deadlocks"))
   }
 
-  if findings.mismatch is some(mismatch) {
-    events.push("differs at {stage_name(mismatch.stage)}")
-    details.push("{name}: mismatch at {describe_stage(script, mismatch.stage)}")
-    spec before = details.size
-    for done, difference in mismatch.differences {
-      invariant details.size == before + lines_for_differences(mismatch.differences[..done])
-
-      details.append(explain(script, difference))
-    }
-
-    details.append(mismatch.wrong_holders.map(wrong => describe_wrong_holder(script, wrong)))
+  if findings.mismatches.first() is some(first) {
+    later = findings.mismatches.size - 1
+    rest = if later == 0 { "" } else { " and {later.with_noun("later step", "later steps")}" }
+    events.push("differs at {stage_name(first.stage)}{rest}")
   }
 
   if findings.crash is some(crash) {
@@ -54,12 +41,57 @@ pub fn Report.of(name: Str, script: Script, findings: Findings) -> Report {
     details.push("  {crash.fault.message}")
   }
 
-  verdict = verdict_of(findings.mismatch is not none, findings.crash is not none)
+  verdict = verdict_of(findings.mismatches.size > 0, findings.crash is not none)
   if verdict == :pass {
     events.insert(0, script.steps.size.with_noun("step", "steps"))
   }
 
   Report { name, verdict, summary: events.join(", "), details }
+}
+
+// Merges the two lists by their stages. At one step, the deadlock comes first.
+fn describe_steps(
+  name: Str,
+  script: Script,
+  deadlocks: [Deadlock],
+  mismatches: [Mismatch],
+) -> List<Text> {
+  claim result.size == lines_for_deadlocks(deadlocks) + lines_for_mismatches(mismatches)
+
+  var lines = List<Text>(), shown: Size = 0
+  for mismatch in mismatches {
+    while shown < deadlocks.size and not mismatch.stage.is_before(deadlocks[shown].stage) {
+      lines.append(describe_deadlock(name, script, deadlocks[shown]))
+      shown += 1
+    }
+
+    lines.append(describe_mismatch(name, script, mismatch))
+  }
+
+  for deadlock in deadlocks[shown..] { lines.append(describe_deadlock(name, script, deadlock)) }
+  lines
+}
+
+fn describe_deadlock(name: Str, script: Script, deadlock: Deadlock) -> List<Text> {
+  claim result.size == 1 + deadlock.cycle.size
+
+  var lines: List<Text> = ["{name}: deadlock at {describe_stage(script, deadlock.stage)}"]
+  for link in deadlock.cycle { lines.push("  {describe_link(script, link)}") }
+  lines
+}
+
+fn describe_mismatch(name: Str, script: Script, mismatch: Mismatch) -> List<Text> {
+  claim result.size == 1 + lines_for_differences(mismatch.differences) + mismatch.wrong_holders.size
+
+  var lines: List<Text> = ["{name}: mismatch at {describe_stage(script, mismatch.stage)}"]
+  for done, difference in mismatch.differences {
+    invariant lines.size == 1 + lines_for_differences(mismatch.differences[..done])
+
+    lines.append(explain(script, difference))
+  }
+
+  lines.append(mismatch.wrong_holders.map(wrong => describe_wrong_holder(script, wrong)))
+  lines
 }
 
 pub fn Report.has_same_row(self, other: Report) -> Bool {
@@ -82,23 +114,23 @@ pub fn describe_second_run(earlier: [Text], alone: Report) -> List<Text> {
 
 pub spec fn is_verdict(verdict: Verdict, findings: Findings) -> Bool {
   verdict != :rejected
-    and (verdict == :pass) == (findings.mismatch is none and findings.crash is none)
+    and (verdict == :pass) == (findings.mismatches.is_empty() and findings.crash is none)
     and (verdict == :crash) == (findings.crash is not none)
 }
 
 // No deadlock, differing task, wrong holder or link of a chain is left out, however many there are.
 pub spec fn lines_for(findings: Findings) -> Int {
   lines_for_deadlocks(findings.deadlocks)
-    + (if findings.mismatch is some(it) {
-      1 + lines_for_differences(it.differences) + it.wrong_holders.size
-    } else {
-      0
-    })
+    + lines_for_mismatches(findings.mismatches)
     + (if findings.crash is none { 0 } else { 2 })
 }
 
 spec fn lines_for_deadlocks(deadlocks: [Deadlock]) -> Int {
   deadlocks.sum(deadlock => 1 + deadlock.cycle.size)
+}
+
+spec fn lines_for_mismatches(mismatches: [Mismatch]) -> Int {
+  mismatches.sum(it => 1 + lines_for_differences(it.differences) + it.wrong_holders.size)
 }
 
 spec fn lines_for_differences(differences: [Difference]) -> Int {

@@ -1,4 +1,4 @@
-import ./harness { Crash, Mismatch }
+import ./harness { Crash }
 import ./script { PriorityRange }
 
 fn report_of(findings: Findings) -> Report {
@@ -28,7 +28,7 @@ test "a mismatch and a crash after it are both shown" {
     Difference { task: 1, expected: 9, reported: 1, chain: [] },
   ]
   report = report_of(Findings {
-    mismatch: Mismatch { stage: :step(1), differences },
+    mismatches: [Mismatch { stage: :step(1), differences }],
     crash: Crash { stage: :teardown, fault: :hung },
   })
 
@@ -44,6 +44,45 @@ test "a mismatch and a crash after it are both shown" {
   ]
 }
 
+fn mismatch_at(stage: Stage) -> Mismatch {
+  Mismatch { stage, differences: [Difference { task: 0, expected: 1, reported: 2, chain: [] }] }
+}
+
+fn deadlock_at(stage: Stage) -> Deadlock {
+  Deadlock { stage, cycle: [Link { waiter: 0, base: 1, mutex: 0, holder: 0 }] }
+}
+
+test "the table names the first difference, and counts the rest" {
+  stages: List<Stage> = [:setup, :step(0), :step(2)]
+  (from, to, summary) = each(
+    (0, 1, "differs at setup"),
+    (0, 2, "differs at setup and 1 later step"),
+    (0, 3, "differs at setup and 2 later steps"),
+    (1, 3, "differs at step 1 and 1 later step"),
+  )
+  report = report_of(Findings { mismatches: stages[from..to].map(mismatch_at) })
+  expect report.verdict == :mismatch and report.summary == summary
+}
+
+test "deadlocks and mismatches are shown by their steps, and at one step the deadlock is first" {
+  var findings = Findings { crash: Crash { stage: :teardown, fault: :died } }, lines = List<Text>()
+  stages: List<Stage> = [:setup, :step(0), :step(1), :step(2)]
+  for stage in stages {
+    if stage != :setup and each(false, true) {
+      findings.deadlocks.push(deadlock_at(stage))
+      lines.append(report_of(Findings { deadlocks: [deadlock_at(stage)] }).details)
+    }
+
+    if each(false, true) {
+      findings.mismatches.push(mismatch_at(stage))
+      lines.append(report_of(Findings { mismatches: [mismatch_at(stage)] }).details)
+    }
+  }
+
+  expect report_of(findings).details
+    == lines + ["s: crash at teardown", "  the library's process died"]
+}
+
 test "wrong holders are shown after the tasks that differ" {
   text = "task low 1\ntask high 9\nmutex a\nmutex b\nmutex c\npriority low +02"
   mismatch = Mismatch {
@@ -57,7 +96,7 @@ test "wrong holders are shown after the tasks that differ" {
   }
 
   script = Script.parse(text, PriorityRange { lowest: 0, highest: 9 })
-  expect Report.of("s", script, Findings { mismatch }).details == [
+  expect Report.of("s", script, Findings { mismatches: [mismatch] }).details == [
     "s: mismatch at step 1 (line 6: priority low 2)",
     "  low: expected 2, but the library reports 1",
     "    2 is its base priority, and no more urgent task is blocked behind it",
