@@ -33,12 +33,43 @@ Either side may be `free`. A holder that's none of the script's tasks is `held b
 | `--build NAME` | the library's first | Which of the library's builds to test |
 | `--min-priority N`, `--max-priority N` | 0, 255 | The kernel's priority range. A larger number is more urgent |
 | `--timeout TIME` | 5s | How long the library may take over one call before it counts as hung |
+| `--keep-going` | off | A wrong priority doesn't end a script. It takes no value |
 
 It exits with 0 if every script passed, and 1 after a mismatch or a crash. It exits with 2 if the
 command line was wrong or any script was rejected, whatever happened to the others. It exits with
 101 if the report couldn't be written, or the library's process didn't end cleanly after it. The
 report goes to standard output. A crash's signal and trace, and anything the kernel prints, go to
 standard error.
+
+### Keeping going after a wrong priority
+A script ends at its first mismatch. With `--keep-going`, the steps after a wrong priority are sent
+and compared as usual, against what the script alone leads to. Each step that differs is printed in
+full, in order among the deadlocks. The table names the first, and counts the rest.
+
+    $ tmp/main --build stale-boost --keep-going suite/timeout.tasks
+    suite/timeout.tasks: mismatch at step 5 (line 12: timeout high b)
+      low: expected 5, but the library reports 9
+        mid (base 5) is blocked on a, held by low
+      mid: expected 5, but the library reports 9
+        5 is its base priority, and no more urgent task is blocked behind it
+    suite/timeout.tasks: mismatch at step 7 (line 14: timeout mid a)
+      low: expected 1, but the library reports 9
+        1 is its base priority, and no more urgent task is blocked behind it
+    suite/timeout.tasks: mismatch at step 8 (line 15: unlock mid b)
+      low: expected 1, but the library reports 9
+        1 is its base priority, and no more urgent task is blocked behind it
+    suite/timeout.tasks: mismatch at step 9 (line 16: unlock high b)
+      low: expected 1, but the library reports 9
+        1 is its base priority, and no more urgent task is blocked behind it
+
+    script               result    detail
+    suite/timeout.tasks  mismatch  differs at step 5 and 3 later steps
+
+    0 passed, 1 mismatched, 0 crashed, 0 rejected
+
+A wrong holder still ends the script, since its later steps may be ones that your kernel can't take.
+So does a priority outside the range, which also has the library's process replaced. A crash after
+mismatches makes the result a crash, and all of them are shown before it.
 
 ### When one script's damage shows in another
 Each script gets a fresh scheduler, but scripts share the library's process until a fault ends it,

@@ -41,8 +41,9 @@ pub data Findings {
 
 pub fn Findings.spares_process(self) -> Bool { @crash is none and not @is_out_of_range }
 
-// `is_reused` says that an earlier script left the library's process for this one.
-pub fn run(driver: Driver, script: Script, is_reused: Bool) -> Findings {
+// `is_reused` says that an earlier script left the library's process for this one. With
+// `keep_going`, a wrong priority doesn't end the script.
+pub fn run(driver: Driver, script: Script, is_reused: Bool, keep_going: Bool = false) -> Findings {
   // The library is started, and read. Then each step is sent in order, and followed by one reading.
   claim before Driver.start(_, started, told) {
     started == script and told == is_reused and Driver.start never called
@@ -55,7 +56,7 @@ pub fn run(driver: Driver, script: Script, is_reused: Bool) -> Findings {
   claim before Driver.send(_, sent, index) {
     sent == script
       and index == steps_sent()
-      and agreed_until(script, index + 1)
+      and went_on_until(script, keep_going, index + 1)
       and Driver.reading.calls.size == index + 1
   }
 
@@ -73,30 +74,20 @@ pub fn run(driver: Driver, script: Script, is_reused: Bool) -> Findings {
       and Driver.stop returned _
   }
 
-  // **A mismatch** is about the last reading, which is the first that differed.
-  claim if succeeds { result.mismatches.size <= 1 }
-  claim if succeeds and result.mismatches.last() is some(mismatch) {
-    mismatch.stage.is_after(steps_sent()) and mismatch.lists_something()
+  // **Mismatches.** Each reading that differed has one, even if a crash comes after it. They're in
+  // order, and no other reading has one.
+  claim if succeeds {
+    has_every_mismatch(result.mismatches, script, Driver.reading.calls.size)
   }
 
-  claim if succeeds and result.mismatches.size > 0 { agreed_until(script, steps_sent()) }
+  claim if succeeds { are_real_mismatches(result.mismatches, script) }
 
-  claim if succeeds and result.mismatches.last() is some(mismatch) {
-    Driver.reading failed OutOfRange(_)
-      or (last Driver.reading returned reading and lists(mismatch, script, reading))
+  // **Keeping going.** Only a crash, or a reading that ends the script, leaves a step unsent.
+  claim if succeeds and result.spares_process() {
+    steps_sent() == script.steps.size or not went_on_until(script, keep_going, steps_sent() + 1)
   }
 
-  claim if succeeds and result.mismatches.last() is some(mismatch) {
-    Driver.reading never failed OutOfRange(_)
-      or any Driver.reading failed OutOfRange(reading) { lists(mismatch, script, reading.reported) }
-  }
-
-  // A reading that differed is never dropped, even if a crash comes after it.
-  claim if succeeds and result.mismatches.is_empty() {
-    Driver.reading never failed OutOfRange(_) and every steps, call in Driver.reading.calls {
-      if call.result is some(reading) { agrees(script.model_after(steps), reading) }
-    }
-  }
+  claim if succeeds and not keep_going { result.mismatches.size <= 1 }
 
   // **Deadlocks.** Each is reported at the step that closes it, even if the library crashes there.
   claim if succeeds { has_every_deadlock(result.deadlocks, script, steps_sent()) }
@@ -121,7 +112,7 @@ pub fn run(driver: Driver, script: Script, is_reused: Bool) -> Findings {
   claim if succeeds { result.spares_process() == Driver.stop returned _ }
 
   var findings = Findings {}, stage = Stage.setup, model = script.starting_model()
-  play(driver, script, is_reused, edit stage, edit model, edit findings) catch failure {
+  play(driver, script, is_reused, keep_going, edit stage, edit model, edit findings) catch failure {
     match failure {
       Fault(fault) => findings.crash = Crash { stage, fault }
       OutOfRange(reading) => {
@@ -148,6 +139,18 @@ spec fn agreed_until(script: Script, count: Int) -> Bool {
   count <= Driver.reading.calls.size and every steps in 0..count {
     Driver.reading.calls[steps].result is some(reading)
       and agrees(script.model_after(steps), reading)
+  }
+}
+
+// Each of the first `count` readings agreed, or with `keep_going` at least had the right holders.
+spec fn went_on_until(script: Script, keep_going: Bool, count: Int) -> Bool {
+  count <= Driver.reading.calls.size and every steps in 0..count {
+    Driver.reading.calls[steps].result is some(reading)
+      and if keep_going {
+        holders_agree(script.model_after(steps), reading.holders)
+      } else {
+        agrees(script.model_after(steps), reading)
+      }
   }
 }
 
@@ -185,9 +188,34 @@ spec fn is_closed_at(script: Script, index: Int, task: Int) -> Bool {
     and not script.model_after(index).is_deadlocked(task)
 }
 
-// The mismatch has just the differences between the reading and the model after the steps so far.
-spec fn lists(mismatch: Mismatch, script: Script, reading: Reading) -> Bool {
-  mismatch.is_between(script.model_after(steps_sent()), reading)
+// Each of the first `count` readings that differed, or was out of range, has a mismatch.
+spec fn has_every_mismatch(mismatches: [Mismatch], script: Script, count: Int) -> Bool {
+  count <= Driver.reading.calls.size and every steps in 0..count {
+    (any mismatch in mismatches { mismatch.stage.is_after(steps) })
+      or if Driver.reading.calls[steps].result is some(reading) {
+        agrees(script.model_after(steps), reading)
+      } else {
+        Driver.reading never failed OutOfRange(_)
+      }
+  }
+}
+
+// Each has just the differences of the reading at its stage. They're in order, and no stage has
+// two.
+spec fn are_real_mismatches(mismatches: [Mismatch], script: Script) -> Bool {
+  (every mismatch in mismatches {
+    steps = if mismatch.stage is :step(index) { index + 1 } else { 0 }
+    mismatch.stage.is_after(steps)
+      and steps < Driver.reading.calls.size
+      and mismatch.lists_something()
+      and if Driver.reading.calls[steps].result is some(reading) {
+        mismatch.is_between(script.model_after(steps), reading)
+      } else {
+        any Driver.reading failed OutOfRange(wild) {
+          mismatch.is_between(script.model_after(steps), wild.reported)
+        }
+      }
+  }) and every at in 1..mismatches.size { mismatches[at - 1].stage.is_before(mismatches[at].stage) }
 }
 
 spec fn has_failed_with(fault: Fault) -> Bool {
@@ -201,12 +229,12 @@ spec fn Stage.is_after(self, steps: Int) -> Bool {
   if steps == 0 { self is :setup } else { self is :step(index) and index == steps - 1 }
 }
 
-// Stops at the first mismatch, since the library's later answers would only follow from it. If this
-// fails, `stage` and `model` say how far it got.
+// If this fails, `stage` and `model` say how far it got.
 fn play(
   driver: Driver,
   script: Script,
   is_reused: Bool,
+  keep_going: Bool,
   edit stage: Stage,
   edit model: Model,
   edit findings: Findings,
@@ -219,20 +247,14 @@ fn play(
   for index, step in script.steps {
     invariant steps_sent() == index and Driver.reading.calls.size == index + 1
     invariant stage.is_after(steps_sent()) and identical(model, script.model_after(index))
-    invariant agreed_until(script, index)
+    invariant went_on_until(script, keep_going, index)
     invariant has_every_deadlock(findings.deadlocks, script, index)
     invariant are_real_deadlocks(findings.deadlocks, script, index)
-    invariant findings.mismatches.size <= 1
-    invariant if findings.mismatches.last() is some(mismatch) {
-      mismatch.stage == stage
-        and mismatch.lists_something()
-        and last Driver.reading returned reading
-        and mismatch.is_between(model, reading)
-    } else {
-      agreed_until(script, index + 1)
-    }
+    invariant has_every_mismatch(findings.mismatches, script, index + 1)
+    invariant are_real_mismatches(findings.mismatches, script)
+    invariant findings.ends_script(keep_going) == not went_on_until(script, keep_going, index + 1)
 
-    if findings.mismatches.size > 0 { break }
+    if findings.ends_script(keep_going) { break }
 
     stage = :step(index)
     model.apply(step.action, step.task) catch _ { panic("a Script was rehearsed") }
@@ -250,6 +272,12 @@ fn play(
   // Left until the next script began, a crash here would be blamed on that one.
   stage = :teardown
   driver.stop()
+}
+
+// A wrong holder always ends the script. The later steps were written for the model's holders, so
+// one could have a task unlock a mutex that the library never gave it.
+fn Findings.ends_script(self, keep_going: Bool) -> Bool {
+  @mismatches.last() is some(latest) and (not keep_going or latest.wrong_holders.size > 0)
 }
 
 fn Findings.record(edit self, take mismatch: Mismatch?) {

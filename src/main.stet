@@ -22,6 +22,7 @@ data Options {
   min_priority: Priority = 0,    // the kernel's least urgent priority
   max_priority: Priority = 255,  // the kernel's most urgent priority
   timeout: Timeout = 5s,         // how long the library may take over one call
+  keep_going: Bool,              // go on with a script after a wrong priority
 } where min_priority <= max_priority, "--min-priority is above --max-priority"
 
 Options is cli.Cli { scripts as "SCRIPT", build as "--build NAME" }
@@ -44,6 +45,7 @@ fn check_script(
   driver: Driver,
   range: PriorityRange,
   file: cli.File,
+  keep_going: Bool,
   edit history: List<Text>,
 ) -> Report {
   // Nothing is sent to the library until the whole script has been accepted.
@@ -51,6 +53,8 @@ fn check_script(
   claim before Script.parse(parsed, _) {
     any io.read_text(path) returned whole { path == file.path() and parsed == whole }
   }
+
+  claim before run_script(_, _, _, going, _) { going == keep_going }
 
   // A script's report is its run's. One that wasn't run is rejected, and is no part of the history.
   claim run_script.calls.size <= 1
@@ -66,7 +70,7 @@ fn check_script(
   name = file.text()
   text = io.read_text(file.path()) catch e { return reject(name, "{e.reason}") }
   script = Script.parse(text, range) catch rejection { return reject(name, rejection.message()) }
-  run_script(driver, name, script, edit history)
+  run_script(driver, name, script, keep_going, edit history)
 }
 
 fn reject(name: Str, reason: Str) -> Report {
@@ -76,11 +80,19 @@ fn reject(name: Str, reason: Str) -> Report {
 }
 
 // A crash may come from damage that an earlier script left, so that script is tried on its own.
-fn run_script(driver: Driver, name: Str, script: Script, edit history: List<Text>) -> Report {
-  claim before run_once(_, run_name, run, _) { run_name == name and run == script }
+fn run_script(
+  driver: Driver,
+  name: Str,
+  script: Script,
+  keep_going: Bool,
+  edit history: List<Text>,
+) -> Report {
+  claim before run_once(_, run_name, run, _, going) {
+    run_name == name and run == script and going == keep_going
+  }
 
   // The first run looks for the process that the earlier scripts left. A second has a new one.
-  claim before run_once(_, _, _, is_reused) {
+  claim before run_once(_, _, _, is_reused, _) {
     is_reused == (old history.size > 0 and run_once never called)
   }
 
@@ -93,8 +105,8 @@ fn run_script(driver: Driver, name: Str, script: Script, edit history: List<Text
     and result.details == first.report.details
     and print_lines(first.report.details) returned _
 
-  claim before run_once(_, _, _, _) {
-    every run_once(_, _, _, _) returned first { print_lines(first.report.details) returned _ }
+  claim before run_once(_, _, _, _, _) {
+    every run_once(_, _, _, _, _) returned first { print_lines(first.report.details) returned _ }
   }
 
   // **Another result is told,** with what the process ran first. The same one adds nothing.
@@ -119,14 +131,14 @@ fn run_script(driver: Driver, name: Str, script: Script, edit history: List<Text
       history == old history + [name]
     }
 
-  var latest = run_once(driver, name, script, is_reused: not history.is_empty())
+  var latest = run_once(driver, name, script, is_reused: not history.is_empty(), keep_going)
   var outcome = latest.report
 
   // This can't wait for the second run, in which some kernels would stall the harness.
   print_lines(outcome.details)
 
   if outcome.verdict == :crash and not history.is_empty() {
-    latest = run_once(driver, name, script, is_reused: false)
+    latest = run_once(driver, name, script, is_reused: false, keep_going)
     if not latest.report.has_same_row(outcome) {
       print_lines(report.describe_second_run(history, latest.report))
       outcome.summary.add(" (on its own: {latest.report.verdict.name})")
@@ -141,20 +153,22 @@ fn run_script(driver: Driver, name: Str, script: Script, edit history: List<Text
 
 data Run { report: Report, spares_process: Bool }
 
-fn run_once(driver: Driver, name: Str, script: Script, is_reused: Bool) -> Run {
-  claim before harness.run(_, run, told) { run == script and told == is_reused }
+fn run_once(driver: Driver, name: Str, script: Script, is_reused: Bool, keep_going: Bool) -> Run {
+  claim before harness.run(_, run, told, going) {
+    run == script and told == is_reused and going == keep_going
+  }
 
   // A run's report has all that it found. It's only rejected if the library refused to start.
   claim harness.run.calls.size == 1
   claim (result.report.verdict == :rejected) == not harness.run returned _
-  claim every harness.run(_, _, _) returned findings {
+  claim every harness.run(_, _, _, _) returned findings {
     report.is_verdict(result.report.verdict, findings)
       and result.report.details.size == report.lines_for(findings)
   }
 
   claim result.spares_process == (Driver.stop returned _ or Driver.start failed NoScheduler(_))
 
-  findings = harness.run(driver, script, is_reused) catch NoScheduler(_) {
+  findings = harness.run(driver, script, is_reused, keep_going) catch NoScheduler(_) {
     refusal = Report.rejected(name, "the library couldn't make a scheduler for it")
     return Run { report: refusal, spares_process: true }
   }
@@ -175,10 +189,11 @@ fn main() -> u8 {
     }
   }
 
-  claim before check_script(_, checked_range, checked_file, _) {
+  claim before check_script(_, checked_range, checked_file, going, _) {
     any cli.read<Options>(_, _, _, _, _) returned given {
       checked_range.lowest == given.min_priority
         and checked_range.highest == given.max_priority
+        and going == given.keep_going
         and check_script.calls.size < given.scripts.size
         and identical(checked_file, given.scripts[check_script.calls.size])
     }
@@ -194,7 +209,8 @@ fn main() -> u8 {
   }
 
   claim Driver.open never returned _
-    or (result == 0) == every check_script(_, _, _, _) returned checked { checked.verdict == :pass }
+    or (result == 0)
+      == every check_script(_, _, _, _, _) returned checked { checked.verdict == :pass }
 
   options = cli.read<Options>("inherit") catch e { return cli.report(e) }
   range = PriorityRange { lowest: options.min_priority, highest: options.max_priority }
@@ -211,7 +227,7 @@ fn main() -> u8 {
   for done, file in options.scripts {
     invariant check_script.calls.size == done
 
-    outcome = check_script(driver, range, file, edit history)
+    outcome = check_script(driver, range, file, options.keep_going, edit history)
     if outcome.details.size > 0 { Console.print("") }
     reports.push(outcome)
   }
