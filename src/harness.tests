@@ -14,8 +14,8 @@ fn parsed(text: Str) -> Script {
   Script.parse(text, PriorityRange { lowest: 0, highest: 255 })
 }
 
-fn run_on(build: Str, steps: Str) -> Findings {
-  run(Driver.open(build, 1m), parsed(cast + steps), is_reused: false)
+fn run_on(build: Str, steps: Str, keep_going: Bool = false) -> Findings {
+  run(Driver.open(build, 1m), parsed(cast + steps), is_reused: false, keep_going)
 }
 
 fn Findings.stages(self) -> List<Stage> { @mismatches.map(mismatch => mismatch.stage) }
@@ -62,19 +62,20 @@ test "a residual priority that's too low or too high is a mismatch" {
   ]
 }
 
+const chain_readings: List<Reading> = [
+  Reading { priorities: [1, 5, 9], holders: [no_holder, no_holder] },
+  Reading { priorities: [1, 5, 9], holders: [0, no_holder] },
+  Reading { priorities: [1, 5, 9], holders: [0, 1] },
+  Reading { priorities: [5, 5, 9], holders: [0, 1] },
+  Reading { priorities: [9, 9, 9], holders: [0, 1] },
+  Reading { priorities: [1, 9, 9], holders: [1, 1] },
+  Reading { priorities: [1, 5, 9], holders: [1, 2] },
+]
+
 // Gives the right readings for the first steps of `chain`, and returns the one that's due next.
 fn read_rightly(count: Size) -> Reading {
-  readings: List<Reading> = [
-    Reading { priorities: [1, 5, 9], holders: [no_holder, no_holder] },
-    Reading { priorities: [1, 5, 9], holders: [0, no_holder] },
-    Reading { priorities: [1, 5, 9], holders: [0, 1] },
-    Reading { priorities: [5, 5, 9], holders: [0, 1] },
-    Reading { priorities: [9, 9, 9], holders: [0, 1] },
-    Reading { priorities: [1, 9, 9], holders: [1, 1] },
-    Reading { priorities: [1, 5, 9], holders: [1, 2] },
-  ]
-  for reading in readings[..count] { Kernel.reading.answer_next(:ok(reading)) }
-  readings[count]
+  for reading in chain_readings[..count] { Kernel.reading.answer_next(:ok(reading)) }
+  chain_readings[count]
 }
 
 test "a wrong priority is found wherever it first comes, from the setup to the last step" {
@@ -107,6 +108,47 @@ test "a wrong holder is found wherever it first comes, and no step is sent after
     ],
   }
 
+  expect Kernel.lock.calls.size + Kernel.unlock.calls.size == wrong_at and Kernel.stop called
+}
+
+fn stage_after(steps: Size) -> Stage {
+  if steps == 0 { :setup } else { :step(steps - 1) }
+}
+
+// Gives the first readings of `chain`, with high's priority wrong in each choice of them. Returns
+// the mismatches that they should give.
+fn read_unevenly(count: Size) -> List<Mismatch> {
+  var mismatches = List<Mismatch>()
+  for steps, right in chain_readings[..count] {
+    var reading = copy right
+    if each(false, true) {
+      reading.priorities[2] = 20 + steps
+      difference = Difference { task: 2, expected: 9, reported: 20 + steps, chain: [] }
+      mismatches.push(Mismatch { stage: stage_after(steps), differences: [difference] })
+    }
+
+    Kernel.reading.answer_next(:ok(reading))
+  }
+
+  mismatches
+}
+
+test "a script that keeps going has a mismatch for just the readings that differed" {
+  mismatches = read_unevenly(7)
+  expect run_on("correct", chain, keep_going: true) == Findings { mismatches }
+  expect Kernel.lock.calls.size == 4 and Kernel.unlock.calls.size == 2 and Kernel.stop called
+}
+
+test "a wrong holder ends a script that keeps going, whatever the priorities" {
+  wrong_at = each(0..7)
+  earlier = read_unevenly(wrong_at)
+  var reading = chain_readings[wrong_at]
+  reading.holders[0] = 2
+  reading.priorities[2] = each(9, 8)
+  Kernel.reading.answer_next(:ok(reading))
+
+  findings = run_on("correct", chain, keep_going: true)
+  expect findings.stages() == earlier.map(mismatch => mismatch.stage) + [stage_after(wrong_at)]
   expect Kernel.lock.calls.size + Kernel.unlock.calls.size == wrong_at and Kernel.stop called
 }
 
@@ -166,6 +208,13 @@ test "a crash is recorded at its step, and the next script starts afresh"
   expect run(driver, parsed(cast + nested), is_reused: false)
     == Findings { crash: Crash { stage: :step(4), fault: :died } }
   expect run(driver, parsed(cast + "lock high a"), is_reused: false) == Findings {}
+}
+
+test "a crash at a step doesn't hide the mismatches before it" with Kernel = DiesInUnlock {} {
+  sim.allow_panics(1)
+  mismatches = read_unevenly(5)
+  expect run_on("correct", chain, keep_going: true)
+    == Findings { mismatches, crash: Crash { stage: :step(4), fault: :died } }
 }
 
 test "a crash in the teardown belongs to the script that has just run" with Kernel = DiesInStop {} {
@@ -366,4 +415,34 @@ test "a build only goes wrong at the kind of step that has its bug" (
       :timeout(_) => Verb.timeout
       :priority(_) => Verb.priority
     }
+}
+
+test "keeping going only adds to what's found, and misses no reading that differs" (
+  bases: [FewPriorities; 6],
+  draws: List<Draw>,
+) {
+  build = each("shallow-boost", "drop-to-base", "sticky-boost", "stale-boost", "blind-priority")
+  script = drawn_script(bases, draws)
+  driver = Driver.open(build, 1m)
+  findings = run(driver, script, is_reused: false, keep_going: true)
+  expect findings.crash is none
+
+  // The script is replayed against the readings that the library gave.
+  var model = script.starting_model(), stages = List<Stage>(), has_wrong_holder = false
+  for steps, call in Kernel.reading.calls {
+    expect not has_wrong_holder
+    if steps > 0 {
+      model.apply(script.steps[steps - 1].action, script.steps[steps - 1].task)
+    }
+
+    some(:ok(reading)) = call.result else panic("each reading was answered")
+    has_wrong_holder = reading.holders != model.holders.map(holder => holder else no_holder)
+    if has_wrong_holder or reading.priorities != model.standings.map(it => it.priority) {
+      stages.push(stage_after(steps))
+    }
+  }
+
+  expect findings.stages() == stages
+  expect has_wrong_holder or Kernel.reading.calls.size == script.steps.size + 1
+  expect run(driver, script, is_reused: true).mismatches == findings.mismatches.first_items(1)
 }
