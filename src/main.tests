@@ -703,6 +703,20 @@ table Fate          | result: Str | detail: Str                           | spar
   hangs_in_lock     | "crash"     | "hung at step 1"                      | false
   garbles_stop      | "crash"     | "garbled at teardown"                 | false
   differs_then_dies | "crash"     | "differs at step 1, died at teardown" | false
+
+  // These have a wrong priority at the setup, and only get to their step with --keep-going.
+  starts_wrong      | "mismatch"  | "differs at setup"                    | true
+  stays_wrong       | "mismatch"  | "differs at setup and 1 later step"   | true
+  goes_wild         | "mismatch"  | "differs at setup and 1 later step"   | false
+  starts_wrong_dies | "crash"     | "differs at setup, died at step 1"    | false
+}
+
+fn Fate.is_wrong_at_setup(self) -> Bool {
+  self is :starts_wrong | :stays_wrong | :goes_wild | :starts_wrong_dies
+}
+
+fn Fate.as_seen(self, keep_going: Bool) -> Fate {
+  if @is_wrong_at_setup() and not keep_going { :starts_wrong } else { self }
 }
 
 const no_scheduler = "the library couldn't make a scheduler for it"
@@ -713,6 +727,7 @@ fn Fate.details(self, name: Str) -> Text {
   why = "    1 is its base priority, and no more urgent task is blocked behind it\n"
   held = "{name}: mismatch at {step}\n  mutex m: expected held by t, but the library reports"
   died = "  the library's process died\n"
+  setup = "{name}: mismatch at setup\n  t: expected 1, but the library reports 3\n{why}"
   match self {
     :passes | :passes_then_dies => ""
     :differs => "{differs} 2\n{why}"
@@ -725,6 +740,10 @@ fn Fate.details(self, name: Str) -> Text {
     :hangs_in_lock => "{name}: crash at {step}\n  the library didn't answer in time\n"
     :garbles_stop => "{name}: crash at teardown\n  the library's answer was garbled\n"
     :differs_then_dies => "{differs} 2\n{why}{name}: crash at teardown\n{died}"
+    :starts_wrong => setup
+    :stays_wrong => setup + Fate.differs.details(name)
+    :goes_wild => setup + Fate.out_of_range.details(name)
+    :starts_wrong_dies => setup + Fate.dies_in_lock.details(name)
   }
 }
 
@@ -756,7 +775,8 @@ FakeProcess is Process {
     @current = if @started == 0 { fates.alone } else { fates.after_others }
     @runs.push((script, @started))
     @started += 1
-    @state = Reading { priorities: [1], holders: List.filled(script + 1, no_holder) }
+    priority: Priority = if @current.is_wrong_at_setup() { 3 } else { 1 }
+    @state = Reading { priorities: [priority], holders: List.filled(script + 1, no_holder) }
     @current
   }
 
@@ -801,13 +821,13 @@ FatedKernel is Kernel {
 
   fn lock(self, _scheduler: Scheduler, _task: Size, _mutex: Size) -> Kernel.lock {
     match Process.fate() {
-      :dies_in_lock => die()
+      :dies_in_lock | :starts_wrong_dies => die()
       :hangs_in_lock => {
         _ = tasks.sleep(24h)
         return :canceled
       }
-      :differs | :differs_then_dies | :dies_in_reading => Process.set_reading(2, 0)
-      :out_of_range => Process.set_reading(-1, 0)
+      :differs | :differs_then_dies | :dies_in_reading | :stays_wrong => Process.set_reading(2, 0)
+      :out_of_range | :goes_wild => Process.set_reading(-1, 0)
       :wrong_holder => Process.set_reading(1, no_holder)
       :unknown_holder => Process.set_reading(1, 1)
       else => Process.set_reading(1, 0)
@@ -850,7 +870,7 @@ fn write_suite(plan: [Fates?]) -> List<Text> {
 }
 
 // Runs a suite, and compares its whole report and each of its runs with a plain model's.
-fn expect_fair_report(plan: [Fates?]) {
+fn expect_fair_report(plan: [Fates?], keep_going: Bool) {
   sim.allow_panics(2 * plan.size)
   names = write_suite(plan)
 
@@ -866,16 +886,16 @@ fn expect_fair_report(plan: [Fates?]) {
     shown = if has_died {
       Fate.dies_in_start
     } else if process.is_empty() {
-      fates.alone
+      fates.alone.as_seen(keep_going)
     } else {
-      fates.after_others
+      fates.after_others.as_seen(keep_going)
     }
 
     var latest = shown, detail: Text = shown.detail
     if not has_died { runs.push((index, process.size)) }
     details.add(shown.details(name))
     if shown.result == "crash" and not process.is_empty() {
-      latest = fates.alone
+      latest = fates.alone.as_seen(keep_going)
       runs.push((index, 0))
       if (latest.result, latest.detail) != (shown.result, shown.detail) {
         several = "{process.size} scripts, from {process[0]} to {process[process.size - 1]}"
@@ -899,9 +919,10 @@ fn expect_fair_report(plan: [Fates?]) {
   ) else panic("there are four results")
   totals = "{passed} passed, {mismatched} mismatched, {crashed} crashed, {rejected} rejected"
 
+  option = if keep_going { "--keep-going" } else { "" }
   with Process = FakeProcess { plan } {
     with Kernel = FatedKernel {} {
-      expect exit_code_of(names.join(" "))
+      expect exit_code_of("{option} {names.join(" ")}")
         == if rejected > 0 { 2 } else if passed < plan.size { 1 } else { 0 }
     }
 
@@ -915,7 +936,7 @@ type Plan = List<Fates?> where 1 <= it.size <= 12
 test "in any suite, a crash stands, and is explained if the script does otherwise on its own" (
   plan: Plan,
 ) {
-  expect_fair_report(plan)
+  expect_fair_report(plan, keep_going: each(false, true))
 }
 
 // The last script shows what the harness takes its process to have run.
@@ -923,7 +944,7 @@ test "every first run is reported rightly with every second run, and the suite g
   sound = Fates { alone: :passes, after_others: :passes }
   tried = Fates { alone: each(Fate.all), after_others: each(Fate.all) }
   victim = Fates { alone: :passes, after_others: :dies_in_start }
-  expect_fair_report([sound, none, sound, tried, victim])
+  expect_fair_report([sound, none, sound, tried, victim], keep_going: each(false, true))
 }
 
 test "a crash is shown even if its second run never ends" {

@@ -58,3 +58,20 @@ code=0
 test "$code" = 1
 expect_line '  before it, that process ran 5,001 scripts, from passes to crashes'
 expect_line '  on its own: pass, 20,001 steps'
+
+# A boost is left behind at the third step, and stays for all the rest, among many deadlocks.
+awk 'BEGIN {
+  print "task a 1\ntask b 2\nmutex m\nmutex n\nlock a m\nlock b m\ntimeout b m\nlock b n"
+  for (i = 0; i < 10000; i++) print "lock b n\ntimeout b n"
+}' > stays
+code=0
+"$PROGRAM" --build stale-boost --keep-going --timeout 1m stays > out || code=$?
+test "$code" = 1
+expect_line 'stays   mismatch  10,000 deadlocks, differs at step 3 and 20,001 later steps'
+awk 'BEGIN {
+  for (step = 3; step <= 20004; step++) {
+    if (step > 4 && step % 2) print "deadlock", step
+    print "mismatch", step
+  }
+}' > expected
+awk '$1 == "stays:" { print $2, $5 }' out | cmp expected -
