@@ -227,8 +227,11 @@ fn main() -> u8 {
   for done, file in options.scripts {
     invariant check_script.calls.size == done
 
-    outcome = check_script(driver, range, file, options.keep_going, edit history)
+    var outcome = check_script(driver, range, file, options.keep_going, edit history)
     if outcome.details.size > 0 { Console.print("") }
+
+    // They've been printed, and with --keep-going a whole suite's could fill the memory.
+    outcome.details = []
     reports.push(outcome)
   }
 
