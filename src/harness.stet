@@ -84,7 +84,9 @@ pub fn run(driver: Driver, script: Script, is_reused: Bool, keep_going: Bool = f
 
   // **Keeping going.** Only a crash, or a reading that ends the script, leaves a step unsent.
   claim if succeeds and result.spares_process() {
-    steps_sent() == script.steps.size or not went_on_until(script, keep_going, steps_sent() + 1)
+    steps_sent() == script.steps.size
+      or (Driver.reading.calls[steps_sent()].result is some(reading)
+        and not can_go_on(script.model_after(steps_sent()), reading, keep_going))
   }
 
   claim if succeeds and not keep_going { result.mismatches.size <= 1 }
@@ -114,13 +116,22 @@ pub fn run(driver: Driver, script: Script, is_reused: Bool, keep_going: Bool = f
   var findings = Findings {}, stage = Stage.setup, model = script.starting_model()
   play(driver, script, is_reused, keep_going, edit stage, edit model, edit findings) catch failure {
     match failure {
-      Fault(fault) => findings.crash = Crash { stage, fault }
+      Fault(fault) => {
+        prove Driver.reading never failed OutOfRange(_)
+        prove has_every_mismatch(findings.mismatches, script, Driver.reading.calls.size)
+        findings.crash = Crash { stage, fault }
+      }
       OutOfRange(reading) => {
         // This reading is compared with the same model that it would have been in `play`.
         prove stage.is_after(steps_sent()) and identical(model, script.model_after(steps_sent()))
-        findings.mismatches.push(
+        prove Driver.reading.calls.size == steps_sent() + 1
+        prove went_on_until(script, keep_going, steps_sent())
+        prove has_every_mismatch(findings.mismatches, script, steps_sent())
+        findings.record(
           compare(stage, model, reading.reported) else panic("the model is always in range")
         )
+        prove has_one_after(findings.mismatches, steps_sent())
+        prove has_every_mismatch(findings.mismatches, script, steps_sent() + 1)
         findings.is_out_of_range = true
       }
       NoScheduler(refusal) => fail refusal
@@ -142,16 +153,17 @@ spec fn agreed_until(script: Script, count: Int) -> Bool {
   }
 }
 
-// Each of the first `count` readings agreed, or with `keep_going` at least had the right holders.
+// None of the first `count` readings ended the script.
 spec fn went_on_until(script: Script, keep_going: Bool, count: Int) -> Bool {
   count <= Driver.reading.calls.size and every steps in 0..count {
     Driver.reading.calls[steps].result is some(reading)
-      and if keep_going {
-        holders_agree(script.model_after(steps), reading.holders)
-      } else {
-        agrees(script.model_after(steps), reading)
-      }
+      and can_go_on(script.model_after(steps), reading, keep_going)
   }
+}
+
+spec fn can_go_on(model: Model, reading: Reading, keep_going: Bool) -> Bool {
+  opaque
+  if keep_going { holders_agree(model, reading.holders) } else { agrees(model, reading) }
 }
 
 // A task that one of the first `count` steps deadlocks is in a cycle that's reported at that step.
@@ -191,7 +203,7 @@ spec fn is_closed_at(script: Script, index: Int, task: Int) -> Bool {
 // Each of the first `count` readings that differed, or was out of range, has a mismatch.
 spec fn has_every_mismatch(mismatches: [Mismatch], script: Script, count: Int) -> Bool {
   count <= Driver.reading.calls.size and every steps in 0..count {
-    (any mismatch in mismatches { mismatch.stage.is_after(steps) })
+    has_one_after(mismatches, steps)
       or if Driver.reading.calls[steps].result is some(reading) {
         agrees(script.model_after(steps), reading)
       } else {
@@ -200,11 +212,16 @@ spec fn has_every_mismatch(mismatches: [Mismatch], script: Script, count: Int) -
   }
 }
 
+spec fn has_one_after(mismatches: [Mismatch], steps: Int) -> Bool {
+  opaque
+  any mismatch in mismatches { mismatch.stage.is_after(steps) }
+}
+
 // Each has just the differences of the reading at its stage. They're in order, and no stage has
 // two.
 spec fn are_real_mismatches(mismatches: [Mismatch], script: Script) -> Bool {
   (every mismatch in mismatches {
-    steps = if mismatch.stage is :step(index) { index + 1 } else { 0 }
+    steps = mismatch.steps_taken()
     mismatch.stage.is_after(steps)
       and steps < Driver.reading.calls.size
       and mismatch.lists_something()
@@ -215,7 +232,14 @@ spec fn are_real_mismatches(mismatches: [Mismatch], script: Script) -> Bool {
           mismatch.is_between(script.model_after(steps), wild.reported)
         }
       }
-  }) and every at in 1..mismatches.size { mismatches[at - 1].stage.is_before(mismatches[at].stage) }
+  })
+    and every at in 1..mismatches.size {
+      mismatches[at - 1].steps_taken() < mismatches[at].steps_taken()
+    }
+}
+
+spec fn Mismatch.steps_taken(self) -> Int {
+  if @stage is :step(index) { index + 1 } else { 0 }
 }
 
 spec fn has_failed_with(fault: Fault) -> Bool {
@@ -252,9 +276,13 @@ fn play(
     invariant are_real_deadlocks(findings.deadlocks, script, index)
     invariant has_every_mismatch(findings.mismatches, script, index + 1)
     invariant are_real_mismatches(findings.mismatches, script)
-    invariant findings.ends_script(keep_going) == not went_on_until(script, keep_going, index + 1)
+    invariant Driver.reading.calls[index].result is some(reading)
+      and findings.ends_script(keep_going) == not can_go_on(model, reading, keep_going)
+    invariant keep_going or findings.mismatches.size <= 1
+    invariant if findings.mismatches.is_empty() { agreed_until(script, index + 1) }
 
     if findings.ends_script(keep_going) { break }
+    prove went_on_until(script, keep_going, index + 1)
 
     stage = :step(index)
     model.apply(step.action, step.task) catch _ { panic("a Script was rehearsed") }
@@ -281,6 +309,20 @@ fn Findings.ends_script(self, keep_going: Bool) -> Bool {
 }
 
 fn Findings.record(edit self, take mismatch: Mismatch?) {
+  claim @deadlocks == old @deadlocks and @crash == old @crash
+  claim @is_out_of_range == old @is_out_of_range
+  claim if old mismatch is some(found) {
+    @mismatches == old @mismatches + [found]
+  } else {
+    @mismatches == old @mismatches
+  }
+
+  claim every steps: Int {
+    has_one_after(@mismatches, steps)
+      == (has_one_after(old @mismatches, steps)
+        or (old mismatch is some(found) and found.stage.is_after(steps)))
+  }
+
   if take mismatch is some(found) { @mismatches.push(found) }
 }
 
@@ -290,6 +332,9 @@ fn compare(stage: Stage, model: Model, reading: Reading) -> Mismatch? {
   claim if result is some(mismatch) {
     mismatch.stage == stage and mismatch.lists_something() and mismatch.is_between(model, reading)
   }
+
+  claim holders_agree(model, reading.holders)
+    == not (result is some(it) and it.wrong_holders.size > 0)
 
   differences = compare_priorities(model, reading.priorities)
   wrong_holders = compare_holders(model, reading.holders)

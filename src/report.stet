@@ -22,6 +22,7 @@ pub fn Report.rejected(name: Str, reason: Str) -> Report {
 pub fn Report.of(name: Str, script: Script, findings: Findings) -> Report {
   claim is_verdict(result.verdict, findings)
   claim result.details.size == lines_for(findings)
+  claim before describe_steps(_, _, _, mismatches) { mismatches == findings.mismatches }
 
   var details = describe_steps(name, script, findings.deadlocks, findings.mismatches)
   var events = List<Text>()
@@ -58,8 +59,16 @@ fn describe_steps(
 ) -> List<Text> {
   claim result.size == lines_for_deadlocks(deadlocks) + lines_for_mismatches(mismatches)
 
+  // Each mismatch is described once, in order.
+  claim describe_mismatch.calls.size == mismatches.size
+  claim before describe_mismatch(_, _, described) {
+    mismatches.get(describe_mismatch.calls.size) == described
+  }
+
   var lines = List<Text>(), shown: Size = 0
-  for mismatch in mismatches {
+  for done, mismatch in mismatches {
+    invariant describe_mismatch.calls.size == done
+
     while shown < deadlocks.size and not mismatch.stage.is_before(deadlocks[shown].stage) {
       lines.append(describe_deadlock(name, script, deadlocks[shown]))
       shown += 1
