@@ -66,9 +66,7 @@ fn describe_steps(
   }
 
   var lines = List<Text>(), shown: Size = 0
-  for done, mismatch in mismatches {
-    invariant describe_mismatch.calls.size == done
-
+  for mismatch in mismatches {
     while shown < deadlocks.size and not mismatch.stage.is_before(deadlocks[shown].stage) {
       lines.append(describe_deadlock(name, script, deadlocks[shown]))
       shown += 1
@@ -93,11 +91,7 @@ fn describe_mismatch(name: Str, script: Script, mismatch: Mismatch) -> List<Text
   claim result.size == 1 + lines_for_differences(mismatch.differences) + mismatch.wrong_holders.size
 
   var lines: List<Text> = ["{name}: mismatch at {describe_stage(script, mismatch.stage)}"]
-  for done, difference in mismatch.differences {
-    invariant lines.size == 1 + lines_for_differences(mismatch.differences[..done])
-
-    lines.append(explain(script, difference))
-  }
+  for difference in mismatch.differences { lines.append(explain(script, difference)) }
 
   lines.append(mismatch.wrong_holders.map(wrong => describe_wrong_holder(script, wrong)))
   lines
