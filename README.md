@@ -71,6 +71,9 @@ A wrong holder still ends the script, since its later steps may be ones that you
 So does a priority outside the range, which also has the library's process replaced. A crash after
 mismatches makes the result a crash, and all of them are shown before it.
 
+A script's lines are printed once it has ended, and are held in memory until then. That can be a lot
+if a chain of hundreds of tasks is wrong at every step.
+
 ### When one script's damage shows in another
 Each script gets a fresh scheduler, but scripts share the library's process until a fault ends it,
 since that's how damage to the kernel's own memory shows at all. So a script that crashes in a process
@@ -186,10 +189,14 @@ These are about the harness. Nothing is proved about a kernel, or about any of t
 - A pass means that every step was sent to the library, once and in order, and that every task's
   priority and every mutex's holder agreed with the model before the first step and after each one.
 - A script that passes has had at least one step taken by the library.
-- Any reading that differs is a mismatch, and no step is sent after it. The mismatch names that step,
-  and lists every task that differs and no other. Each has a chain of real waits that leads to it
-  from a task whose base priority is the expected one, unless it should be at its own base priority.
-  It also lists every mutex whose holder differs and no other, in order, with both holders.
+- Each reading that differs is recorded as a mismatch, once and in order, and no other reading is.
+  The script then doesn't pass, whatever its later steps do. What's expected comes from the script alone.
+- No step is sent after a wrong holder or a reading that's out of range, or without `--keep-going`
+  after any mismatch. Only those and a crash leave a step unsent.
+- A mismatch names its step, and lists every task that differs and no other. Each has a chain of real
+  waits that leads to it from a task whose base priority is the expected one, unless it should be at
+  its own base priority. It also lists every mutex whose holder differs and no other, in order, with
+  both holders.
 - Each link of a chain or a cycle has its waiter's base priority at that step.
 - Up to where a script stops, a deadlock is reported once each time that a step closes it, with all
   the tasks of its cycle. No other cycle is reported.
@@ -202,6 +209,8 @@ These are about the harness. Nothing is proved about a kernel, or about any of t
   whatever happened to those before it. The harness then chooses the exit code 0 exactly when all
   of them passed.
 - A script's report is built with a line for every deadlock, differing task, wrong holder and link of a chain.
+  Each of its mismatches is put into words once, in order.
+- Every run of a script, including a second, keeps going just when `--keep-going` was given.
 
 **A second run**
 - A script runs a second time exactly when it crashed and the harness has earlier scripts on record
@@ -236,6 +245,7 @@ readings that pass, and those that are recognized as out of range, as one with a
 - That the record of a process's scripts is carried through the suite, and matches the real process.
   Generated suites on a fake kernel are compared with a plain model, and test/blame.sh has real damage.
 - Telling a reading that's out of range from a crash.
-- The words of the report, the table, and printing them.
+- The words of the report, where its deadlocks go among its mismatches, the table with its count of
+  later steps, and printing them.
 
 The model is also tested against a plain one, and against the sample kernel, on generated scripts.
