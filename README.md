@@ -162,6 +162,8 @@ When it's loaded again after a fault, a crash or a hang there counts as one in t
 
 ## What's proved
 These are about the harness. Nothing is proved about a kernel, or about any of the C code.
+A *reading* is what the library reports at the setup or after a step: every task's priority and every
+mutex's holder.
 
 **The model**
 - Each task is always at the highest present base priority among itself and the tasks that are
@@ -186,20 +188,22 @@ These are about the harness. Nothing is proved about a kernel, or about any of t
 - The library is given the script's priority range, its base priorities and its number of mutexes.
 - It's never sent a base priority outside the range, or a timeout for a wait that the model doesn't
   have. It's only asked for a timeout or a priority change by a step that says so.
-- A pass means that every step was sent to the library, once and in order, and that every task's
-  priority and every mutex's holder agreed with the model before the first step and after each one.
+- A pass means that every step was sent to the library, once and in order, and that every reading
+  agreed with the model.
 - A script that passes has had at least one step taken by the library.
 - Each reading that differs is recorded as a mismatch, once and in order, and no other reading is.
   The script then doesn't pass, whatever its later steps do. What's expected comes from the script alone.
 - No step is sent after a wrong holder or a reading that's out of range, or without `--keep-going`
-  after any mismatch. Only those and a crash leave a step unsent.
+  after any mismatch.
+- Otherwise every step is sent, unless the library crashes or the harness gives up on it as damaged.
+  It should only give up after a reading that's out of range, but that part is only tested.
 - A mismatch names its step, and lists every task that differs and no other. Each has a chain of real
   waits that leads to it from a task whose base priority is the expected one, unless it should be at
   its own base priority. It also lists every mutex whose holder differs and no other, in order, with
   both holders.
 - Each link of a chain or a cycle has its waiter's base priority at that step.
-- Up to where a script stops, a deadlock is reported once each time that a step closes it, with all
-  the tasks of its cycle. No other cycle is reported.
+- Up to where a script stops, a deadlock is recorded once each time that a step closes it, with all
+  the tasks of its cycle. No other cycle is recorded.
 - A crash or a hang that the harness notices is recorded against the script, with its kind and its
   step, and makes the script's result a crash. After a hang or a garbled answer, the harness asks
   the library's process to end.
@@ -208,25 +212,27 @@ These are about the harness. Nothing is proved about a kernel, or about any of t
 - Once the command line is accepted and its build is found, every script is checked, in order,
   whatever happened to those before it. The harness then chooses the exit code 0 exactly when all
   of them passed.
-- A script's report is built with a line for every deadlock, differing task, wrong holder and link of a chain.
-  Each of its mismatches is put into words once, in order.
+- A script's report has as many lines as its deadlocks, mismatches and crash need, and each mismatch
+  is put into words once.
 - Every run of a script, including a second, keeps going just when `--keep-going` was given.
 
 **A second run**
-- A script runs a second time exactly when it crashed and the harness has earlier scripts on record
-  for that process. It never runs a third time.
-- The first run's result stands, and its lines are printed before a second run starts.
-- If the second run's result or detail differs, the lines about it are printed, and are made from
-  that run and that record. Otherwise no line is added, and the table's detail stays as it was.
-- A script that reaches the library joins the record, and one that doesn't leaves it alone. A crash
-  or a reading that's out of range empties it. So after a second run, it has that script at most.
+- The harness lists the scripts that the library's process has run. Each script that reaches the
+  library is added, and no other. A crash or damage empties the list.
+- A script runs a second time exactly when it crashed and the list had earlier scripts. It never runs
+  a third time.
+- The first run's result stands, and is reported before a second run starts.
+- If the second run's result or detail differs, that's reported too, from that run and the list.
+  Otherwise no line is added, and the table's detail stays as it was.
 
 ### Where the proofs stop
 - They cover the calls that return. Apart from the model's own loops, they don't show that the
   harness can't panic or wait forever.
-- The claims about a whole script replay it on the model, and assume that this replay returns.
-  `stet prove` lists that as `stepped`. The harness makes the same calls as it runs.
-- They end at the calls into src/kernel.c, and at the lines of the report, whose words aren't proved.
+- Those about a whole script assume that the model gets through its steps without a panic.
+  `stet prove` lists that assumption as `stepped`.
+- They end at the calls into src/kernel.c.
+- They're about what the harness finds and records, and not about what you see. The report's words,
+  the order of its lines, and that all of them get printed, are only tested.
 - They take a script's lines and words as given, and don't say that a good script is accepted.
 
 ### What's checked at run time
@@ -242,10 +248,9 @@ readings that pass, and those that are recognized as out of range, as one with a
   getting a fresh process afterward. The scripts in test/ have real crashes and real hangs in the
   setup, a step, a reading and the teardown, and a kernel that calls `exit(0)`.
 - Noticing that a process died between two scripts. test/death.sh kills a real one.
-- That the record of a process's scripts is carried through the suite, and matches the real process.
+- That the list of a process's scripts is carried through the suite, and matches the real process.
   Generated suites on a fake kernel are compared with a plain model, and test/blame.sh has real damage.
 - Telling a reading that's out of range from a crash.
-- The words of the report, where its deadlocks go among its mismatches, the table with its count of
-  later steps, and printing them.
+- The report as it's printed, and the table with its count of later steps.
 
 The model is also tested against a plain one, and against the sample kernel, on generated scripts.
