@@ -54,3 +54,55 @@ README.md or NOTES.md names each of these gaps. I saw each one, all but the last
 - A script is given up after its 100th mismatch, and marked as out of range when no reading was.
 - A script's mismatches are put in its report in reverse order.
 - Only the first ten lines of a script's report are printed.
+
+## 2027-01-07, a second look, at ab7e6d3
+This one looked at what goes on around a run, and found three more bugs. The code is the same as in
+the review above, so its two bugs stand. `raise(SIGQUIT)` is passed too, as in its first.
+
+### Bugs
+**1. Building again while a suite runs has good scripts recorded as crashes.**
+- Input: start `tmp/main --build cycle-hang suite/deadlock.tasks suite/chain.tasks suite/nested.tasks`.
+  During its five-second hang, change the kernel's code, and run `stet build`. Changing `rtk: halted` to
+  `rtk: stopped` in kernel/sample.c is enough. An engineer who starts on a fix mid-suite would do this.
+- Right answer: chain and nested pass, as they do with the kernel before the change and after it. If the
+  harness can't go on, it should say so, and blame no script. SPEC.md and NOTES.md's rule 6 have a crash
+  recorded against the script that was running, and the rest of the suite run on a fresh scheduler.
+- It did: both are `crash  died at setup`, with `0 passed, 0 mismatched, 3 crashed` and the exit code 1.
+  So is every script after the next fault, though no kernel code ran for any of them. The report reads
+  just as if `rtk_create` had crashed. Only standard error, among the traces, says that library.so is gone.
+
+**2. A slow reader, such as a pager, silently loses what the kernel prints and its crashes' signals.**
+- Input, with the sample kernel: `tmp/main --build unlock-exit $(yes suite/out-of-order.tasks | head -n 400)
+  2>&1 | (sleep 10; cat) | grep -c halted`.
+- Right answer: 400, as it is without the `sleep`. README.md says that a crash's signal, and anything the
+  kernel prints, go to standard error.
+- It did: 360, and 40 of the lines on how the process ended are missing too. With
+  `printf("priority %0100zu\n", task_number);` at the top of `rtk_priority`, 30 runs of chain.tasks and
+  then out-of-order.tasks gave 496 of the 826 lines. Neither `rtk: halted` nor the process's exit was
+  shown at all. The table is right. Unlike the second bug above, this needs fewer than 1,000 lines, and
+  nothing says that they were dropped.
+
+**3. A kernel's crash as it exits only gives the exit code 101 if every script passed.** This is minor.
+- Input: begin `rtk_create` with `atexit(abort);`. Build, and run
+  `tmp/main --build shallow-boost suite/chain.tasks`.
+- Right answer: the table, and then the exit code 101. README.md says so twice, with no exception.
+- It did: the exit code 1, or 2 with a rejected script. A hang at exit is hidden likewise. So a CI job
+  that puts up with a known mismatch misses a new crash, which is only a line on standard error.
+
+### For the owner to decide
+- NOTES.md says that `atexit` handlers are run for coverage and leak checkers, but gcc's don't work. With
+  `--coverage` on the `// cc:` line, the suite passes and writes no data (`.gcda:Cannot open`). With
+  `-fsanitize=address` or `-fsanitize=leak`, the library doesn't load. `-fsanitize=undefined` does load.
+- If a kernel leaks a fixed pool of schedulers, a good script is `rejected` once the pool runs out, with
+  the exit code 2. There's no second run and no hint of the earlier scripts, and it passes on its own.
+- When crashes come quickly, most of their traces are left out: 100 were printed for 400 crashes.
+  Standard error says that some were.
+
+### What I tried, and found right
+- Killing the library's process at a random moment of a 1,000-script suite gave exactly one crash in each
+  of 200 runs. Up to 2,000 kills in one suite never stalled it.
+- Kernels that end by `assert`, `quick_exit`, `thrd_exit`, a trap or a fault handler of their own, that
+  hang with signals blocked or with stdio locked, that use 4 MB of stack, or that print half a line.
+  Kernels with functions of their own named `send`, `read`, `wait` and so on. A changed header is rebuilt.
+- Hangs on one core, eight suites at once, 32 descriptors, an empty environment, and starting by a link.
+- Scripts whose file names aren't UTF-8, or are wide or very long. A million tasks and mutexes took 1.5 s.
