@@ -144,7 +144,7 @@ calls `abort`. Only a script that has the step will reach it.
 The tests are written for the sample kernel, whose builds are `correct`, `shallow-boost`,
 `drop-to-base`, `sticky-boost`, `stale-boost`, `blind-priority`, `last-come`, `wild-priority`,
 `unlock-crash`, `read-crash`, `destroy-crash`, `create-crash`, `late-crash`, `unlock-exit`,
-`cycle-hang`, `read-hang`, `destroy-hang` and `create-hang`.
+`unlock-term`, `unlock-interrupt`, `cycle-hang`, `read-hang`, `destroy-hang` and `create-hang`.
 
 The glue is only ISO C, which limits how it can end a kernel. One that suspends its own process, or
 closes descriptors that it didn't open, stalls the harness with no table, whatever the timeout.

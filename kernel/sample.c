@@ -27,6 +27,8 @@ typedef enum {
   STALE_BOOST,    // A timeout ends the wait, but changes no priority.
   BLIND_PRIORITY, // A new base priority becomes the task's effective one, and changes no other's.
   LAST_COME,      // A released mutex goes to its latest waiter, however urgent the others are.
+  UNLOCK_TERM,    // It raises SIGTERM where UNLOCK_CRASH crashes.
+  UNLOCK_INTERRUPT, // It raises SIGINT there.
   BUILD_COUNT
 } Build;
 
@@ -49,6 +51,8 @@ const char *const rtk_builds[BUILD_COUNT + 1] = {
   [STALE_BOOST] = "stale-boost",
   [BLIND_PRIORITY] = "blind-priority",
   [LAST_COME] = "last-come",
+  [UNLOCK_TERM] = "unlock-term",
+  [UNLOCK_INTERRUPT] = "unlock-interrupt",
 };
 
 typedef struct Task Task;
@@ -225,6 +229,8 @@ void rtk_unlock(rtk_scheduler *scheduler, size_t task_number, size_t mutex_numbe
   Task *task = &scheduler->tasks[task_number];
   Mutex *mutex = &scheduler->mutexes[mutex_number];
   if (scheduler->build == UNLOCK_CRASH && task->held != mutex) raise(SIGSEGV);
+  if (scheduler->build == UNLOCK_TERM && task->held != mutex) raise(SIGTERM);
+  if (scheduler->build == UNLOCK_INTERRUPT && task->held != mutex) raise(SIGINT);
   if (scheduler->build == LATE_CRASH && task->held != mutex) is_damaged = true;
   if (scheduler->build == UNLOCK_EXIT && task->held != mutex) {
     puts("rtk: halted");
