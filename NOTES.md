@@ -1,7 +1,7 @@
 # Notes
 
 ## Open questions
-There are none.
+- May the glue use POSIX's `sigaction`? SPEC.md allows only C's standard library, which can't tell who sent a signal. So if the harness was started with SIGINT ignored, as by `&` in a shell script, a Ctrl-C counts as the kernel's crash. That's the safer mistake, as it keeps rule 16.
 
 ## Rules that must always hold
 1. I'm held to the right priority: the highest of a task's base priority and those of all the tasks blocked on it, directly or through a chain.
@@ -19,6 +19,7 @@ There are none.
 13. A script that differed at any step never passes, even if every later step agrees.
 14. Every step at which my kernel was seen to differ is shown, once and in order, and no other step is.
 15. Without `--keep-going`, no step is sent after any mismatch.
+16. A script during which my kernel raised SIGTERM or SIGINT, and didn't handle it, never passes.
 
 ## Other rules
 - Priorities and holders are also compared before the first step, and a difference there is "at setup".
@@ -45,5 +46,5 @@ There are none.
 - "Nested" means holding several mutexes at once. A task that locks a mutex it holds is blocked on itself, which is a deadlock.
 - A deadlock doesn't fail a script. It's reported, the step is sent to the library, and the script goes on with the tasks that can still run. A kernel that refuses the lock instead of blocking may mismatch. A script with a later lock or unlock for a deadlocked task is rejected whole, and the reason names the line that last closed the cycle.
 - A timeout by a task in a cycle ends that deadlock. If the cycle closes again, it's reported and counted again, but one that merely stands isn't.
-- The C glue is only ISO C. So a kernel that suspends its own process, or closes descriptors that it didn't open, stalls the harness, whatever the timeout.
+- The C glue only uses ISO C's library. So a kernel that suspends its own process, or closes descriptors that it didn't open, stalls the harness, whatever the timeout.
 - No script is blamed for a fault as the library first loads, or as it exits after the suite. README.md says what each gives. The kernel's `atexit` handlers are run, since coverage and leak checkers rely on them.

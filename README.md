@@ -146,8 +146,20 @@ The tests are written for the sample kernel, whose builds are `correct`, `shallo
 `unlock-crash`, `read-crash`, `destroy-crash`, `create-crash`, `late-crash`, `unlock-exit`,
 `unlock-term`, `unlock-interrupt`, `cycle-hang`, `read-hang`, `destroy-hang` and `create-hang`.
 
-The glue is only ISO C, which limits how it can end a kernel. One that suspends its own process, or
-closes descriptors that it didn't open, stalls the harness with no table, whatever the timeout.
+### Signals
+A signal that would end a plain C program, such as SIGSEGV, SIGTERM or SIGINT, is a crash unless your
+kernel handles it. The exceptions are SIGHUP, SIGPIPE and SIGQUIT, which are ignored, so don't panic
+with those. Set a handler for SIGTERM, SIGINT or SIGHUP in `rtk_create` or later, since one that's set
+as the library loads is replaced.
+
+Ctrl-C ends the harness, and no script is blamed. A suite under `nohup` survives a hangup. But if the
+harness was started with SIGINT ignored, as by `&` in a shell script, Ctrl-C ends only the library's
+process, which counts as a crash. Start such a suite with `setsid`, and Ctrl-C reaches neither.
+
+### Stalls, loading and exiting
+The glue only uses ISO C's library, which limits how it can end a kernel. One that suspends its own
+process, or closes descriptors that it didn't open, stalls the harness with no table, whatever the
+timeout.
 
 No script is blamed for a fault as the library first loads, or as it exits after the suite.
 
@@ -247,6 +259,8 @@ readings that pass, and those that are recognized as out of range, as one with a
 - Noticing a crash, an exit or a hang, the time that `--timeout` allows, even across a pause, and
   getting a fresh process afterward. The scripts in test/ have real crashes and real hangs in the
   setup, a step, a reading and the teardown, and a kernel that calls `exit(0)`.
+- Which signals are crashes. test/signals.sh raises each fatal one in each of a kernel's functions,
+  and test/terminal.py has Ctrl-C and a hangup.
 - Noticing that a process died between two scripts. test/death.sh kills a real one.
 - That the list of a process's scripts is carried through the suite, and matches the real process.
   Generated suites on a fake kernel are compared with a plain model, and test/blame.sh has real damage.

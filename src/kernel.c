@@ -1,6 +1,7 @@
 // The C side of kernel.stet. To test your own kernel, name its sources on the cc line.
 // files: kernel
 // cc: -Ikernel kernel/sample.c
+#include <signal.h>
 #include <stdlib.h>
 #include <string.h>
 #include "rtk.h"
@@ -35,6 +36,14 @@ static void free_reading(Reading reading) {
   free(reading.holders.data);
 }
 
+// Stet shields this process from these signals, so a kernel would run on past a panic that raises
+// one. It does so before the library loads and again after, so this runs ahead of the kernel's own
+// constructors, and again as the handle is opened. SIGHUP stays shielded, for a suite under nohup.
+__attribute__((constructor(101))) static void make_signals_fatal(void) {
+  signal(SIGINT, SIG_DFL);
+  signal(SIGTERM, SIG_DFL);
+}
+
 static TextList kernel_builds(void) {
   TextList names = {0};
   for (const char *const *name = rtk_builds; *name; name++) stet_push(&names, stet_string(*name));
@@ -44,6 +53,8 @@ static TextList kernel_builds(void) {
 static void kernel_end_process(void) { _Exit(EXIT_FAILURE); }
 
 static Scheduler *kernel_Scheduler_open(Text build) {
+  make_signals_fatal();
+
   Scheduler *self = calloc(1, sizeof *self + build.size + 1);
   if (!self) abort();
   memcpy(self->build, build.data, build.size);
