@@ -701,6 +701,7 @@ table Fate          | result: Str | detail: Str                           | spar
   dies_in_lock      | "crash"     | "died at step 1"                      | false
   dies_in_reading   | "crash"     | "died at step 1"                      | false
   hangs_in_lock     | "crash"     | "hung at step 1"                      | false
+  hangs_in_reading  | "crash"     | "hung at step 1"                      | false
   garbles_stop      | "crash"     | "garbled at teardown"                 | false
   differs_then_dies | "crash"     | "differs at step 1, died at teardown" | false
 
@@ -709,6 +710,10 @@ table Fate          | result: Str | detail: Str                           | spar
   stays_wrong       | "mismatch"  | "differs at setup and 1 later step"   | true
   goes_wild         | "mismatch"  | "differs at setup and 1 later step"   | false
   starts_wrong_dies | "crash"     | "differs at setup, died at step 1"    | false
+
+  // During these scripts, a new process can't load the library.
+  load_fails        | "rejected"  | not_loaded                            | false
+  load_hangs        | "rejected"  | not_loaded                            | false
 }
 
 fn Fate.is_wrong_at_setup(self) -> Bool {
@@ -720,6 +725,7 @@ fn Fate.as_seen(self, keep_going: Bool) -> Fate {
 }
 
 const no_scheduler = "the library couldn't make a scheduler for it"
+const not_loaded = "the library couldn't be loaded again"
 
 fn Fate.details(self, name: Str) -> Text {
   step = "step 1 (line 3: lock t m)"
@@ -731,13 +737,14 @@ fn Fate.details(self, name: Str) -> Text {
   match self {
     :passes | :passes_then_dies => ""
     :differs => "{differs} 2\n{why}"
-    :no_scheduler => "{name}: rejected: {no_scheduler}\n"
+    :no_scheduler | :load_fails | :load_hangs => "{name}: rejected: {@detail}\n"
     :out_of_range => "{differs} -1, which is outside the range 0 to 255\n{why}"
     :wrong_holder => "{held} free\n"
     :unknown_holder => "{held} held by an unknown task\n"
     :dies_in_start => "{name}: crash at setup\n{died}"
     :dies_in_lock | :dies_in_reading => "{name}: crash at {step}\n{died}"
-    :hangs_in_lock => "{name}: crash at {step}\n  the library didn't answer in time\n"
+    :hangs_in_lock | :hangs_in_reading =>
+      "{name}: crash at {step}\n  the library didn't answer in time\n"
     :garbles_stop => "{name}: crash at teardown\n  the library's answer was garbled\n"
     :differs_then_dies => "{differs} 2\n{why}{name}: crash at teardown\n{died}"
     :starts_wrong => setup
@@ -748,12 +755,14 @@ fn Fate.details(self, name: Str) -> Text {
 }
 
 // A script has one fate as the first in its process, and another after any other script.
-data Fates { alone: Fate, after_others: Fate }
+// A process that has run a script has loaded the library already.
+data Fates { alone: Fate, after_others: Fate } where after_others.detail != not_loaded
 
 // The fake kernel's memory. It's apart from the kernel, since a shared type's methods can't panic.
 port Process {
   begin(script: Size) -> Fate
   is_used() -> Bool
+  fate_alone(script: Int) -> Fate?
   fate() -> Fate
   reading() -> Reading
   set_reading(priority: Priority, holder: Int)
@@ -781,6 +790,7 @@ FakeProcess is Process {
   }
 
   fn is_used(self) -> Bool { @started > 0 }
+  fn fate_alone(self, script: Int) -> Fate? { @plan[script]?.alone }
   fn fate(self) -> Fate { @current }
   fn reading(self) -> Reading { @state }
 
@@ -812,6 +822,7 @@ FatedKernel is Kernel {
     mutex_count: Size,
     is_reused: Bool,
   ) -> Kernel.start {
+    if not is_loaded() { return :canceled }
     if is_reused and not Process.is_used() { return :ok(:process_lost) }
 
     fate = Process.begin(mutex_count - 1)
@@ -826,7 +837,8 @@ FatedKernel is Kernel {
         _ = tasks.sleep(24h)
         return :canceled
       }
-      :differs | :differs_then_dies | :dies_in_reading | :stays_wrong => Process.set_reading(2, 0)
+      :differs | :differs_then_dies | :dies_in_reading | :hangs_in_reading | :stays_wrong =>
+        Process.set_reading(2, 0)
       :out_of_range | :goes_wild => Process.set_reading(-1, 0)
       :wrong_holder => Process.set_reading(1, no_holder)
       :unknown_holder => Process.set_reading(1, 1)
@@ -839,17 +851,34 @@ FatedKernel is Kernel {
   fn reading(self, _scheduler: Scheduler, lowest: Priority, highest: Priority) -> Kernel.reading {
     reading = Process.reading()
     if reading.priorities == [2] and Process.fate() == :dies_in_reading { die() }
+    if reading.priorities == [2] and Process.fate() == :hangs_in_reading {
+      _ = tasks.sleep(24h)
+      return :canceled
+    }
+
     if not reading.is_in_range(lowest, highest) { panic("the guarded claim refused the reading") }
     :ok(reading)
   }
 
-  fn last_reading(self, _scheduler: Scheduler) -> Kernel.last_reading { :ok(Process.reading()) }
+  fn last_reading(self, _scheduler: Scheduler) -> Kernel.last_reading {
+    if is_loaded() { :ok(Process.reading()) } else { :canceled }
+  }
 
   fn stop(self, _scheduler: Scheduler) -> Kernel.stop {
     if Process.fate() == :differs_then_dies { die() }
     if Process.fate() == :passes_then_dies { Process.end() }
     if Process.fate() == :garbles_stop { :malformed } else { :ok }
   }
+}
+
+// Whichever call is the first in a new process has to load the library. Each script is read once,
+// just before it's run, so the reads say which one that's for.
+fn is_loaded() -> Bool {
+  if Process.is_used() { return true }
+
+  fate = Process.fate_alone(Fs.read.calls.size - 1)
+  if fate == Fate.load_fails { die() }
+  fate != Fate.load_hangs or tasks.sleep(24h) is :woke
 }
 
 fn die() {
@@ -871,7 +900,7 @@ fn write_suite(plan: [Fates?]) -> List<Text> {
 
 // Runs a suite, and compares its whole report and each of its runs with a plain model's.
 fn expect_fair_report(plan: [Fates?], keep_going: Bool) {
-  sim.allow_panics(2 * plan.size)
+  sim.allow_panics(3 * plan.size)
   names = write_suite(plan)
 
   var details = "", rows: List<List<Text>> = [["script", "result", "detail"]]
@@ -892,11 +921,11 @@ fn expect_fair_report(plan: [Fates?], keep_going: Bool) {
     }
 
     var latest = shown, detail: Text = shown.detail
-    if not has_died { runs.push((index, process.size)) }
+    if not has_died and shown.detail != not_loaded { runs.push((index, process.size)) }
     details.add(shown.details(name))
     if shown.result == "crash" and not process.is_empty() {
       latest = fates.alone.as_seen(keep_going)
-      runs.push((index, 0))
+      if latest.detail != not_loaded { runs.push((index, 0)) }
       if (latest.result, latest.detail) != (shown.result, shown.detail) {
         several = "{process.size} scripts, from {process[0]} to {process[process.size - 1]}"
         details.add("  before it, that process ran ")
@@ -942,9 +971,21 @@ test "in any suite, a crash stands, and is explained if the script does otherwis
 // The last script shows what the harness takes its process to have run.
 test "every first run is reported rightly with every second run, and the suite goes on" {
   sound = Fates { alone: :passes, after_others: :passes }
-  tried = Fates { alone: each(Fate.all), after_others: each(Fate.all) }
+  tried = Fates {
+    alone: each(Fate.all),
+    after_others: each(Fate.all.filter(fate => fate.detail != not_loaded)),
+  }
+
   victim = Fates { alone: :passes, after_others: :dies_in_start }
   expect_fair_report([sound, none, sound, tried, victim], keep_going: each(false, true))
+}
+
+test "a script is rejected only while the library can't be loaded, and no death is dropped for that" {
+  earlier = each(Fate.all.filter(fate => not fate.spares_process) + [Fate.passes_then_dies])
+  unloaded = Fates { alone: each(Fate.load_fails, Fate.load_hangs), after_others: :passes }
+  sound = Fates { alone: :passes, after_others: :passes }
+  plan: List<Fates?> = [Fates { alone: earlier, after_others: :passes }, unloaded, unloaded, sound]
+  expect_fair_report(plan, keep_going: true)
 }
 
 test "a crash is shown even if its second run never ends" {
