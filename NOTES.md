@@ -20,6 +20,7 @@
 14. Every step at which my kernel was seen to differ is shown, once and in order, and no other step is.
 15. Without `--keep-going`, no step is sent after any mismatch.
 16. A script during which my kernel raised SIGTERM or SIGINT, and didn't handle it, never passes.
+17. A script isn't called a crash because the library couldn't be loaded.
 
 ## Other rules
 - Priorities and holders are also compared before the first step, and a difference there is "at setup".
@@ -31,9 +32,10 @@
 - A priority outside the range is a mismatch, and so is a holder that's none of the script's tasks. The library's process is then replaced, with no teardown.
 - A hang, an exit or a garbled answer counts as a crash. So does a crash in the teardown. A crash after any mismatches makes the result a crash, and all of them are shown.
 - Scripts share a process. A crash of any kind, at any stage, gets one second run, unless the script was its process's first. If the second run leaves its process alive, the suite goes on in it, with that script as its first.
-- A process that dies between two scripts is a crash at the setup of the next one that reaches the library, with the usual second run. If the process had run no script yet, or no script follows, none is blamed.
+- A process that dies between two scripts is a crash at the setup of the next one that reaches the library, with the usual second run. That's so even if the library can't be loaded again (rule 7), which the second run then shows. If the process had run no script yet, or no script follows, none is blamed.
 - Among the scripts that a process ran, one that the library couldn't make a scheduler for counts, and one that was rejected for its text doesn't. Several are given as "2 scripts, from FIRST to LAST".
 - A second run uses the script as it was first read, and has the same options and the whole timeout again. Its deadlocks and mismatches aren't printed, so rule 14 is about the first run. But its crash's trace and what the kernel prints still go to standard error.
+- Loading the library again has a whole timeout of its own.
 - The timeout covers a whole reading, with every task's priority and every mutex's holder. A crash in any part of it leaves nothing to compare. Suspending the run, as by Ctrl-Z, uses up at most a tenth of it each time.
 - A script that can't be read, isn't UTF-8, or that the library can't make a scheduler for, is rejected. The others still run.
 - A script with no steps is rejected, and none of it is sent. If one of its lines has a mistake, that's the reason given.

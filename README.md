@@ -32,7 +32,7 @@ Either side may be `free`. A holder that's none of the script's tasks is `held b
 |-|-|-|
 | `--build NAME` | the library's first | Which of the library's builds to test |
 | `--min-priority N`, `--max-priority N` | 0, 255 | The kernel's priority range. A larger number is more urgent |
-| `--timeout TIME` | 5s | How long the library may take over one call before it counts as hung |
+| `--timeout TIME` | 5s | How long the library may take over one call before it counts as hung, or to load again |
 | `--keep-going` | off | A wrong priority doesn't end a script. It takes no value |
 
 It exits with 0 if every script passed, and 1 after a mismatch or a crash. It exits with 2 if the
@@ -170,7 +170,14 @@ No script is blamed for a fault as the library first loads, or as it exits after
 | crashes as it exits, as in an `atexit` handler | The table, and then the exit code 101 |
 | hangs as it exits | The table, and ten seconds later the exit code 101 |
 
-When it's loaded again after a fault, a crash or a hang there counts as one in the next run's setup.
+Each new process has to load the library again. If it's gone, as after a `stet build` during the suite,
+or crashes as it loads, or doesn't load within the timeout, the script is `rejected`, with the reason
+`the library couldn't be loaded again`. It gets no second run, and each later script tries afresh. If
+this befalls a second run, the first result stands, and the report adds `on its own: rejected` with
+that reason. A crash in `rtk_create` is still the script's.
+
+A load can't be interrupted, so the harness gives a late one up to ten seconds more before it goes on.
+If that load never ends, no other can begin, and each later script waits for it and is rejected.
 
 ## What's proved
 These are about the harness. Nothing is proved about a kernel, or about any of the C code.
@@ -219,6 +226,8 @@ mutex's holder.
 - A crash or a hang that the harness notices is recorded against the script, with its kind and its
   step, and makes the script's result a crash. After a hang or a garbled answer, the harness asks
   the library's process to end.
+- A run in a new process only counts as a crash once the library has loaded there. One that's rejected
+  for want of a load was sent nothing.
 
 **Running a suite**
 - Once the command line is accepted and its build is found, every script is checked, in order,
@@ -230,7 +239,7 @@ mutex's holder.
 
 **A second run**
 - The harness lists the scripts that the library's process has run. Each script that reaches the
-  library is added, and no other. A crash or damage empties the list.
+  library is added, and no other. A crash, damage or a failed load empties the list.
 - A script runs a second time exactly when it crashed and the list had earlier scripts. It never runs
   a third time.
 - The first run's result stands, and is reported before a second run starts.
@@ -261,6 +270,8 @@ readings that pass, and those that are recognized as out of range, as one with a
   setup, a step, a reading and the teardown, and a kernel that calls `exit(0)`.
 - Which signals are crashes. test/signals.sh raises each fatal one in each of a kernel's functions,
   and test/terminal.py has Ctrl-C and a hangup.
+- Noticing that the library couldn't be loaded again. test/reload.sh has one that's built again, one
+  that's slow, and ones that crash or hang as they load.
 - Noticing that a process died between two scripts. test/death.sh kills a real one.
 - That the list of a process's scripts is carried through the suite, and matches the real process.
   Generated suites on a fake kernel are compared with a plain model, and test/blame.sh has real damage.

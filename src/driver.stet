@@ -12,8 +12,11 @@ pub type Driver { scheduler: Scheduler, timeout: Duration }
 
 pub data UnknownBuild { known: List<Text> }
 
-// The library couldn't make a scheduler for the script, as when it has too many tasks.
-pub data NoScheduler {}
+// Why a script wasn't started. The library may refuse one that has too many tasks, for example.
+pub table NoScheduler | message: Str {
+  refused             | "the library couldn't make a scheduler for it"
+  not_loaded          | "the library couldn't be loaded again"
+}
 
 // The library reported a priority outside the configured range, or a holder that's none of the
 // tasks. That's most likely damaged memory, so its process has been ended, to keep the damage from
@@ -51,7 +54,18 @@ pub fn Driver.start(self, script: Script, is_reused: Bool) {
 
   claim Kernel.start.calls.size <= 1
   claim if succeeds { Kernel.start returned :ok(:started) }
-  claim if fails NoScheduler(_) { Kernel.start returned :ok(:refused) }
+  claim if fails NoScheduler(:refused) { Kernel.start returned :ok(:refused) }
+
+  // **A load is no crash.** A script in a new process only crashes once the library has loaded.
+  claim before Kernel.start(_, _, _, _, _, _) { Kernel.load returned :ok }
+  claim if fails Fault(_) { is_reused or Kernel.load returned :ok }
+  claim if fails NoScheduler(:not_loaded) { not is_reused and Kernel.start never called }
+
+  @load() catch _ {
+    // An earlier script's process needs no loading, unless it has died since.
+    if is_reused { fail Fault.died }
+    fail NoScheduler.not_loaded
+  }
 
   bases = script.tasks.map(task => task.base)
   range = script.range
@@ -64,9 +78,18 @@ pub fn Driver.start(self, script: Script, is_reused: Bool) {
 
   match start {
     :started => {}
-    :refused => fail NoScheduler {}
+    :refused => fail NoScheduler.refused
     :process_lost => fail Fault.died
   }
+}
+
+// This has a call and a timeout of its own, so that its faults aren't taken for a script's.
+fn Driver.load(self) {
+  claim if succeeds { Kernel.load returned :ok }
+
+  @contained(() => {
+    if @scheduler.load() is not :ok { fail NoAnswer {} }
+  })
 }
 
 pub fn Driver.send(self, script: Script, index: Size) {
@@ -147,9 +170,12 @@ pub fn Driver.reading(self, script: Script) -> Reading {
     if not is_whole(reported, script) { fail NoAnswer {} }
     reported
   }) catch fault {
+    if fault != :died { fail fault }
+
     // An answer that the guarded claim refuses is a panic, as a crash is. But only then does the
-    // process live on, and still have that answer.
-    refused = @last_reading()
+    // process live on, and still have that answer. After a crash this loads the library again,
+    // which doesn't make the crash a hang if it's slow.
+    refused = @last_reading() catch :hung { fail fault }
     if refused.is_in_range(range.lowest, range.highest) { fail fault }
 
     end_process()

@@ -134,7 +134,7 @@ pub fn run(driver: Driver, script: Script, is_reused: Bool, keep_going: Bool = f
         prove has_every_mismatch(findings.mismatches, script, steps_sent() + 1)
         findings.is_out_of_range = true
       }
-      NoScheduler(refusal) => fail refusal
+      NoScheduler(reason) => fail reason
     }
   }
 

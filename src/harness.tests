@@ -173,7 +173,17 @@ test "a deadlock is reported once, and the script goes on" {
 type DiesInUnlock {}
 
 DiesInUnlock is Kernel {
-  forward builds, end_process, open, start, lock, reading, last_reading, stop, timeout, set_base
+  forward builds,
+    end_process,
+    open,
+    load,
+    start,
+    lock,
+    reading,
+    last_reading,
+    stop,
+    timeout,
+    set_base
 
   fn unlock(self, _scheduler: Scheduler, _task: TaskId, _mutex: MutexId) -> Kernel.unlock {
     panic("the process died")
@@ -183,7 +193,17 @@ DiesInUnlock is Kernel {
 type DiesInStop {}
 
 DiesInStop is Kernel {
-  forward builds, end_process, open, start, lock, unlock, reading, last_reading, timeout, set_base
+  forward builds,
+    end_process,
+    open,
+    load,
+    start,
+    lock,
+    unlock,
+    reading,
+    last_reading,
+    timeout,
+    set_base
 
   fn stop(self, _scheduler: Scheduler) -> Kernel.stop { panic("the process died") }
 }
@@ -191,7 +211,7 @@ DiesInStop is Kernel {
 type HangsInLock {}
 
 HangsInLock is Kernel {
-  forward builds, open, start, unlock, reading, last_reading, stop, timeout, set_base
+  forward builds, open, load, start, unlock, reading, last_reading, stop, timeout, set_base
 
   fn end_process(self) { panic("the process died") }
 
@@ -243,7 +263,7 @@ test "a garbled answer is a crash" with Kernel = HangsInLock {} {
 type NeverEnds {}
 
 NeverEnds is Kernel {
-  forward builds, open, start, lock, unlock, reading, last_reading, stop, timeout, set_base
+  forward builds, open, load, start, lock, unlock, reading, last_reading, stop, timeout, set_base
 
   fn end_process(self) {}
 }
@@ -296,7 +316,7 @@ test "a reading with too few or too many tasks or mutexes is a crash" with Kerne
 type ReadsWildly { refused: Reading }
 
 ReadsWildly is Kernel {
-  forward builds, open, start, lock, unlock, stop, timeout, set_base
+  forward builds, open, load, start, lock, unlock, stop, timeout, set_base
 
   fn end_process(self) {}
 

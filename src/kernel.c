@@ -67,6 +67,8 @@ static void kernel_free_Scheduler(Scheduler *self) {
   free(self);
 }
 
+static void kernel_Scheduler_load(Scheduler *self) { (void)self; }
+
 // Stet's Priority has the range of an int32_t, so nothing is lost in the conversions.
 static Start kernel_Scheduler_start(Scheduler *self, int64_t lowest, int64_t highest, IntList bases,
                                     int64_t mutex_count, bool is_reused) {

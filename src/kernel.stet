@@ -32,6 +32,10 @@ pub port Kernel {
   Scheduler.open(build: Str) -> Scheduler
     require not build.has(0)
 
+  // Does nothing, and runs none of the kernel's code. Like any call, it first starts a process and
+  // loads the library if there's none.
+  Scheduler.load(self) within forever
+
   // `is_reused` says that the process should have been started on an earlier script.
   Scheduler.start(
     self,

@@ -158,7 +158,7 @@ fn run_once(driver: Driver, name: Str, script: Script, is_reused: Bool, keep_goi
     run == script and told == is_reused and going == keep_going
   }
 
-  // A run's report has all that it found. It's only rejected if the library refused to start.
+  // A run's report has all that it found. It's only rejected if the library wasn't started.
   claim harness.run.calls.size == 1
   claim (result.report.verdict == :rejected) == not harness.run returned _
   claim every harness.run(_, _, _, _) returned findings {
@@ -166,11 +166,11 @@ fn run_once(driver: Driver, name: Str, script: Script, is_reused: Bool, keep_goi
       and result.report.details.size == report.lines_for(findings)
   }
 
-  claim result.spares_process == (Driver.stop returned _ or Driver.start failed NoScheduler(_))
+  claim result.spares_process
+    == (Driver.stop returned _ or Driver.start failed NoScheduler(:refused))
 
-  findings = harness.run(driver, script, is_reused, keep_going) catch NoScheduler(_) {
-    refusal = Report.rejected(name, "the library couldn't make a scheduler for it")
-    return Run { report: refusal, spares_process: true }
+  findings = harness.run(driver, script, is_reused, keep_going) catch NoScheduler(reason) {
+    return Run { report: Report.rejected(name, reason.message), spares_process: reason == :refused }
   }
 
   Run { report: Report.of(name, script, findings), spares_process: findings.spares_process() }

@@ -576,7 +576,17 @@ test "a script that's rejected doesn't stop the others" {
 type RefusesFirst {}
 
 RefusesFirst is Kernel {
-  forward builds, end_process, open, lock, unlock, timeout, set_base, reading, last_reading, stop
+  forward builds,
+    end_process,
+    open,
+    load,
+    lock,
+    unlock,
+    timeout,
+    set_base,
+    reading,
+    last_reading,
+    stop
 
   fn start(
     self,
@@ -611,7 +621,7 @@ test "the library is given the priority range" {
 type SlowToStop { delay: Duration }
 
 SlowToStop is Kernel {
-  forward builds, open, start, lock, unlock, reading, last_reading, timeout, set_base
+  forward builds, open, load, start, lock, unlock, reading, last_reading, timeout, set_base
 
   fn end_process(self) {}
 
@@ -632,7 +642,7 @@ test "a call counts as hung once it has taken longer than the timeout" {
 type WorksInStop { ticks: Int }
 
 WorksInStop is Kernel {
-  forward builds, open, start, lock, unlock, reading, last_reading, timeout, set_base
+  forward builds, open, load, start, lock, unlock, reading, last_reading, timeout, set_base
 
   fn end_process(self) {}
 
@@ -812,6 +822,10 @@ FatedKernel is Kernel {
   forward builds, open, unlock, timeout, set_base
 
   fn end_process(self) { Process.end() }
+
+  fn load(self, _scheduler: Scheduler) -> Kernel.load {
+    if is_loaded() { :ok } else { :canceled }
+  }
 
   fn start(
     self,

@@ -32,10 +32,47 @@ calm.tasks   rejected  $not_loaded
 
 1 passed, 0 mismatched, 1 crashed, 2 rejected
 END
+
+# The harness looks for a refused reading after this crash, and so loads the library in the script.
+expect_rows 1 --build read-crash --timeout 500ms chain.tasks <<END
+chain.tasks crash died at step 3
+END
 unset HOW
 
-# The first script is a pipe, so the kernel is built again once the harness has loaded it.
-mkfifo first
+# The library is swapped for one that does this as it loads, and is put back for the last script.
+# Those two scripts are pipes, so that the harness waits for each swap.
+mkfifo first last
+library=$(echo own/tmp/main.foreign/src.kernel.*/library.so)
+swap_during_suite() {
+  printf '#include <stdlib.h>\n#include <unistd.h>\n%s { %s; }\n' \
+    '__attribute__((constructor)) static void load(void)' "$1" > bad.c
+  ${CC:-cc} -shared -fPIC bad.c -o bad.so
+  {
+    { mv "$library" good.so; mv bad.so "$library"; cat order.tasks; } > first
+    { mv good.so "$library"; cat calm.tasks; } > last
+  } &
+}
+
+for fault in 'abort()' 'exit(0)'; do
+  swap_during_suite "$fault"
+  expect_rows 2 --build unlock-crash first boost.tasks last <<END
+first crash died at step 4
+boost.tasks rejected $not_loaded
+last pass 2 steps
+END
+  wait
+done
+
+# A load that never ends can't be interrupted, but the suite still ends with its table.
+swap_during_suite 'for (;;) pause()'
+expect_rows 2 --build unlock-crash --timeout 1s first boost.tasks last <<END
+first crash died at step 4
+boost.tasks rejected $not_loaded
+last rejected $not_loaded
+END
+wait
+
+# The kernel is built again once the harness has loaded it.
 (
   exec > first
   echo 'const char *const changed = "changed";' >> own/kernel/sample.c
