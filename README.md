@@ -144,7 +144,8 @@ calls `abort`. Only a script that has the step will reach it.
 The tests are written for the sample kernel, whose builds are `correct`, `shallow-boost`,
 `drop-to-base`, `sticky-boost`, `stale-boost`, `blind-priority`, `last-come`, `wild-priority`,
 `unlock-crash`, `read-crash`, `destroy-crash`, `create-crash`, `late-crash`, `unlock-exit`,
-`unlock-term`, `unlock-interrupt`, `cycle-hang`, `read-hang`, `destroy-hang` and `create-hang`.
+`unlock-term`, `unlock-interrupt`, `pool-leak`, `cycle-hang`, `read-hang`, `destroy-hang` and
+`create-hang`.
 
 ### Signals
 A signal that would end a plain C program, such as SIGSEGV, SIGTERM or SIGINT, is a crash unless your

@@ -29,6 +29,7 @@ typedef enum {
   LAST_COME,      // A released mutex goes to its latest waiter, however urgent the others are.
   UNLOCK_TERM,    // It raises SIGTERM where UNLOCK_CRASH crashes.
   UNLOCK_INTERRUPT, // It raises SIGINT there.
+  POOL_LEAK,      // It never gives a scheduler back to its pool, so a process can make only two.
   BUILD_COUNT
 } Build;
 
@@ -53,6 +54,7 @@ const char *const rtk_builds[BUILD_COUNT + 1] = {
   [LAST_COME] = "last-come",
   [UNLOCK_TERM] = "unlock-term",
   [UNLOCK_INTERRUPT] = "unlock-interrupt",
+  [POOL_LEAK] = "pool-leak",
 };
 
 typedef struct Task Task;
@@ -82,6 +84,8 @@ struct rtk_scheduler {
 // This stands for damaged memory, so it outlasts the scheduler that set it.
 static bool is_damaged;
 
+static int schedulers_in_pool = 2;  // Only POOL_LEAK uses the pool.
+
 static void hang(void) {
   while (1) {}
 }
@@ -100,6 +104,10 @@ rtk_scheduler *rtk_create(const rtk_config *config) {
 
   if (build == CREATE_CRASH && config->task_count < 3) raise(SIGSEGV);
   if (build == CREATE_HANG && config->task_count < 3) hang();
+  if (build == POOL_LEAK) {
+    if (schedulers_in_pool == 0) return NULL;
+    schedulers_in_pool--;
+  }
 
   // calloc may return NULL for no items, so each table has a spare.
   rtk_scheduler *scheduler = malloc(sizeof *scheduler);
