@@ -96,8 +96,10 @@ fn run_script(
     is_reused == (old history.size > 0 and run_once never called)
   }
 
-  // It runs again just after a crash in a process that had run others, and never a third time.
-  claim run_once.calls.size == if result.verdict == :crash and old history.size > 0 { 2 } else { 1 }
+  // It runs again just after a crash or a rejection in a process that had run others, and never a
+  // third time.
+  claim run_once.calls.size
+    == if result.verdict is :crash | :rejected and old history.size > 0 { 2 } else { 1 }
 
   // **The first run stands,** whatever a second does, and is printed before a second starts.
   claim run_once.calls[0].result is some(first)

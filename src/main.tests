@@ -937,7 +937,7 @@ fn expect_fair_report(plan: [Fates?], keep_going: Bool) {
     var latest = shown, detail: Text = shown.detail
     if not has_died and shown.detail != not_loaded { runs.push((index, process.size)) }
     details.add(shown.details(name))
-    if shown.result == "crash" and not process.is_empty() {
+    if (shown.result == "crash" or shown == :no_scheduler) and not process.is_empty() {
       latest = fates.alone.as_seen(keep_going)
       if latest.detail != not_loaded { runs.push((index, 0)) }
       if (latest.result, latest.detail) != (shown.result, shown.detail) {
@@ -976,7 +976,7 @@ fn expect_fair_report(plan: [Fates?], keep_going: Bool) {
 
 type Plan = List<Fates?> where 1 <= it.size <= 12
 
-test "in any suite, a crash stands, and is explained if the script does otherwise on its own" (
+test "in any suite, a crash or a refusal stands, and is explained if the script does otherwise alone" (
   plan: Plan,
 ) {
   expect_fair_report(plan, keep_going: each(false, true))
