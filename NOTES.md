@@ -21,6 +21,7 @@
 15. Without `--keep-going`, no step is sent after any mismatch.
 16. A script during which my kernel raised SIGTERM or SIGINT, and didn't handle it, never passes.
 17. A script isn't called a crash because the library couldn't be loaded.
+18. If my kernel refuses a script that would get another result on its own, I'm told, along with what its process ran first.
 
 ## Other rules
 - Priorities and holders are also compared before the first step, and a difference there is "at setup".
@@ -31,7 +32,7 @@
 - The table names a script's first difference, and counts the later steps that differ, as in "differs at setup and 1,200 later steps".
 - A priority outside the range is a mismatch, and so is a holder that's none of the script's tasks. The library's process is then replaced, with no teardown.
 - A hang, an exit or a garbled answer counts as a crash. So does a crash in the teardown. A crash after any mismatches makes the result a crash, and all of them are shown.
-- Scripts share a process. A crash of any kind, at any stage, gets one second run, unless the script was its process's first. If the second run leaves its process alive, the suite goes on in it, with that script as its first.
+- Scripts share a process. A crash of any kind, at any stage, gets one second run, unless the script was its process's first. So does a refusal to make a scheduler, whose process is then ended without running its `atexit` handlers. A process that refuses its first script is kept. If the second run leaves its process alive, the suite goes on in it, with that script as its first.
 - A process that dies between two scripts is a crash at the setup of the next one that reaches the library, with the usual second run. That's so even if the library can't be loaded again (rule 7), which the second run then shows. If the process had run no script yet, or no script follows, none is blamed.
 - Among the scripts that a process ran, one that the library couldn't make a scheduler for counts, and one that was rejected for its text doesn't. Several are given as "2 scripts, from FIRST to LAST".
 - A second run uses the script as it was first read, and has the same options and the whole timeout again. Its deadlocks and mismatches aren't printed, so rule 14 is about the first run. But its crash's trace and what the kernel prints still go to standard error.

@@ -95,6 +95,23 @@ totals and the exit code too. If the second run's result or detail is different,
 A process that dies between two scripts, as by a thread or a timer that the kernel left running, is a
 crash at the next one's setup, and is reported in the same way.
 
+A script that the library can't make a scheduler for is rejected. If its process had run earlier
+scripts, they may have leaked what it needs. So that process is replaced, and the script gets the same
+second run. The rejection stands, in the totals and the exit code too, and the suite goes on in the
+new process.
+
+    $ tmp/main --build pool-leak suite/chain.tasks suite/nested.tasks suite/timeout.tasks
+    suite/timeout.tasks: rejected: the library couldn't make a scheduler for it
+      before it, that process ran 2 scripts, from suite/chain.tasks to suite/nested.tasks
+      on its own: pass, 10 steps
+
+    script               result    detail
+    suite/chain.tasks    pass      8 steps
+    suite/nested.tasks   pass      8 steps
+    suite/timeout.tasks  rejected  the library couldn't make a scheduler for it (on its own: pass)
+
+    2 passed, 0 mismatched, 0 crashed, 1 rejected
+
 A mismatch can also come from what an earlier script left, but it isn't run again. To tell, run that
 script alone.
 
@@ -240,9 +257,11 @@ mutex's holder.
 
 **A second run**
 - The harness lists the scripts that the library's process has run. Each script that reaches the
-  library is added, and no other. A crash, damage or a failed load empties the list.
-- A script runs a second time exactly when it crashed and the list had earlier scripts. It never runs
-  a third time.
+  library is added, and no other. A crash, damage or a failed load empties the list, and so does a
+  refusal to make a scheduler if it had earlier scripts. After such a refusal, the harness asks the
+  process to end.
+- A script runs a second time exactly when it crashed or was refused, and the list had earlier
+  scripts. It never runs a third time.
 - The first run's result stands, and is reported before a second run starts.
 - If the second run's result or detail differs, that's reported too, from that run and the list.
   Otherwise no line is added, and the table's detail stays as it was.
@@ -275,7 +294,8 @@ readings that pass, and those that are recognized as out of range, as one with a
   that's slow, and ones that crash or hang as they load.
 - Noticing that a process died between two scripts. test/death.sh kills a real one.
 - That the list of a process's scripts is carried through the suite, and matches the real process.
-  Generated suites on a fake kernel are compared with a plain model, and test/blame.sh has real damage.
+  Generated suites on a fake kernel are compared with a plain model. test/blame.sh has real damage,
+  and test/leak.sh a real leak.
 - Telling a reading that's out of range from a crash.
 - The report as it's printed, and the table with its count of later steps.
 

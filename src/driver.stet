@@ -56,6 +56,9 @@ pub fn Driver.start(self, script: Script, is_reused: Bool) {
   claim if succeeds { Kernel.start returned :ok(:started) }
   claim if fails NoScheduler(:refused) { Kernel.start returned :ok(:refused) }
 
+  // Earlier scripts may have used up what this one needs, so their process is ended if it refuses.
+  claim if fails NoScheduler(:refused) { (end_process called) == is_reused }
+
   // **A load is no crash.** A script in a new process only crashes once the library has loaded.
   claim before Kernel.start(_, _, _, _, _, _) { Kernel.load returned :ok }
   claim if fails Fault(_) { is_reused or Kernel.load returned :ok }
@@ -78,7 +81,10 @@ pub fn Driver.start(self, script: Script, is_reused: Bool) {
 
   match start {
     :started => {}
-    :refused => fail NoScheduler.refused
+    :refused => {
+      if is_reused { end_process() }
+      fail NoScheduler.refused
+    }
     :process_lost => fail Fault.died
   }
 }

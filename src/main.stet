@@ -79,7 +79,7 @@ fn reject(name: Str, reason: Str) -> Report {
   outcome
 }
 
-// A crash may come from damage that an earlier script left, so that script is tried on its own.
+// A crash or a refusal may come from what an earlier script left, so the script is tried alone.
 fn run_script(
   driver: Driver,
   name: Str,
@@ -139,7 +139,7 @@ fn run_script(
   // This can't wait for the second run, in which some kernels would stall the harness.
   print_lines(outcome.details)
 
-  if outcome.verdict == :crash and not history.is_empty() {
+  if outcome.verdict is :crash | :rejected and not history.is_empty() {
     latest = run_once(driver, name, script, is_reused: false, keep_going)
     if not latest.report.has_same_row(outcome) {
       print_lines(report.describe_second_run(history, latest.report))
@@ -168,11 +168,17 @@ fn run_once(driver: Driver, name: Str, script: Script, is_reused: Bool, keep_goi
       and result.report.details.size == report.lines_for(findings)
   }
 
+  // A load is only ever missed in a new process, so it never leads to a second run.
+  claim if is_reused { Driver.start never failed NoScheduler(:not_loaded) }
+
   claim result.spares_process
-    == (Driver.stop returned _ or Driver.start failed NoScheduler(:refused))
+    == (Driver.stop returned _ or (not is_reused and Driver.start failed NoScheduler(:refused)))
 
   findings = harness.run(driver, script, is_reused, keep_going) catch NoScheduler(reason) {
-    return Run { report: Report.rejected(name, reason.message), spares_process: reason == :refused }
+    return Run {
+      report: Report.rejected(name, reason.message),
+      spares_process: reason == :refused and not is_reused,
+    }
   }
 
   Run { report: Report.of(name, script, findings), spares_process: findings.spares_process() }

@@ -101,8 +101,8 @@ pub fn Report.has_same_row(self, other: Report) -> Bool {
   @verdict == other.verdict and @summary == other.summary
 }
 
-// The lines that follow a crash, if the script did otherwise on its own. `earlier` has the scripts
-// that the crashed process had run.
+// The lines that follow a crash or a refusal, if the script did otherwise on its own. `earlier` has
+// the scripts that its first run's process had run.
 pub fn describe_second_run(earlier: [Text], alone: Report) -> List<Text> {
   require earlier.size > 0
 
