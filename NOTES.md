@@ -35,7 +35,7 @@
 - Scripts share a process. A crash of any kind, at any stage, gets one second run, unless the script was its process's first. So does a refusal to make a scheduler, whose process is then ended without running its `atexit` handlers. A process that refuses its first script is kept. If the second run leaves its process alive, the suite goes on in it, with that script as its first.
 - A process that dies between two scripts is a crash at the setup of the next one that reaches the library, with the usual second run. That's so even if the library can't be loaded again (rule 7), which the second run then shows. If the process had run no script yet, or no script follows, none is blamed.
 - Among the scripts that a process ran, one that the library couldn't make a scheduler for counts, and one that was rejected for its text doesn't. Several are given as "2 scripts, from FIRST to LAST".
-- A second run uses the script as it was first read, and has the same options and the whole timeout again. Its deadlocks and mismatches aren't printed, so rule 14 is about the first run. But its crash's trace and what the kernel prints still go to standard error.
+- A second run uses the script as it was first read, and has the same options and the whole timeout again. Its deadlocks and mismatches aren't printed, so rule 14 is about the first run. But its crash's trace and what the kernel prints still go to standard error, within README.md's limits.
 - Loading the library again has a whole timeout of its own.
 - The timeout covers a whole reading, with every task's priority and every mutex's holder. A crash in any part of it leaves nothing to compare. Suspending the run, as by Ctrl-Z, uses up at most a tenth of it each time.
 - A script that can't be read, isn't UTF-8, or that the library can't make a scheduler for, is rejected. The others still run.

@@ -38,8 +38,8 @@ Either side may be `free`. A holder that's none of the script's tasks is `held b
 It exits with 0 if every script passed, and 1 after a mismatch or a crash. It exits with 2 if the
 command line was wrong or any script was rejected, whatever happened to the others. It exits with
 101 if the report couldn't be written, or the library's process didn't end cleanly after it. The
-report goes to standard output. A crash's signal and trace, and anything the kernel prints, go to
-standard error.
+report goes to standard output. A crash's signal and trace, and what the kernel prints, go to standard
+error, [within some limits](#what-your-kernel-prints).
 
 ### Keeping going after a wrong priority
 A script ends at its first mismatch. With `--keep-going`, the steps after a wrong priority are sent
@@ -163,6 +163,21 @@ The tests are written for the sample kernel, whose builds are `correct`, `shallo
 `unlock-crash`, `read-crash`, `destroy-crash`, `create-crash`, `late-crash`, `unlock-exit`,
 `unlock-term`, `unlock-interrupt`, `pool-leak`, `cycle-hang`, `read-hang`, `destroy-hang` and
 `create-hang`.
+
+### What your kernel prints
+Its lines go to standard error, each after `src/kernel: `. Stet's runtime passes them out of the
+sandbox, and can lose some. The harness can't change that without letting your kernel write files or
+leave its sandbox. These limits never affect the report.
+
+| The limit | To stay within it |
+|-|-|
+| Only 1,000 lines in a second get through, from all scripts and processes together. The rest of that second's are dropped, with a notice, even if they're your kernel's last words. | Run just the script that you're after, if it prints fewer. Otherwise pause for 2 ms after each line, as below, and allow for that in `--timeout`. |
+| Lines are dropped while standard error is full, as it is behind a pager that's waiting or a terminal that's paused. So are those on how a process ended. There may be no notice. | Send it to a file, as in `tmp/main SCRIPT... 2> kernel.log`, and read that. |
+| An unfinished line on the kernel's standard output is lost if its process crashes or is replaced. | End each line with `\n`, or print to `stderr`. |
+| A line of over 8,192 bytes is split into several. Empty lines are left out. Control characters but for tabs, and bytes that aren't UTF-8, are replaced. | Print short lines of text. |
+
+    printf("priority %zu\n", task);
+    thrd_sleep(&(struct timespec){.tv_nsec = 2000000}, NULL);  // This is in <threads.h>.
 
 ### Signals
 A signal that would end a plain C program, such as SIGSEGV, SIGTERM or SIGINT, is a crash unless your
@@ -292,6 +307,7 @@ readings that pass, and those that are recognized as out of range, as one with a
   and test/terminal.py has Ctrl-C and a hangup.
 - Noticing that the library couldn't be loaded again. test/reload.sh has one that's built again, one
   that's slow, and ones that crash or hang as they load.
+- That the kernel's lines all arrive if it stays within the limits, in test/output.sh.
 - Noticing that a process died between two scripts. test/death.sh kills a real one.
 - That the list of a process's scripts is carried through the suite, and matches the real process.
   Generated suites on a fake kernel are compared with a plain model. test/blame.sh has real damage,
