@@ -50,4 +50,4 @@
 - A deadlock doesn't fail a script. It's reported, the step is sent to the library, and the script goes on with the tasks that can still run. A kernel that refuses the lock instead of blocking may mismatch. A script with a later lock or unlock for a deadlocked task is rejected whole, and the reason names the line that last closed the cycle.
 - A timeout by a task in a cycle ends that deadlock. If the cycle closes again, it's reported and counted again, but one that merely stands isn't.
 - The C glue only uses ISO C's library. So a kernel that suspends its own process, or closes descriptors that it didn't open, stalls the harness, whatever the timeout.
-- No script is blamed for a fault as the library first loads, or as it exits after the suite. README.md says what each gives. The kernel's `atexit` handlers are run, since coverage and leak checkers rely on them.
+- No script is blamed for a fault as the library first loads, or as it exits after the suite. README.md says what each gives. The kernel's `atexit` handlers are run as it exits after the suite.

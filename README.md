@@ -37,9 +37,10 @@ Either side may be `free`. A holder that's none of the script's tasks is `held b
 
 It exits with 0 if every script passed, and 1 after a mismatch or a crash. It exits with 2 if the
 command line was wrong or any script was rejected, whatever happened to the others. It exits with
-101 if the report couldn't be written, or the library's process didn't end cleanly after it. The
-report goes to standard output. A crash's signal and trace, and what the kernel prints, go to standard
-error, [within some limits](#what-your-kernel-prints).
+101 if the report couldn't be written, and with 101 in place of 0 if the library's process didn't end
+cleanly after it. The report goes to standard output. A crash's signal and trace, and what the kernel
+prints, go to standard error, [within some limits](#what-your-kernel-prints). Traces may be left out
+when crashes come quickly.
 
 ### Keeping going after a wrong priority
 A script ends at its first mismatch. With `--keep-going`, the steps after a wrong priority are sent
@@ -158,6 +159,8 @@ a sandboxed process of its own. It has to supply all of these, and kernel/rtk.h 
 If your kernel has no timed waits, or its priorities can't change, that function can be a stub that
 calls `abort`. Only a script that has the step will reach it.
 
+Coverage and leak checkers, such as gcc's `--coverage` and `-fsanitize=leak`, aren't supported.
+
 The tests are written for the sample kernel, whose builds are `correct`, `shallow-boost`,
 `drop-to-base`, `sticky-boost`, `stale-boost`, `blind-priority`, `last-come`, `wild-priority`,
 `unlock-crash`, `read-crash`, `destroy-crash`, `create-crash`, `late-crash`, `unlock-exit`,
@@ -200,8 +203,10 @@ No script is blamed for a fault as the library first loads, or as it exits after
 |-|-|
 | crashes as it loads | The exit code 2, and no table |
 | hangs as it loads | The harness stalls with no table, whatever the timeout |
-| crashes as it exits, as in an `atexit` handler | The table, and then the exit code 101 |
-| hangs as it exits | The table, and ten seconds later the exit code 101 |
+| crashes as it exits, as in an `atexit` handler | The table, and then the exit code 101 in place of 0 |
+| hangs as it exits | The table, and ten seconds later the exit code 101 in place of 0 |
+
+After a fault as the library exits, the exit code 1 or 2 stays as it is, and only standard error tells.
 
 Each new process has to load the library again. If it's gone, as after a `stet build` during the suite,
 or crashes as it loads, or doesn't load within the timeout, the script is `rejected`, with the reason

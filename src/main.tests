@@ -618,6 +618,20 @@ test "the library is given the priority range" {
   expect Kernel.start(lowest: lowest, highest: highest) called
 }
 
+test "a script can use the whole of the widest range" {
+  extremes = "priority high -2147483648\npriority high 2147483647\n"
+  write_script("wide", pair + "priority high 70000\npriority low -300\n{extremes}unlock low a\n")
+  range = "--min-priority=-2147483648 --max-priority 2147483647"
+  expect exit_code_of("--build correct {range} wide.tasks") == 0
+  expect Stdout.out == """
+    script      result  detail
+    wide.tasks  pass    7 steps
+
+    1 passed, 0 mismatched, 0 crashed, 0 rejected
+
+    """
+}
+
 type SlowToStop { delay: Duration }
 
 SlowToStop is Kernel {
