@@ -1,5 +1,10 @@
 // Sends a script's steps to the library, one at a time, and outlives whatever the library does.
-// The library has a process of its own. If that ends, the next call starts a new one.
+//
+// The library has a process of its own, which scripts share. If that ends, the next call starts a
+// new one. Only this module decides when a process is replaced, which is after:
+// - a `Fault`, in any call
+// - a reading that's `OutOfRange`
+// - a refusal to make a scheduler, if the process had run earlier scripts
 import reopen
 import tasks
 import ./kernel { Kernel, Reading, Scheduler }
@@ -7,8 +12,36 @@ import ./script { Script }
 
 const timeout_slices = 10
 
-// `timeout` is how long the library has for each call.
-pub type Driver { scheduler: Scheduler, timeout: Duration }
+pub type Driver {
+  scheduler: Scheduler,
+  timeout: Duration,                      // How long the library has for each call.
+  pub readonly history: History? = none,  // This is none while the next script gets a new process.
+}
+
+// The scripts that one process has been started on: how many, and the names at both ends.
+pub data History { count: Int, first: Text, last: Text }
+
+// The history once a script has been run. Its process is only left for the next script by a
+// teardown that returns, or by a refusal of its very first script.
+pub spec fn is_left_by_run(history: History?, earlier: History?, name: Str) -> Bool {
+  if Driver.stop returned _ or (earlier is none and Driver.start failed NoScheduler(:refused)) {
+    is_extended(history, earlier, name)
+  } else {
+    history is none
+  }
+}
+
+// The history has the earlier scripts, if there were any, and then the one with this name.
+pub spec fn is_extended(history: History?, earlier: History?, name: Str) -> Bool {
+  opaque
+  history is some(now)
+    and now.last == name
+    and if earlier is some(was) {
+      now.count == was.count + 1 and now.first == was.first
+    } else {
+      now.count == 1 and now.first == name
+    }
+}
 
 pub data UnknownBuild { known: List<Text> }
 
@@ -32,7 +65,7 @@ pub table Fault | message: Str {
 
 // With no name, this takes the library's first build. Only main's own task may call it.
 pub fn Driver.open(build: Str?, timeout: Duration) -> Driver {
-  claim if succeeds { result.timeout == timeout }
+  claim if succeeds { result.timeout == timeout and result.history is none }
   claim before Kernel.open(name) { build is none or name == build }
 
   known = Kernel.builds()
@@ -41,15 +74,14 @@ pub fn Driver.open(build: Str?, timeout: Duration) -> Driver {
   Driver { scheduler: reopen.after_crash(() => Scheduler.open(chosen)), timeout }
 }
 
-// Makes a fresh scheduler with the script's tasks and mutexes. `is_reused` says that an earlier
-// script left its process for this one.
-pub fn Driver.start(self, script: Script, is_reused: Bool) {
-  claim before Kernel.start(_, lowest, highest, priorities, mutex_count, told) {
+// Makes a fresh scheduler with the script's tasks and mutexes, and adds its name to the history.
+pub fn Driver.start(edit self, name: Str, script: Script) {
+  claim before Kernel.start(_, lowest, highest, priorities, mutex_count, is_reused) {
     lowest == script.range.lowest
       and highest == script.range.highest
       and priorities == script.tasks.map(task => task.base)
       and mutex_count == script.mutexes.size
-      and told == is_reused
+      and is_reused == (old @history is not none)
   }
 
   claim Kernel.start.calls.size <= 1
@@ -57,13 +89,21 @@ pub fn Driver.start(self, script: Script, is_reused: Bool) {
   claim if fails NoScheduler(:refused) { Kernel.start returned :ok(:refused) }
 
   // Earlier scripts may have used up what this one needs, so their process is ended if it refuses.
-  claim if fails NoScheduler(:refused) { (end_process called) == is_reused }
+  claim if fails NoScheduler(:refused) { (Driver.end_process called) == (old @history is not none) }
+
+  // The process is kept if it made a scheduler, or refused its very first.
+  claim if succeeds or (fails NoScheduler(:refused) and old @history is none) {
+    is_extended(@history, old @history, name)
+  } else {
+    @history is none
+  }
 
   // **A load is no crash.** A script in a new process only crashes once the library has loaded.
   claim before Kernel.start(_, _, _, _, _, _) { Kernel.load returned :ok }
-  claim if fails Fault(_) { is_reused or Kernel.load returned :ok }
-  claim if fails NoScheduler(:not_loaded) { not is_reused and Kernel.start never called }
+  claim if fails Fault(_) { old @history is not none or Kernel.load returned :ok }
+  claim if fails NoScheduler(:not_loaded) { old @history is none and Kernel.start never called }
 
+  is_reused = @history is not none
   @load() catch _ {
     // An earlier script's process needs no loading, unless it has died since.
     if is_reused { fail Fault.died }
@@ -72,33 +112,44 @@ pub fn Driver.start(self, script: Script, is_reused: Bool) {
 
   bases = script.tasks.map(task => task.base)
   range = script.range
-  start = @contained(() => {
-    :ok(answer) = @scheduler.start(
+  start = @contained(scheduler => {
+    :ok(answer) = scheduler.start(
       range.lowest, range.highest, bases, script.mutexes.size, is_reused,
     ) else fail NoAnswer {}
     answer
   })
 
   match start {
-    :started => {}
+    :started => @add_to_history(name)
     :refused => {
-      if is_reused { end_process() }
+      if is_reused { @end_process() } else { @add_to_history(name) }
       fail NoScheduler.refused
     }
-    :process_lost => fail Fault.died
+    :process_lost => {
+      @history = none
+      fail Fault.died
+    }
+  }
+}
+
+fn Driver.add_to_history(edit self, name: Str) {
+  @history = if @history is some(earlier) {
+    History { count: earlier.count + 1, first: earlier.first, last: name }
+  } else {
+    History { count: 1, first: name, last: name }
   }
 }
 
 // This has a call and a timeout of its own, so that its faults aren't taken for a script's.
-fn Driver.load(self) {
+fn Driver.load(edit self) {
   claim if succeeds { Kernel.load returned :ok }
 
-  @contained(() => {
-    if @scheduler.load() is not :ok { fail NoAnswer {} }
+  @contained(scheduler => {
+    if scheduler.load() is not :ok { fail NoAnswer {} }
   })
 }
 
-pub fn Driver.send(self, script: Script, index: Size) {
+pub fn Driver.send(edit self, script: Script, index: Size) {
   require index < script.steps.size
   claim before Kernel.lock(_, task, mutex) {
     task < script.tasks.size and mutex < script.mutexes.size
@@ -127,14 +178,15 @@ pub fn Driver.send(self, script: Script, index: Size) {
       + Kernel.set_base.calls.size
     <= 1
   claim if succeeds { has_taken_a_step() }
+  claim @history == if succeeds { old @history } else { none }
 
   step = script.steps[index]
-  @contained(() => {
+  @contained(scheduler => {
     is_answered = match step.action {
-      :lock(mutex) => @scheduler.lock(step.task, mutex) is :ok
-      :unlock(mutex) => @scheduler.unlock(step.task, mutex) is :ok
-      :timeout(mutex) => @scheduler.timeout(step.task, mutex) is :ok
-      :priority(base) => @scheduler.set_base(step.task, base) is :ok
+      :lock(mutex) => scheduler.lock(step.task, mutex) is :ok
+      :unlock(mutex) => scheduler.unlock(step.task, mutex) is :ok
+      :timeout(mutex) => scheduler.timeout(step.task, mutex) is :ok
+      :priority(base) => scheduler.set_base(step.task, base) is :ok
     }
 
     if not is_answered { fail NoAnswer {} }
@@ -148,7 +200,7 @@ pub spec fn has_taken_a_step() -> Bool {
     or Kernel.set_base returned :ok
 }
 
-pub fn Driver.reading(self, script: Script) -> Reading {
+pub fn Driver.reading(edit self, script: Script) -> Reading {
   claim before Kernel.reading(_, lowest, highest) {
     lowest == script.range.lowest and highest == script.range.highest
   }
@@ -165,12 +217,14 @@ pub fn Driver.reading(self, script: Script) -> Reading {
       and is_whole(reading.reported, script)
       and (reading.reported.priorities.any(priority => not script.range.has(priority))
         or reading.reported.holders.any(holder => holder < -1 or holder >= script.tasks.size))
-      and end_process called
+      and Driver.end_process called
   }
 
+  claim @history == if succeeds { old @history } else { none }
+
   range = script.range
-  @contained(() => {
-    :ok(reported) = @scheduler.reading(range.lowest, range.highest) else fail NoAnswer {}
+  @contained(scheduler => {
+    :ok(reported) = scheduler.reading(range.lowest, range.highest) else fail NoAnswer {}
 
     // The glue's counts of the tasks and mutexes are in memory that a buggy kernel can overwrite.
     if not is_whole(reported, script) { fail NoAnswer {} }
@@ -184,7 +238,7 @@ pub fn Driver.reading(self, script: Script) -> Reading {
     refused = @last_reading() catch :hung { fail fault }
     if refused.is_in_range(range.lowest, range.highest) { fail fault }
 
-    end_process()
+    @end_process()
     if not is_whole(refused, script) { fail Fault.garbled }
     fail OutOfRange { reported: refused }
   }
@@ -194,37 +248,43 @@ fn is_whole(reading: Reading, script: Script) -> Bool {
   reading.priorities.size == script.tasks.size and reading.holders.size == script.mutexes.size
 }
 
-fn Driver.last_reading(self) -> Reading {
-  @contained(() => {
-    :ok(reading) = @scheduler.last_reading() else fail NoAnswer {}
+fn Driver.last_reading(edit self) -> Reading {
+  @contained(scheduler => {
+    :ok(reading) = scheduler.last_reading() else fail NoAnswer {}
     reading
   })
 }
 
-pub fn Driver.stop(self) {
+pub fn Driver.stop(edit self) {
   claim if succeeds { Kernel.stop returned :ok }
+  claim @history == if succeeds { old @history } else { none }
 
-  @contained(() => {
-    if @scheduler.stop() is not :ok { fail NoAnswer {} }
+  @contained(scheduler => {
+    if scheduler.stop() is not :ok { fail NoAnswer {} }
   })
 }
 
 // A call panics if the library's process ends under it. Keep all other work out of `call`, or a bug
 // in the harness would be reported as the kernel's crash.
-fn Driver.contained<T: Copy + Owned>(self, call: concurrent fn() -> T fails NoAnswer) -> T {
+fn Driver.contained<T: Copy + Owned>(
+  edit self,
+  call: concurrent fn(Scheduler) -> T fails NoAnswer,
+) -> T {
   // A process that hung or gave a garbled answer isn't left for the next script.
-  claim if fails Fault(fault) { fault == :died or end_process called }
+  claim if fails Fault(fault) { fault == :died or Driver.end_process called }
+  claim @history == if succeeds { old @history } else { none }
 
   (answer, is_late) = tasks.isolated(
-    () => tasks.race(() => answer_of(call), () => wait_out(@timeout))
+    () => tasks.race(() => answer_of(call, @scheduler), () => wait_out(@timeout))
   ) catch _ {
+    @history = none
     fail Fault.died
   }
 
   if answer is some(value) { return value }
 
   // A call can't be interrupted, so a kernel that's stuck in a loop would stay there.
-  end_process()
+  @end_process()
   fail if is_late { Fault.hung } else { Fault.garbled }
 }
 
@@ -238,11 +298,13 @@ fn wait_out(timeout: Duration) -> Bool {
   true
 }
 
-fn answer_of<T>(call: fn() -> T fails NoAnswer) -> T? {
-  call() catch _ { return none }
+fn answer_of<T>(call: fn(Scheduler) -> T fails NoAnswer, scheduler: Scheduler) -> T? {
+  call(scheduler) catch _ { return none }
 }
 
-fn end_process() {
+fn Driver.end_process(edit self) {
+  @history = none
+
   // The call can't return, so it's meant to panic.
   tasks.isolated(() => Kernel.end_process()) catch _ {}
 }

@@ -1,5 +1,5 @@
 // Runs one script on both the library and the model, and compares them after every step.
-import ./driver { Driver, Fault, NoScheduler, OutOfRange }
+import ./driver { Driver, Fault, NoScheduler, OutOfRange, is_extended, is_left_by_run }
 import ./inheritance { Priority, TaskId }
 import ./kernel { Reading, no_holder }
 import ./model { Link, Model, MutexId }
@@ -36,17 +36,16 @@ pub data Findings {
   deadlocks: List<Deadlock> = [],
   mismatches: List<Mismatch> = [],
   crash: Crash? = none,
-  is_out_of_range: Bool = false,  // The last mismatch has a wild priority or an unknown holder.
 }
 
-pub fn Findings.spares_process(self) -> Bool { @crash is none and not @is_out_of_range }
-
-// `is_reused` says that an earlier script left the library's process for this one. With
-// `keep_going`, a wrong priority doesn't end the script.
-pub fn run(driver: Driver, script: Script, is_reused: Bool, keep_going: Bool = false) -> Findings {
+// With `keep_going`, a wrong priority doesn't end the script.
+pub fn run(edit driver: Driver, name: Str, script: Script, keep_going: Bool = false) -> Findings {
   // The library is started, and read. Then each step is sent in order, and followed by one reading.
-  claim before Driver.start(_, started, told) {
-    started == script and told == is_reused and Driver.start never called
+  claim before Driver.start(starter, started_name, started) {
+    starter.history == old driver.history
+      and started_name == name
+      and started == script
+      and Driver.start never called
   }
 
   claim before Driver.reading(_, read) {
@@ -83,7 +82,7 @@ pub fn run(driver: Driver, script: Script, is_reused: Bool, keep_going: Bool = f
   claim if succeeds { are_real_mismatches(result.mismatches, script) }
 
   // **Keeping going.** Only a crash, or a reading that ends the script, leaves a step unsent.
-  claim if succeeds and result.spares_process() {
+  claim if succeeds and Driver.stop returned _ {
     steps_sent() == script.steps.size
       or (Driver.reading.calls[steps_sent()].result is some(reading)
         and not can_go_on(script.model_after(steps_sent()), reading, keep_going))
@@ -110,11 +109,15 @@ pub fn run(driver: Driver, script: Script, is_reused: Bool, keep_going: Bool = f
     }
   }
 
-  // The library's process is only left for the next script by a teardown that returns.
-  claim if succeeds { result.spares_process() == Driver.stop returned _ }
+  // Only a crash, or a reading that's out of range, keeps a script from finishing its teardown.
+  claim if succeeds {
+    (Driver.stop returned _) == (result.crash is none and Driver.reading never failed OutOfRange(_))
+  }
+
+  claim is_left_by_run(driver.history, old driver.history, name)
 
   var findings = Findings {}, stage = Stage.setup, model = script.starting_model()
-  play(driver, script, is_reused, keep_going, edit stage, edit model, edit findings) catch failure {
+  play(edit driver, name, script, keep_going, edit stage, edit model, edit findings) catch failure {
     match failure {
       Fault(fault) => {
         prove Driver.reading never failed OutOfRange(_)
@@ -132,7 +135,6 @@ pub fn run(driver: Driver, script: Script, is_reused: Bool, keep_going: Bool = f
         )
         prove has_one_after(findings.mismatches, steps_sent())
         prove has_every_mismatch(findings.mismatches, script, steps_sent() + 1)
-        findings.is_out_of_range = true
       }
       NoScheduler(reason) => fail reason
     }
@@ -255,9 +257,9 @@ spec fn Stage.is_after(self, steps: Int) -> Bool {
 
 // If this fails, `stage` and `model` say how far it got.
 fn play(
-  driver: Driver,
+  edit driver: Driver,
+  name: Str,
   script: Script,
-  is_reused: Bool,
   keep_going: Bool,
   edit stage: Stage,
   edit model: Model,
@@ -266,11 +268,12 @@ fn play(
   proved require stage == :setup and identical(model, script.starting_model())
   proved require findings == Findings {}
 
-  driver.start(script, is_reused)
+  driver.start(name, script)
   findings.record(compare(stage, model, driver.reading(script)))
   for index, step in script.steps {
     invariant steps_sent() == index and Driver.reading.calls.size == index + 1
     invariant stage.is_after(steps_sent()) and identical(model, script.model_after(index))
+    invariant is_extended(driver.history, old driver.history, name)
     invariant went_on_until(script, keep_going, index)
     invariant has_every_deadlock(findings.deadlocks, script, index)
     invariant are_real_deadlocks(findings.deadlocks, script, index)
@@ -310,7 +313,6 @@ fn Findings.ends_script(self, keep_going: Bool) -> Bool {
 
 fn Findings.record(edit self, take mismatch: Mismatch?) {
   claim @deadlocks == old @deadlocks and @crash == old @crash
-  claim @is_out_of_range == old @is_out_of_range
   claim if old mismatch is some(found) {
     @mismatches == old @mismatches + [found]
   } else {

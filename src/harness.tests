@@ -1,6 +1,7 @@
 // These tests run the sample kernel's real C code.
 import sim
 import tasks
+import ./driver { History }
 import ./kernel { Kernel, Scheduler }
 import ./model { Action, MutexId }
 import ./script { PriorityRange }
@@ -15,7 +16,12 @@ fn parsed(text: Str) -> Script {
 }
 
 fn run_on(build: Str, steps: Str, keep_going: Bool = false) -> Findings {
-  run(Driver.open(build, 1m), parsed(cast + steps), is_reused: false, keep_going)
+  run_alone(build, parsed(cast + steps), keep_going)
+}
+
+fn run_alone(build: Str, script: Script, keep_going: Bool = false) -> Findings {
+  var driver = Driver.open(build, 1m)
+  run(edit driver, "s", script, keep_going)
 }
 
 fn Findings.stages(self) -> List<Stage> { @mismatches.map(mismatch => mismatch.stage) }
@@ -224,10 +230,11 @@ HangsInLock is Kernel {
 test "a crash is recorded at its step, and the next script starts afresh"
     with Kernel = DiesInUnlock {} {
   sim.allow_panics(1)
-  driver = Driver.open("correct", 1m)
-  expect run(driver, parsed(cast + nested), is_reused: false)
+  var driver = Driver.open("correct", 1m)
+  expect run(edit driver, "crashes", parsed(cast + nested))
     == Findings { crash: Crash { stage: :step(4), fault: :died } }
-  expect run(driver, parsed(cast + "lock high a"), is_reused: false) == Findings {}
+  expect run(edit driver, "next", parsed(cast + "lock high a")) == Findings {}
+  expect driver.history == History { count: 1, first: "next", last: "next" }
 }
 
 test "a crash at a step doesn't hide the mismatches before it" with Kernel = DiesInUnlock {} {
@@ -272,12 +279,10 @@ test "a priority outside the range is a mismatch, and its process isn't used aga
     with Kernel = NeverEnds {} {
   sim.allow_panics(1)
   difference = Difference { task: 0, expected: 1, reported: -2_147_483_648, chain: [] }
-  expect run_on("wild-priority", nested) == Findings {
-    mismatches: [Mismatch { stage: :step(5), differences: [difference] }],
-    is_out_of_range: true,
-  }
-
-  expect Kernel.end_process called and Kernel.stop never called
+  var driver = Driver.open("wild-priority", 1m)
+  expect run(edit driver, "s", parsed(cast + nested))
+    == Findings { mismatches: [Mismatch { stage: :step(5), differences: [difference] }] }
+  expect driver.history is none and Kernel.end_process called and Kernel.stop never called
 }
 
 test "a garbled answer to any later call is a crash at that stage" with Kernel = NeverEnds {} {
@@ -348,8 +353,10 @@ test "an unknown holder is a mismatch, and its process isn't used again" {
     WrongHolder { mutex: 1, expected: :free, reported: :unknown },
   ]
   with Kernel = ReadsWildly { refused } {
-    expect run_on("correct", chain)
-      == Findings { mismatches: [Mismatch { stage: :setup, wrong_holders }], is_out_of_range: true }
+    var driver = Driver.open("correct", 1m)
+    expect run(edit driver, "s", parsed(cast + chain))
+      == Findings { mismatches: [Mismatch { stage: :setup, wrong_holders }] }
+    expect driver.history is none
     expect Kernel.end_process called and Kernel.lock never called and Kernel.stop never called
   }
 }
@@ -395,7 +402,7 @@ test "the correct kernel passes any script, and a task is reported each time tha
   draws: List<Draw>,
 ) {
   script = drawn_script(bases, draws)
-  findings = run(Driver.open("correct", 1m), script, is_reused: false)
+  findings = run_alone("correct", script)
   expect findings.mismatches == [] and findings.crash is none
 
   var model = script.starting_model()
@@ -423,7 +430,7 @@ test "a build only goes wrong at the kind of step that has its bug" (
     ("last-come", Verb.unlock),
   )
   script = drawn_script(bases, draws)
-  findings = run(Driver.open(build, 1m), script, is_reused: false)
+  findings = run_alone(build, script)
   expect findings.crash is none
 
   mismatch = findings.mismatches.first() else return
@@ -443,8 +450,8 @@ test "keeping going only adds to what's found, and misses no reading that differ
 ) {
   build = each("shallow-boost", "drop-to-base", "sticky-boost", "stale-boost", "blind-priority")
   script = drawn_script(bases, draws)
-  driver = Driver.open(build, 1m)
-  findings = run(driver, script, is_reused: false, keep_going: true)
+  var driver = Driver.open(build, 1m)
+  findings = run(edit driver, "s", script, keep_going: true)
   expect findings.crash is none
 
   // The script is replayed against the readings that the library gave.
@@ -464,5 +471,5 @@ test "keeping going only adds to what's found, and misses no reading that differ
 
   expect findings.stages() == stages
   expect has_wrong_holder or Kernel.reading.calls.size == script.steps.size + 1
-  expect run(driver, script, is_reused: true).mismatches == findings.mismatches.first_items(1)
+  expect run(edit driver, "s", script).mismatches == findings.mismatches.first_items(1)
 }

@@ -5,7 +5,7 @@ import cli
 import io
 import printf
 import system
-import ./driver { Driver, NoScheduler, has_taken_a_step }
+import ./driver { Driver, NoScheduler, has_taken_a_step, is_left_by_run }
 import ./harness
 import ./inheritance { Priority }
 import ./kernel { Kernel }
@@ -39,29 +39,27 @@ claim never uses harness.run except [run_once]
 claim never uses run_once except [run_script]
 claim never uses run_script except [check_script]
 
-// Prints the script's details. `history` has the scripts that the library's present process has
-// been started on, in order.
+// Prints the script's details.
 fn check_script(
-  driver: Driver,
+  edit driver: Driver,
   range: PriorityRange,
   file: cli.File,
   keep_going: Bool,
-  edit history: List<Text>,
 ) -> Report {
   // Nothing is sent to the library until the whole script has been accepted.
-  claim before Driver.start(_, started, _) { Script.parse(range: range) returned started }
+  claim before Driver.start(_, _, started) { Script.parse(range: range) returned started }
   claim before Script.parse(parsed, _) {
     any io.read_text(path) returned whole { path == file.path() and parsed == whole }
   }
 
-  claim before run_script(_, _, _, going, _) { going == keep_going }
+  claim before run_script(_, _, _, going) { going == keep_going }
 
   // A script's report is its run's. One that wasn't run is rejected, and is no part of the history.
   claim run_script.calls.size <= 1
   claim if run_script called {
     run_script returned result
   } else {
-    result.verdict == :rejected and history == old history
+    result.verdict == :rejected and driver.history == old driver.history
   }
 
   // **A pass tested something.** The library took at least one step.
@@ -70,7 +68,7 @@ fn check_script(
   name = file.text()
   text = io.read_text(file.path()) catch e { return reject(name, "{e.reason}") }
   script = Script.parse(text, range) catch rejection { return reject(name, rejection.message()) }
-  run_script(driver, name, script, keep_going, edit history)
+  run_script(edit driver, name, script, keep_going)
 }
 
 fn reject(name: Str, reason: Str) -> Report {
@@ -80,108 +78,88 @@ fn reject(name: Str, reason: Str) -> Report {
 }
 
 // A crash or a refusal may come from what an earlier script left, so the script is tried alone.
-fn run_script(
-  driver: Driver,
-  name: Str,
-  script: Script,
-  keep_going: Bool,
-  edit history: List<Text>,
-) -> Report {
-  claim before run_once(_, run_name, run, _, going) {
+fn run_script(edit driver: Driver, name: Str, script: Script, keep_going: Bool) -> Report {
+  claim before run_once(_, run_name, run, going) {
     run_name == name and run == script and going == keep_going
   }
 
   // The first run looks for the process that the earlier scripts left. A second has a new one.
-  claim before run_once(_, _, _, is_reused, _) {
-    is_reused == (old history.size > 0 and run_once never called)
+  claim before run_once(runner, _, _, _) {
+    runner.history == if run_once never called { old driver.history } else { none }
   }
 
   // It runs again just after a crash or a rejection in a process that had run others, and never a
   // third time.
   claim run_once.calls.size
-    == if result.verdict is :crash | :rejected and old history.size > 0 { 2 } else { 1 }
+    == if result.verdict is :crash | :rejected and old driver.history is not none { 2 } else { 1 }
 
   // **The first run stands,** whatever a second does, and is printed before a second starts.
   claim run_once.calls[0].result is some(first)
-    and result.verdict == first.report.verdict
-    and result.details == first.report.details
-    and print_lines(first.report.details) returned _
+    and result.verdict == first.verdict
+    and result.details == first.details
+    and print_lines(first.details) returned _
 
-  claim before run_once(_, _, _, _, _) {
-    every run_once(_, _, _, _, _) returned first { print_lines(first.report.details) returned _ }
+  claim before run_once(_, _, _, _) {
+    every run_once(_, _, _, _) returned first { print_lines(first.details) returned _ }
   }
 
   // **Another result is told,** with what the process ran first. The same one adds nothing.
   claim run_once.calls[0].result is some(first)
     and last run_once returned alone
-    and if alone.report.verdict == first.report.verdict
-        and alone.report.summary == first.report.summary {
-          print_lines.calls.size == 1 and result.summary == first.report.summary
-        } else {
-          any report.describe_second_run(earlier, described) returned lines {
-            earlier == old history and described == alone.report and print_lines(lines) returned _
-          }
-        }
-
-  // The history starts again with each process.
-  claim last run_once returned run
-    and if not run.spares_process {
-      history.is_empty()
-    } else if run_once.calls.size == 2 {
-      history.size == 1 and history[0] == name
+    and if alone.verdict == first.verdict and alone.summary == first.summary {
+      print_lines.calls.size == 1 and result.summary == first.summary
     } else {
-      history == old history + [name]
+      any report.describe_second_run(earlier, described) returned lines {
+        old driver.history == earlier and described == alone and print_lines(lines) returned _
+      }
     }
 
-  var latest = run_once(driver, name, script, is_reused: not history.is_empty(), keep_going)
-  var outcome = latest.report
+  // The suite goes on in the process that the last run left.
+  claim last run_once(runner, _, _, _) returned _ and driver.history == runner.history
+
+  history = driver.history
+  var outcome = run_once(edit driver, name, script, keep_going)
 
   // This can't wait for the second run, in which some kernels would stall the harness.
   print_lines(outcome.details)
 
-  if outcome.verdict is :crash | :rejected and not history.is_empty() {
-    latest = run_once(driver, name, script, is_reused: false, keep_going)
-    if not latest.report.has_same_row(outcome) {
-      print_lines(report.describe_second_run(history, latest.report))
-      outcome.summary.add(" (on its own: {latest.report.verdict.name})")
+  if outcome.verdict is :crash | :rejected and history is some(earlier) {
+    alone = run_once(edit driver, name, script, keep_going)
+    if not alone.has_same_row(outcome) {
+      print_lines(report.describe_second_run(earlier, alone))
+      outcome.note_second_run(alone)
     }
-
-    history.clear()
   }
 
-  if latest.spares_process { history.push(name) } else { history.clear() }
   outcome
 }
 
-data Run { report: Report, spares_process: Bool }
-
-fn run_once(driver: Driver, name: Str, script: Script, is_reused: Bool, keep_going: Bool) -> Run {
-  claim before harness.run(_, run, told, going) {
-    run == script and told == is_reused and going == keep_going
+fn run_once(edit driver: Driver, name: Str, script: Script, keep_going: Bool) -> Report {
+  claim before harness.run(runner, run_name, run, going) {
+    runner.history == old driver.history
+      and run_name == name
+      and run == script
+      and going == keep_going
   }
 
   // A run's report has all that it found. It's only rejected if the library wasn't started.
   claim harness.run.calls.size == 1
-  claim (result.report.verdict == :rejected) == not harness.run returned _
+  claim (result.verdict == :rejected) == not harness.run returned _
   claim every harness.run(_, _, _, _) returned findings {
-    report.is_verdict(result.report.verdict, findings)
-      and result.report.details.size == report.lines_for(findings)
+    report.is_verdict(result.verdict, findings)
+      and result.details.size == report.lines_for(findings)
   }
 
   // A load is only ever missed in a new process, so it never leads to a second run.
-  claim if is_reused { Driver.start never failed NoScheduler(:not_loaded) }
+  claim if old driver.history is not none { Driver.start never failed NoScheduler(:not_loaded) }
 
-  claim result.spares_process
-    == (Driver.stop returned _ or (not is_reused and Driver.start failed NoScheduler(:refused)))
+  claim is_left_by_run(driver.history, old driver.history, name)
 
-  findings = harness.run(driver, script, is_reused, keep_going) catch NoScheduler(reason) {
-    return Run {
-      report: Report.rejected(name, reason.message),
-      spares_process: reason == :refused and not is_reused,
-    }
+  findings = harness.run(edit driver, name, script, keep_going) catch NoScheduler(reason) {
+    return Report.rejected(name, reason.message)
   }
 
-  Run { report: Report.of(name, script, findings), spares_process: findings.spares_process() }
+  Report.of(name, script, findings)
 }
 
 // Names come from scripts, and so may hold anything.
@@ -197,7 +175,7 @@ fn main() -> u8 {
     }
   }
 
-  claim before check_script(_, checked_range, checked_file, going, _) {
+  claim before check_script(_, checked_range, checked_file, going) {
     any cli.read<Options>(_, _, _, _, _) returned given {
       checked_range.lowest == given.min_priority
         and checked_range.highest == given.max_priority
@@ -217,12 +195,11 @@ fn main() -> u8 {
   }
 
   claim Driver.open never returned _
-    or (result == 0)
-      == every check_script(_, _, _, _, _) returned checked { checked.verdict == :pass }
+    or (result == 0) == every check_script(_, _, _, _) returned checked { checked.verdict == :pass }
 
   options = cli.read<Options>("inherit") catch e { return cli.report(e) }
   range = PriorityRange { lowest: options.min_priority, highest: options.max_priority }
-  driver = Driver.open(options.build, options.timeout) catch unknown {
+  var driver = Driver.open(options.build, options.timeout) catch unknown {
     return cli.report(
       cli.invalid(
         "inherit",
@@ -231,11 +208,11 @@ fn main() -> u8 {
     )
   }
 
-  var reports = List<Report>(), history = List<Text>()
+  var reports = List<Report>()
   for done, file in options.scripts {
     invariant check_script.calls.size == done
 
-    var outcome = check_script(driver, range, file, options.keep_going, edit history)
+    var outcome = check_script(edit driver, range, file, options.keep_going)
     if outcome.details.size > 0 { Console.print("") }
 
     // They've been printed, and with --keep-going a whole suite's could fill the memory.

@@ -1,5 +1,6 @@
 // Words what happened to each script, and the table at the end of a suite.
 import unicode
+import ./driver { History }
 import ./harness { Deadlock, Difference, Findings, Holder, Mismatch, Stage, WrongHolder }
 import ./model { Link }
 import ./script { Script }
@@ -103,16 +104,19 @@ pub fn Report.has_same_row(self, other: Report) -> Bool {
 
 // The lines that follow a crash or a refusal, if the script did otherwise on its own. `earlier` has
 // the scripts that its first run's process had run.
-pub fn describe_second_run(earlier: [Text], alone: Report) -> List<Text> {
-  require earlier.size > 0
-
-  scripts = if earlier.size == 1 {
-    earlier[0]
+pub fn describe_second_run(earlier: History, alone: Report) -> List<Text> {
+  scripts = if earlier.count == 1 {
+    earlier.first
   } else {
-    "{earlier.size.with_noun("script", "scripts")}, from {earlier[0]} to {earlier[earlier.size - 1]}"
+    "{earlier.count.with_noun("script", "scripts")}, from {earlier.first} to {earlier.last}"
   }
 
   ["  before it, that process ran {scripts}", "  on its own: {alone.verdict.name}, {alone.summary}"]
+}
+
+// Adds the second run's result to the first run's row of the table.
+pub fn Report.note_second_run(edit self, alone: Report) {
+  @summary.add(" (on its own: {alone.verdict.name})")
 }
 
 pub spec fn is_verdict(verdict: Verdict, findings: Findings) -> Bool {
