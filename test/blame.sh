@@ -1,32 +1,16 @@
 #!/bin/sh
 # Runs the built program on suites in which a script really crashes in a process that others have used.
 set -eu
+. "$(dirname "$0")"/helpers.sh
 
-write_script() {
-  name=$1
-  shift
-  printf '%s\n' 'task low 1' 'task high 9' 'mutex a' 'mutex b' "$@" > "$name.tasks"
-}
-
-write_script crossed 'lock low a' 'lock low b' 'lock high b' 'unlock low a' 'unlock low b'
-write_script again 'lock high a' 'lock high b' 'unlock high a'
-write_script plain 'lock low a' 'lock high a' 'unlock low a'
-write_script dead 'lock low a' 'lock high b' 'lock low b' 'lock high a'
-write_script single 'lock low a'
-write_script typo 'lock low c'
-
-# Checks the exit code, and the whole report against standard input.
-expect_report() {
-  expected_code=$1
-  shift
-  cat > expected
-  code=0
-  "$PROGRAM" "$@" > out 2> err || code=$?
-  if ! diff expected out || [ "$code" != "$expected_code" ]; then
-    echo "$*: exit code $code"
-    exit 1
-  fi
-}
+cast=$(printf '%s\n' 'task low 1' 'task high 9' 'mutex a' 'mutex b')
+write_script crossed.tasks "$cast" \
+  'lock low a' 'lock low b' 'lock high b' 'unlock low a' 'unlock low b'
+write_script again.tasks "$cast" 'lock high a' 'lock high b' 'unlock high a'
+write_script plain.tasks "$cast" 'lock low a' 'lock high a' 'unlock low a'
+write_script dead.tasks "$cast" 'lock low a' 'lock high b' 'lock low b' 'lock high a'
+write_script single.tasks "$cast" 'lock low a'
+write_script typo.tasks "$cast" 'lock low c'
 
 # The script that crashes is sound, and the one before it did the damage.
 expect_report 1 --build late-crash crossed.tasks plain.tasks <<'END'

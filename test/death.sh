@@ -1,7 +1,7 @@
 #!/bin/sh
 # Runs the built program on a suite whose library's process really dies between two scripts.
 set -eu
-cp "$(dirname "$0")"/../suite/*.tasks .
+. "$(dirname "$0")"/helpers.sh
 
 if ! command -v pgrep > /dev/null; then
   echo "it needs pgrep to find the library's process" > "$SKIP_FILE"
@@ -10,23 +10,7 @@ fi
 
 # The third script is a pipe, so the harness waits there once the first two have run.
 mkfifo next.tasks
-"$PROGRAM" chain.tasks nested.tasks next.tasks timeout.tasks > out 2> err &
-harness=$!
-exec 3> next.tasks
-
-# The library's process is the last of the harness's descendants.
-library=$harness
-while child=$(pgrep -P "$library"); do library=$child; done
-kill -KILL "$library"
-
-# The harness has time to learn of the death first, so that its next call starts a new process.
-sleep 1
-cat out-of-order.tasks >&3
-exec 3>&-
-
-code=0
-wait "$harness" || code=$?
-diff - out <<'END'
+expect_report 1 chain.tasks nested.tasks next.tasks timeout.tasks <<'END' &
 next.tasks: crash at setup
   the library's process died
   before it, that process ran 2 scripts, from chain.tasks to nested.tasks
@@ -40,4 +24,16 @@ timeout.tasks  pass    10 steps
 
 3 passed, 0 mismatched, 1 crashed, 0 rejected
 END
-test "$code" = 1
+job=$!
+exec 3> next.tasks
+
+# The library's process is the last of that job's descendants.
+library=$job
+while child=$(pgrep -P "$library"); do library=$child; done
+kill -KILL "$library"
+
+# The harness has time to learn of the death first, so that its next call starts a new process.
+sleep 1
+cat out-of-order.tasks >&3
+exec 3>&-
+wait "$job"

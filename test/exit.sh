@@ -2,7 +2,6 @@
 # Runs the built program on a kernel that crashes as it exits, which only changes the exit code 0.
 set -eu
 . "$(dirname "$0")"/helpers.sh
-cp "$project"/suite/chain.tasks .
 : > empty.tasks
 
 build_kernel <<'END'

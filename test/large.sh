@@ -1,10 +1,7 @@
 #!/bin/sh
 # Runs the built program on far more tasks, steps and scripts than a small kernel's suite has.
 set -eu
-
-expect_line() {
-  grep -qxF -- "$1" out || { echo "expected '$1' in: $(tail out)"; exit 1; }
-}
+. "$(dirname "$0")"/helpers.sh
 
 # Each task takes its own mutex, and then blocks on the one before, which boosts the whole chain.
 awk 'BEGIN {
@@ -18,7 +15,7 @@ awk 'BEGIN {
   for (i = 0; i < 5000; i++) print "lock b m\nunlock a m\nlock a m\nunlock b m"
 }' > long
 
-"$PROGRAM" --max-priority 1999 --timeout 1m chain ring long > out
+expect_code 0 --max-priority 1999 --timeout 1m chain ring long
 expect_line 'chain   pass    5,999 steps'
 expect_line 'ring    pass    4,000 steps, 1 deadlock'
 expect_line 'long    pass    20,001 steps'
@@ -33,29 +30,23 @@ test "$(grep -c 'is blocked on' out)" = 2000
     for (i = 1; i < 2000; i++) print "timeout t" i, "m" i - 1
   }'
 } > untied
-"$PROGRAM" --max-priority 1999 --timeout 1m untied > out
+expect_code 0 --max-priority 1999 --timeout 1m untied
 expect_line 'untied  pass    8,036 steps, 20 deadlocks'
 
 # This build only goes wrong at the very last step.
 { cat long; printf 'mutex n\nlock a n\nlock b m\nunlock a n\n'; } > late
-code=0
-"$PROGRAM" --build drop-to-base --timeout 1m late > out || code=$?
-test "$code" = 1
+expect_code 1 --build drop-to-base --timeout 1m late
 expect_line 'late    mismatch  differs at step 20004'
 
-printf 'task t 1\nmutex a\nmutex b\nlock t a\nlock t b\nunlock t a\n' > crashes
-printf 'task t 1\nmutex a\nlock t a\nunlock t a\n' > passes
-code=0
-"$PROGRAM" --build unlock-crash --timeout 1m $(yes crashes passes | head -n 200) > out 2> err || code=$?
-test "$code" = 1
+write_script crashes 'task t 1' 'mutex a' 'mutex b' 'lock t a' 'lock t b' 'unlock t a'
+write_script passes 'task t 1' 'mutex a' 'lock t a' 'unlock t a'
+expect_code 1 --build unlock-crash --timeout 1m $(yes crashes passes | head -n 200)
 test "$(grep -cxF 'crashes  crash   died at step 3' out)" = 200
 test "$(grep -cxF 'passes   pass    2 steps' out)" = 200
 expect_line '200 passed, 0 mismatched, 200 crashed, 0 rejected'
 
 # Only the last of very many scripts meets the damage, and its second run is a long one.
-code=0
-"$PROGRAM" --build late-crash --timeout 1m $(yes passes | head -n 5000) crashes long > out 2> err || code=$?
-test "$code" = 1
+expect_code 1 --build late-crash --timeout 1m $(yes passes | head -n 5000) crashes long
 expect_line '  before it, that process ran 5,001 scripts, from passes to crashes'
 expect_line '  on its own: pass, 20,001 steps'
 
@@ -64,9 +55,7 @@ awk 'BEGIN {
   print "task a 1\ntask b 2\nmutex m\nmutex n\nlock a m\nlock b m\ntimeout b m\nlock b n"
   for (i = 0; i < 10000; i++) print "lock b n\ntimeout b n"
 }' > stays
-code=0
-"$PROGRAM" --build stale-boost --keep-going --timeout 1m stays > out || code=$?
-test "$code" = 1
+expect_code 1 --build stale-boost --keep-going --timeout 1m stays
 expect_line 'stays   mismatch  10,000 deadlocks, differs at step 3 and 20,001 later steps'
 awk 'BEGIN {
   for (step = 3; step <= 20004; step++) {

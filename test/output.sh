@@ -2,7 +2,6 @@
 # Checks that a kernel loses none of its lines if it stays within the limits as README.md says to.
 set -eu
 . "$(dirname "$0")"/helpers.sh
-cp "$project"/suite/*.tasks .
 
 expect_count() {
   count=$(grep -c "^src/kernel: $2" err) || true

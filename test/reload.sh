@@ -2,7 +2,6 @@
 # Runs the built program on a library that really can't be loaded again after a fault.
 set -eu
 . "$(dirname "$0")"/helpers.sh
-cp "$project"/suite/*.tasks .
 
 build_kernel <<'END'
 static void hook(const char *place) {

@@ -55,8 +55,8 @@ static void hook(const char *place) {
 }
 END
 
-printf '%s\n' 'task low 1' 'task high 9' 'mutex a' \
-  'lock low a' 'lock high a' 'timeout high a' 'priority high 7' 'unlock low a' > all
+write_script all 'task low 1' 'task high 9' 'mutex a' \
+  'lock low a' 'lock high a' 'timeout high a' 'priority high 7' 'unlock low a'
 export WHERE WHAT HOW
 ulimit -c 0
 
