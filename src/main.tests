@@ -127,8 +127,30 @@ test "every task that differs is shown, each with its own chain" {
 
 const cast = "task low 1\ntask mid 5\ntask high 9\nmutex a\nmutex b\n"
 const ladder = cast + "lock low a\nlock mid b\nlock mid a\nlock high b\n"
+const calm = cast + "lock low a\nlock high a\nunlock low a\nunlock high a\n"
 
 fn write_script(name: Str, text: Str) { Fs.files["{name}.tasks"] = concat([text]) }
+
+test "a drop below the residual priority is shown with the waiter that's left" {
+  write_script(
+    "residual",
+    cast + "lock low a\nlock low b\nlock mid a\nlock high b\nunlock low b\nunlock low a\n",
+  )
+  write_script("calm", calm)
+  expect exit_code_of("--build drop-to-base residual.tasks calm.tasks") == 1
+  expect Stdout.out == """
+    residual.tasks: mismatch at step 5 (line 10: unlock low b)
+      low: expected 5, but the library reports 1
+        mid (base 5) is blocked on a, held by low
+
+    script          result    detail
+    residual.tasks  mismatch  differs at step 5
+    calm.tasks      pass      4 steps
+
+    1 passed, 1 mismatched, 0 crashed, 0 rejected
+
+    """
+}
 
 fn write_timeout_scripts() {
   write_script("chain", ladder + "timeout high b\ntimeout mid a\nunlock mid b\nunlock low a\n")
@@ -524,6 +546,23 @@ test "a wrong holder ends a script even with --keep-going" {
     """)
 }
 
+test "the suite goes on after a wrong holder with --keep-going" {
+  write_script("queue", queue + "unlock owner a\nunlock first a\nunlock second a\n")
+  write_script("calm", calm)
+  expect exit_code_of("--build last-come --keep-going queue.tasks calm.tasks") == 1
+  expect Stdout.out == """
+    queue.tasks: mismatch at step 4 (line 8: unlock owner a)
+      mutex a: expected held by first, but the library reports held by second
+
+    script       result    detail
+    queue.tasks  mismatch  differs at step 4
+    calm.tasks   pass      4 steps
+
+    1 passed, 1 mismatched, 0 crashed, 0 rejected
+
+    """
+}
+
 test "an unknown name on the last line keeps the whole script from the library" {
   expect exit_code_of("typo") == 2
   expect Stdout.out.starts_with("typo: rejected: line 4: unknown mutex \u{fffd}[2Jn\n")
@@ -534,6 +573,59 @@ test "a script whose lines end in a bare CR is run, and not taken for one long c
   Fs.files["cr"] = Fs.files["chain.tasks"].replace("\n", "\r")
   expect exit_code_of("--build shallow-boost cr") == 1
   expect Stdout.out.starts_with("cr: mismatch at step 4 (line 11: lock high b)\n")
+}
+
+test "a step is shown plainly, whatever its script's line ends, spaces and names" {
+  declarations = "# ends of three kinds\rtask t#1 2\r\ntask T#1 9 # another task\nmutex t#1\r\r"
+  write_script("odd", declarations + "\tlock  t#1 t#1\rlock T#1 t#1\r\npriority t#1 +07")
+  expect exit_code_of("--build blind-priority odd.tasks") == 1
+  expect Stdout.out == """
+    odd.tasks: mismatch at step 3 (line 8: priority t#1 7)
+      t#1: expected 9, but the library reports 7
+        T#1 (base 9) is blocked on t#1, held by t#1
+
+    script     result    detail
+    odd.tasks  mismatch  differs at step 3
+
+    0 passed, 1 mismatched, 0 crashed, 0 rejected
+
+    """
+}
+
+test "each script that's rejected is told its own reason" {
+  write_script("blocked", cast + "lock low a\nlock high a\nlock high b\n")
+  write_script(
+    "behind",
+    cast + "lock low a\nlock mid b\nlock low b\nlock mid a\nlock high a\nlock high b\n",
+  )
+  write_script("thief", cast + "lock low a\nunlock mid a\n")
+  write_script("twice", cast + "task mid 6\nlock low a\n")
+  write_script("below", "task idle 0\n" + calm)
+  write_script("calm", calm)
+  files = "blocked.tasks behind.tasks thief.tasks twice.tasks below.tasks calm.tasks"
+  expect exit_code_of("--build correct --min-priority 1 --max-priority 9 {files}") == 2
+  expect Stdout.out == """
+    blocked.tasks: rejected: line 8: high can't run, as it's blocked on a
+
+    behind.tasks: rejected: line 11: high can't run, as it's blocked on a by the deadlock at line 9
+
+    thief.tasks: rejected: line 7: mid doesn't hold a
+
+    twice.tasks: rejected: line 6: there's already a task named mid
+
+    below.tasks: rejected: line 1: the priority 0 isn't a whole number from 1 to 9
+
+    script         result    detail
+    blocked.tasks  rejected  line 8: high can't run, as it's blocked on a
+    behind.tasks   rejected  line 11: high can't run, as it's blocked on a by the deadlock at line 9
+    thief.tasks    rejected  line 7: mid doesn't hold a
+    twice.tasks    rejected  line 6: there's already a task named mid
+    below.tasks    rejected  line 1: the priority 0 isn't a whole number from 1 to 9
+    calm.tasks     pass      4 steps
+
+    1 passed, 0 mismatched, 0 crashed, 5 rejected
+
+    """
 }
 
 test "a script with no steps is rejected, and vouches for no kernel" {
@@ -710,6 +802,16 @@ test "a wrong command line runs nothing" {
     "--keep-going=yes chain.tasks",
   )
   expect exit_code_of(command) == 2 and Stdout.out == "" and Kernel.start never called
+}
+
+test "an unknown build is told the library's builds, in order" {
+  expect exit_code_of("--build nightly chain.tasks") == 2 and Stdout.out == ""
+
+  builds = "correct, shallow-boost, drop-to-base, sticky-boost, unlock-crash, destroy-crash, "
+    + "read-crash, cycle-hang, wild-priority, create-crash, create-hang, read-hang, destroy-hang, "
+    + "unlock-exit, late-crash, stale-boost, blind-priority, last-come, unlock-term, "
+    + "unlock-interrupt, pool-leak"
+  expect Log.lines.any(line => line.contains("the library's builds are {builds}"))
 }
 
 // What a kernel does with a script of one step, and the row that a run with that fate gets.
