@@ -7,22 +7,26 @@ import ./kernel { Kernel, Reading, Scheduler, no_holder }
 
 const suite = embed "../suite/"
 
-fn scripts() -> FakeDisk {
+fn disk_with_suite() -> FakeDisk {
   var disk = FakeDisk.new()
   for (name, bytes) in suite { disk.files[name] = bytes }
-  disk.files["typo"] = concat(["task t 1\nmutex m\nlock t m\nunlock t \x1b[2Jn\n"])
-  disk.files["binary"] = [0xff]
   disk
 }
 
 with Env = FakeEnv.new(),
-  Fs, Disk = scripts(),
+  Fs, Disk = disk_with_suite(),
   Log = FakeLog.new(),
   Stdout, Console = FakeStdout.new()
 
 fn exit_code_of(command: Str) -> u8 {
   Env.arguments = command.words().map(word => "{word}")
   main()
+}
+
+// A name stands for one script, so a test can't replace one of the suite's.
+fn write_script(name: Str, contents: [u8]) {
+  expect not Fs.files.has(name)
+  Fs.files[name] = contents
 }
 
 test "the correct build passes the suite, and its deadlock is reported" {
@@ -44,12 +48,13 @@ test "the correct build passes the suite, and its deadlock is reported" {
 }
 
 test "each of a script's deadlocks is shown at its own step" {
-  Fs.files["knots"] = concat([
-    "task a 1\ntask b 2\ntask c 3\ntask d 4\ntask e 5\n",
-    "mutex v\nmutex w\nmutex x\nmutex y\nmutex z\n",
-    "lock a v\nlock b w\nlock c x\nlock d y\nlock e z\n",
-    "lock a w\nlock d y\nlock b x\nlock c v\nlock e z\n",
-  ])
+  write_script(
+    "knots",
+    "task a 1\ntask b 2\ntask c 3\ntask d 4\ntask e 5\n"
+      + "mutex v\nmutex w\nmutex x\nmutex y\nmutex z\n"
+      + "lock a v\nlock b w\nlock c x\nlock d y\nlock e z\n"
+      + "lock a w\nlock d y\nlock b x\nlock c v\nlock e z\n",
+  )
   expect exit_code_of("knots") == 0
   expect Stdout.out == """
     knots: deadlock at step 7 (line 17: lock d y)
@@ -70,11 +75,12 @@ test "each of a script's deadlocks is shown at its own step" {
 }
 
 test "a script that goes on to unlock after its deadlock is told of the deadlock" {
-  Fs.files["crossed"] = concat([
-    "task left 2\ntask right 4\nmutex a\nmutex b\n",
-    "lock left a\nlock right b\nlock left b\nlock right a\n",
-    "unlock left b\nunlock left a\nunlock right a\nunlock right b\n",
-  ])
+  write_script(
+    "crossed",
+    "task left 2\ntask right 4\nmutex a\nmutex b\n"
+      + "lock left a\nlock right b\nlock left b\nlock right a\n"
+      + "unlock left b\nunlock left a\nunlock right a\nunlock right b\n",
+  )
   expect exit_code_of("crossed") == 2 and Kernel.start never called
   expect Stdout.out.starts_with(
     "crossed: rejected: line 9: left can't run, as it's blocked on b by the deadlock at line 8\n"
@@ -99,12 +105,13 @@ test "a mismatch is shown with its chain, and the suite goes on" {
 }
 
 test "every task that differs is shown, each with its own chain" {
-  Fs.files["ladder"] = concat([
-    "task t0 0\ntask t1 1\ntask t2 2\ntask t3 3\ntask top 9\n",
-    "mutex m0\nmutex m1\nmutex m2\nmutex m3\n",
-    "lock t0 m0\nlock t1 m1\nlock t2 m2\nlock t3 m3\n",
-    "lock t3 m2\nlock t2 m1\nlock t1 m0\nlock top m3\n",
-  ])
+  write_script(
+    "ladder",
+    "task t0 0\ntask t1 1\ntask t2 2\ntask t3 3\ntask top 9\n"
+      + "mutex m0\nmutex m1\nmutex m2\nmutex m3\n"
+      + "lock t0 m0\nlock t1 m1\nlock t2 m2\nlock t3 m3\n"
+      + "lock t3 m2\nlock t2 m1\nlock t1 m0\nlock top m3\n",
+  )
   expect exit_code_of("--build shallow-boost ladder") == 1
   expect Stdout.out.starts_with("""
     ladder: mismatch at step 8 (line 17: lock top m3)
@@ -129,14 +136,12 @@ const cast = "task low 1\ntask mid 5\ntask high 9\nmutex a\nmutex b\n"
 const ladder = cast + "lock low a\nlock mid b\nlock mid a\nlock high b\n"
 const calm = cast + "lock low a\nlock high a\nunlock low a\nunlock high a\n"
 
-fn write_script(name: Str, text: Str) { Fs.files["{name}.tasks"] = concat([text]) }
-
 test "a drop below the residual priority is shown with the waiter that's left" {
   write_script(
-    "residual",
+    "residual.tasks",
     cast + "lock low a\nlock low b\nlock mid a\nlock high b\nunlock low b\nunlock low a\n",
   )
-  write_script("calm", calm)
+  write_script("calm.tasks", calm)
   expect exit_code_of("--build drop-to-base residual.tasks calm.tasks") == 1
   expect Stdout.out == """
     residual.tasks: mismatch at step 5 (line 10: unlock low b)
@@ -153,16 +158,19 @@ test "a drop below the residual priority is shown with the waiter that's left" {
 }
 
 fn write_timeout_scripts() {
-  write_script("chain", ladder + "timeout high b\ntimeout mid a\nunlock mid b\nunlock low a\n")
-  write_script("middle", ladder + "timeout mid a\nunlock mid b\nunlock high b\n")
+  write_script(
+    "outer.tasks",
+    ladder + "timeout high b\ntimeout mid a\nunlock mid b\nunlock low a\n",
+  )
+  write_script("middle.tasks", ladder + "timeout mid a\nunlock mid b\nunlock high b\n")
 }
 
 test "a timeout is counted like any step" {
   write_timeout_scripts()
-  expect exit_code_of("--build correct chain.tasks middle.tasks") == 0
+  expect exit_code_of("--build correct outer.tasks middle.tasks") == 0
   expect Stdout.out == """
     script        result  detail
-    chain.tasks   pass    8 steps
+    outer.tasks   pass    8 steps
     middle.tasks  pass    7 steps
 
     2 passed, 0 mismatched, 0 crashed, 0 rejected
@@ -172,9 +180,9 @@ test "a timeout is counted like any step" {
 
 test "a boost that outlasts a timeout is a mismatch" {
   write_timeout_scripts()
-  expect exit_code_of("--build stale-boost chain.tasks middle.tasks") == 1
+  expect exit_code_of("--build stale-boost outer.tasks middle.tasks") == 1
   expect Stdout.out == """
-    chain.tasks: mismatch at step 5 (line 10: timeout high b)
+    outer.tasks: mismatch at step 5 (line 10: timeout high b)
       low: expected 5, but the library reports 9
         mid (base 5) is blocked on a, held by low
       mid: expected 5, but the library reports 9
@@ -185,7 +193,7 @@ test "a boost that outlasts a timeout is a mismatch" {
         1 is its base priority, and no more urgent task is blocked behind it
 
     script        result    detail
-    chain.tasks   mismatch  differs at step 5
+    outer.tasks   mismatch  differs at step 5
     middle.tasks  mismatch  differs at step 5
 
     0 passed, 2 mismatched, 0 crashed, 0 rejected
@@ -195,11 +203,11 @@ test "a boost that outlasts a timeout is a mismatch" {
 
 fn write_priority_scripts() {
   write_script(
-    "holder",
+    "holder.tasks",
     cast + "lock low a\npriority low 3\nlock high a\npriority low 2\nunlock low a\n",
   )
-  write_script("waiter", ladder + "priority high 12\npriority high 0\npriority mid 0\n")
-  write_script("alone", "task idle 0\npriority idle 255\n")
+  write_script("waiter.tasks", ladder + "priority high 12\npriority high 0\npriority mid 0\n")
+  write_script("alone.tasks", "task idle 0\npriority idle 255\n")
 }
 
 test "a priority change is counted like any step" {
@@ -243,7 +251,7 @@ test "a priority change that ignores inheritance is a mismatch, shown with the p
 }
 
 test "a task that should be at its base priority is shown with the present one" {
-  write_script("lowered", cast + "lock low a\npriority low 3\nlock high a\ntimeout high a\n")
+  write_script("lowered.tasks", cast + "lock low a\npriority low 3\nlock high a\ntimeout high a\n")
   expect exit_code_of("--build stale-boost lowered.tasks") == 1
   expect Stdout.out.contains("\n    3 is its base priority, and no more urgent task")
 }
@@ -256,7 +264,7 @@ const retied_knot = knot
   + "lock left b\ntimeout right a\nunlock right b\nunlock left b\n"
 
 test "a cycle is reported each time that it closes, and not while it stands" {
-  write_script("cycle", retied_knot)
+  write_script("cycle.tasks", retied_knot)
   expect exit_code_of("--build correct cycle.tasks") == 0
   expect Stdout.out == """
     cycle.tasks: deadlock at step 4 (line 9: lock right a)
@@ -275,7 +283,7 @@ test "a cycle is reported each time that it closes, and not while it stands" {
 }
 
 test "a boost that's left in a cycle is a mismatch" {
-  write_script("cycle", retied_knot)
+  write_script("cycle.tasks", retied_knot)
   expect exit_code_of("--build stale-boost cycle.tasks") == 1
   expect Stdout.out == """
     cycle.tasks: deadlock at step 4 (line 9: lock right a)
@@ -296,12 +304,15 @@ test "a boost that's left in a cycle is a mismatch" {
 }
 
 test "a script with an impossible timeout or priority never reaches the library" {
-  write_script("other", cast + "lock low a\nlock high a\ntimeout high b\n")
-  write_script("served", cast + "lock low a\nlock high a\nunlock low a\ntimeout high a\n")
-  write_script("range", cast + "priority low 256\n")
-  write_script("ghost", cast + "priority ghost 256\n")
-  write_script("short", cast + "lock low a\nlock high a\ntimeout high\n")
-  write_script("stuck", knot + "timeout left b\nlock left b\npriority right 7\nunlock right b\n")
+  write_script("other.tasks", cast + "lock low a\nlock high a\ntimeout high b\n")
+  write_script("served.tasks", cast + "lock low a\nlock high a\nunlock low a\ntimeout high a\n")
+  write_script("range.tasks", cast + "priority low 256\n")
+  write_script("ghost.tasks", cast + "priority ghost 256\n")
+  write_script("short.tasks", cast + "lock low a\nlock high a\ntimeout high\n")
+  write_script(
+    "stuck.tasks",
+    knot + "timeout left b\nlock left b\npriority right 7\nunlock right b\n",
+  )
   files = "other.tasks served.tasks range.tasks ghost.tasks short.tasks stuck.tasks"
   expect exit_code_of("--build correct {files}") == 2 and Kernel.start never called
 
@@ -339,12 +350,12 @@ const queue = "task owner 1\ntask first 5\ntask second 5\nmutex a\n"
 const second_is_served = "unlock owner a\nunlock second a\nunlock first a\n"
 
 test "a waiter is ranked by its present priority, and then by when its wait began" {
-  write_script("raised", queue + "priority second 6\n" + second_is_served)
+  write_script("raised.tasks", queue + "priority second 6\n" + second_is_served)
   write_script(
-    "kept",
+    "kept.tasks",
     queue + "priority first 2\npriority first 5\nunlock owner a\nunlock first a\nunlock second a\n",
   )
-  write_script("again", queue + "timeout first a\nlock first a\n" + second_is_served)
+  write_script("again.tasks", queue + "timeout first a\nlock first a\n" + second_is_served)
   expect exit_code_of("--build correct raised.tasks kept.tasks again.tasks") == 0
   expect Stdout.out == """
     script        result  detail
@@ -358,9 +369,9 @@ test "a waiter is ranked by its present priority, and then by when its wait bega
 }
 
 test "waking the wrong waiter is a mismatch, even if every priority agrees" {
-  write_script("equal", queue + "unlock owner a\nunlock first a\n")
-  write_script("lower", queue + "priority second 3\nunlock owner a\n")
-  write_script("raised", queue + "priority second 6\n" + second_is_served)
+  write_script("equal.tasks", queue + "unlock owner a\nunlock first a\n")
+  write_script("lower.tasks", queue + "priority second 3\nunlock owner a\n")
+  write_script("raised.tasks", queue + "priority second 6\n" + second_is_served)
   expect exit_code_of("--build last-come equal.tasks lower.tasks raised.tasks") == 1
   expect Stdout.out == """
     equal.tasks: mismatch at step 4 (line 8: unlock owner a)
@@ -392,7 +403,7 @@ const retied_ring = cast
   + "lock low c\ntimeout low c\nlock low c\n"
 
 test "with --keep-going, each step that differs is shown" {
-  write_script("twice", twice)
+  write_script("twice.tasks", twice)
   expect exit_code_of("--build sticky-boost --keep-going twice.tasks") == 1
   expect Stdout.out == """
     twice.tasks: mismatch at step 4 (line 9: unlock low b)
@@ -414,7 +425,7 @@ test "with --keep-going, each step that differs is shown" {
 }
 
 test "without --keep-going, only the first is" {
-  write_script("twice", twice)
+  write_script("twice.tasks", twice)
   expect exit_code_of("--build sticky-boost twice.tasks") == 1
   expect Stdout.out == """
     twice.tasks: mismatch at step 4 (line 9: unlock low b)
@@ -430,11 +441,10 @@ test "without --keep-going, only the first is" {
 }
 
 test "a script that keeps going doesn't pass, though every later step agrees" {
-  write_script("chain", ladder + "unlock low a\nunlock mid a\nunlock mid b\nunlock high b\n")
-  write_script("plain", pair + "unlock low a\nunlock high a\n")
+  write_script("plain.tasks", pair + "unlock low a\nunlock high a\n")
   expect exit_code_of("--build shallow-boost --keep-going chain.tasks plain.tasks") == 1
   expect Stdout.out == """
-    chain.tasks: mismatch at step 4 (line 9: lock high b)
+    chain.tasks: mismatch at step 4 (line 11: lock high b)
       low: expected 9, but the library reports 5
         high (base 9) is blocked on b, held by mid
         mid (base 5) is blocked on a, held by low
@@ -450,8 +460,8 @@ test "a script that keeps going doesn't pass, though every later step agrees" {
 
 test "a wrong priority that stays is shown each time, against what the script alone gives" {
   stays = pair + "timeout high a\npriority high 4\n"
-  write_script("stays", stays)
-  write_script("stale", stays + "lock high a\nunlock low a\nunlock high a\n")
+  write_script("stays.tasks", stays)
+  write_script("stale.tasks", stays + "lock high a\nunlock low a\nunlock high a\n")
   expect exit_code_of("--build stale-boost --keep-going stale.tasks stays.tasks") == 1
   expect Stdout.out == """
     stale.tasks: mismatch at step 3 (line 6: timeout high a)
@@ -481,7 +491,7 @@ test "a wrong priority that stays is shown each time, against what the script al
 }
 
 test "deadlocks after a wrong priority are shown at their steps, and counted" {
-  write_script("cycle", retied_ring)
+  write_script("cycle.tasks", retied_ring)
   expect exit_code_of("--build shallow-boost --keep-going cycle.tasks") == 1
   expect Stdout.out == """
     cycle.tasks: mismatch at step 5 (line 11: lock high b)
@@ -510,8 +520,8 @@ test "deadlocks after a wrong priority are shown at their steps, and counted" {
 }
 
 test "--keep-going changes nothing for a correct kernel" {
-  write_script("twice", twice)
-  write_script("cycle", retied_ring)
+  write_script("twice.tasks", twice)
+  write_script("cycle.tasks", retied_ring)
   expect exit_code_of("--build correct --keep-going twice.tasks cycle.tasks") == 0
   expect Stdout.out == """
     cycle.tasks: deadlock at step 6 (line 12: lock low c)
@@ -533,8 +543,8 @@ test "--keep-going changes nothing for a correct kernel" {
 }
 
 test "a wrong holder ends a script even with --keep-going" {
-  write_script("equal", queue + "unlock owner a\nunlock first a\n")
-  write_script("lower", queue + "priority second 3\nunlock owner a\nunlock first a\n")
+  write_script("equal.tasks", queue + "unlock owner a\nunlock first a\n")
+  write_script("lower.tasks", queue + "priority second 3\nunlock owner a\nunlock first a\n")
   expect exit_code_of("--build last-come --keep-going equal.tasks lower.tasks") == 1
   expect Kernel.unlock.calls.size == 2 and Kernel.stop.calls.size == 2
   expect Stdout.out.ends_with("""
@@ -547,8 +557,8 @@ test "a wrong holder ends a script even with --keep-going" {
 }
 
 test "the suite goes on after a wrong holder with --keep-going" {
-  write_script("queue", queue + "unlock owner a\nunlock first a\nunlock second a\n")
-  write_script("calm", calm)
+  write_script("queue.tasks", queue + "unlock owner a\nunlock first a\nunlock second a\n")
+  write_script("calm.tasks", calm)
   expect exit_code_of("--build last-come --keep-going queue.tasks calm.tasks") == 1
   expect Stdout.out == """
     queue.tasks: mismatch at step 4 (line 8: unlock owner a)
@@ -563,21 +573,24 @@ test "the suite goes on after a wrong holder with --keep-going" {
     """
 }
 
+const typo = "task t 1\nmutex m\nlock t m\nunlock t \x1b[2Jn\n"
+
 test "an unknown name on the last line keeps the whole script from the library" {
+  write_script("typo", typo)
   expect exit_code_of("typo") == 2
   expect Stdout.out.starts_with("typo: rejected: line 4: unknown mutex \u{fffd}[2Jn\n")
   expect Kernel.start never called and Kernel.lock never called
 }
 
 test "a script whose lines end in a bare CR is run, and not taken for one long comment" {
-  Fs.files["cr"] = Fs.files["chain.tasks"].replace("\n", "\r")
+  write_script("cr", Fs.files["chain.tasks"].replace("\n", "\r"))
   expect exit_code_of("--build shallow-boost cr") == 1
   expect Stdout.out.starts_with("cr: mismatch at step 4 (line 11: lock high b)\n")
 }
 
 test "a step is shown plainly, whatever its script's line ends, spaces and names" {
   declarations = "# ends of three kinds\rtask t#1 2\r\ntask T#1 9 # another task\nmutex t#1\r\r"
-  write_script("odd", declarations + "\tlock  t#1 t#1\rlock T#1 t#1\r\npriority t#1 +07")
+  write_script("odd.tasks", declarations + "\tlock  t#1 t#1\rlock T#1 t#1\r\npriority t#1 +07")
   expect exit_code_of("--build blind-priority odd.tasks") == 1
   expect Stdout.out == """
     odd.tasks: mismatch at step 3 (line 8: priority t#1 7)
@@ -593,15 +606,15 @@ test "a step is shown plainly, whatever its script's line ends, spaces and names
 }
 
 test "each script that's rejected is told its own reason" {
-  write_script("blocked", cast + "lock low a\nlock high a\nlock high b\n")
+  write_script("blocked.tasks", cast + "lock low a\nlock high a\nlock high b\n")
   write_script(
-    "behind",
+    "behind.tasks",
     cast + "lock low a\nlock mid b\nlock low b\nlock mid a\nlock high a\nlock high b\n",
   )
-  write_script("thief", cast + "lock low a\nunlock mid a\n")
-  write_script("twice", cast + "task mid 6\nlock low a\n")
-  write_script("below", "task idle 0\n" + calm)
-  write_script("calm", calm)
+  write_script("thief.tasks", cast + "lock low a\nunlock mid a\n")
+  write_script("twice.tasks", cast + "task mid 6\nlock low a\n")
+  write_script("below.tasks", "task idle 0\n" + calm)
+  write_script("calm.tasks", calm)
   files = "blocked.tasks behind.tasks thief.tasks twice.tasks below.tasks calm.tasks"
   expect exit_code_of("--build correct --min-priority 1 --max-priority 9 {files}") == 2
   expect Stdout.out == """
@@ -630,11 +643,11 @@ test "each script that's rejected is told its own reason" {
 
 test "a script with no steps is rejected, and vouches for no kernel" {
   names = "task low 1\ntask high 9\nmutex a\nmutex b\n"
-  Fs.files["empty.tasks"] = []
-  Fs.files["notes.tasks"] = concat(["# to be written\n\n"])
-  Fs.files["names.tasks"] = concat([names])
-  Fs.files["twice.tasks"] = concat([names, "mutex a\n"])
-  Fs.files["three.tasks"] = concat(["task low 1\ntask mid 5\ntask high 9\nmutex a\nlock low a\n"])
+  write_script("empty.tasks", "")
+  write_script("notes.tasks", "# to be written\n\n")
+  write_script("names.tasks", names)
+  write_script("twice.tasks", names + "mutex a\n")
+  write_script("three.tasks", "task low 1\ntask mid 5\ntask high 9\nmutex a\nlock low a\n")
   files = "empty.tasks notes.tasks names.tasks twice.tasks three.tasks"
   expect exit_code_of("--build {each("shallow-boost", "create-crash")} {files}") == 2
   expect Kernel.start.calls.size == 1
@@ -660,6 +673,8 @@ test "a script with no steps is rejected, and vouches for no kernel" {
 }
 
 test "a script that's rejected doesn't stop the others" {
+  write_script("typo", typo)
+  write_script("binary", [0xff])
   expect exit_code_of("{each("typo", "missing", "binary")} chain.tasks") == 2
   expect Stdout.out.ends_with("1 passed, 0 mismatched, 0 crashed, 1 rejected\n")
 }
@@ -712,7 +727,10 @@ test "the library is given the priority range" {
 
 test "a script can use the whole of the widest range" {
   extremes = "priority high -2147483648\npriority high 2147483647\n"
-  write_script("wide", pair + "priority high 70000\npriority low -300\n{extremes}unlock low a\n")
+  write_script(
+    "wide.tasks",
+    pair + "priority high 70000\npriority low -300\n{extremes}unlock low a\n",
+  )
   range = "--min-priority=-2147483648 --max-priority 2147483647"
   expect exit_code_of("--build correct {range} wide.tasks") == 0
   expect Stdout.out == """
@@ -1021,7 +1039,7 @@ fn write_suite(plan: [Fates?]) -> List<Text> {
   var names = List<Text>(), text = "task t 1\nmutex m\nlock t m\n"
   for index, fates in plan {
     names.push("s{index}")
-    Fs.files[names[index]] = concat([if fates is none { "lock t m" } else { text }])
+    write_script(names[index], if fates is none { "lock t m" } else { text })
     text.add("mutex m{index}\n")
   }
 
