@@ -84,13 +84,17 @@ fn read_rightly(count: Size) -> Reading {
   chain_readings[count]
 }
 
+fn stage_after(steps: Size) -> Stage {
+  if steps == 0 { :setup } else { :step(steps - 1) }
+}
+
 test "a wrong priority is found wherever it first comes, from the setup to the last step" {
   wrong_at = each(0..7)
   right = read_rightly(wrong_at)
   Kernel.reading.answer_next(:ok(Reading { ..right, priorities: [0, right.priorities[1], 8] }))
 
   [mismatch] = run_on("correct", chain).mismatches else panic("there should be one mismatch")
-  expect mismatch.stage == if wrong_at == 0 { Stage.setup } else { Stage.step(wrong_at - 1) }
+  expect mismatch.stage == stage_after(wrong_at)
   expect mismatch.differences.map(difference => difference.task) == [0, 2]
   expect mismatch.wrong_holders == []
 }
@@ -108,17 +112,13 @@ test "a wrong holder is found wherever it first comes, and no step is sent after
   expect run_on("correct", chain) == Findings {
     mismatches: [
       Mismatch {
-        stage: if wrong_at == 0 { Stage.setup } else { Stage.step(wrong_at - 1) },
+        stage: stage_after(wrong_at),
         wrong_holders: [WrongHolder { mutex, expected, reported }],
       },
     ],
   }
 
   expect Kernel.lock.calls.size + Kernel.unlock.calls.size == wrong_at and Kernel.stop called
-}
-
-fn stage_after(steps: Size) -> Stage {
-  if steps == 0 { :setup } else { :step(steps - 1) }
 }
 
 // Gives the first readings of `chain`, with high's priority wrong in each choice of them. Returns
@@ -261,22 +261,32 @@ test "a kernel that doesn't answer has its process ended" with Kernel = HangsInL
   expect Kernel.end_process called
 }
 
-test "a garbled answer is a crash" with Kernel = HangsInLock {} {
+type DiesInEndProcess {}
+
+DiesInEndProcess is Kernel {
+  forward builds, open, load, start, lock, unlock, reading, last_reading, stop, timeout, set_base
+
+  fn end_process(self) { panic("the process died") }
+}
+
+test "a garbled answer is a crash" with Kernel = DiesInEndProcess {} {
   sim.allow_panics(1)
   Kernel.start.answer_next(:malformed)
   expect run_on("correct", chain) == Findings { crash: Crash { stage: :setup, fault: :garbled } }
 }
 
-type NeverEnds {}
+// This is for the tests in which the harness gives up on a process, since ending the real one would
+// end the test.
+type IgnoresEndProcess {}
 
-NeverEnds is Kernel {
+IgnoresEndProcess is Kernel {
   forward builds, open, load, start, lock, unlock, reading, last_reading, stop, timeout, set_base
 
   fn end_process(self) {}
 }
 
 test "a priority outside the range is a mismatch, and its process isn't used again"
-    with Kernel = NeverEnds {} {
+    with Kernel = IgnoresEndProcess {} {
   sim.allow_panics(1)
   difference = Difference { task: 0, expected: 1, reported: -2_147_483_648, chain: [] }
   var driver = Driver.open("wild-priority", 1m)
@@ -285,7 +295,8 @@ test "a priority outside the range is a mismatch, and its process isn't used aga
   expect driver.history is none and Kernel.end_process called and Kernel.stop never called
 }
 
-test "a garbled answer to any later call is a crash at that stage" with Kernel = NeverEnds {} {
+test "a garbled answer to any later call is a crash at that stage"
+    with Kernel = IgnoresEndProcess {} {
   stage = each(Stage.setup, Stage.step(0), Stage.step(4), Stage.teardown)
   match stage {
     :setup => Kernel.reading.answer_next(:malformed)
@@ -299,14 +310,15 @@ test "a garbled answer to any later call is a crash at that stage" with Kernel =
 }
 
 test "a garbled answer to a timeout or a priority change is a crash at that step"
-    with Kernel = NeverEnds {} {
+    with Kernel = IgnoresEndProcess {} {
   Kernel.timeout.answer_next(:malformed)
   Kernel.set_base.answer_next(:malformed)
   expect run_on("correct", "lock low a\nlock high a\n{each("timeout high a", "priority high 3")}")
     == Findings { crash: Crash { stage: :step(2), fault: :garbled } }
 }
 
-test "a reading with too few or too many tasks or mutexes is a crash" with Kernel = NeverEnds {} {
+test "a reading with too few or too many tasks or mutexes is a crash"
+    with Kernel = IgnoresEndProcess {} {
   (task_count, mutex_count) = each((0, 2), (2, 2), (4, 2), (3, 0), (3, 1), (3, 3))
   Kernel.reading.answer_next(:ok(Reading {
     priorities: List.filled(task_count, Priority(1)),

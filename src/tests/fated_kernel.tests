@@ -5,6 +5,7 @@ import ../inheritance { Priority }
 import ../kernel { Kernel, Reading, Scheduler, no_holder }
 
 // What a kernel does with a script of one step, and the row that a run with that fate gets.
+// `spares_process` says whether a process whose first script has that fate is kept for the next.
 pub table Fate      | result: Str | detail: Str                           | spares_process: Bool {
   passes            | "pass"      | "1 step"                              | true
   passes_then_dies  | "pass"      | "1 step"                              | true
@@ -36,12 +37,24 @@ pub fn Fate.is_wrong_at_setup(self) -> Bool {
   self is :starts_wrong | :stays_wrong | :goes_wild | :starts_wrong_dies
 }
 
+pub fn Fate.fails_to_load(self) -> Bool { self is :load_fails | :load_hangs }
+
 const no_scheduler = "the library couldn't make a scheduler for it"
-pub const not_loaded = "the library couldn't be loaded again"
+const not_loaded = "the library couldn't be loaded again"
 
 // A script has one fate as the first in its process, and another after any other script.
 // A process that has run a script has loaded the library already.
-pub data Fates { alone: Fate, after_others: Fate } where after_others.detail != not_loaded
+pub data Fates { alone: Fate, after_others: Fate } where not after_others.fails_to_load()
+
+// What the kernel can report for a script's one task, whose base priority is 1.
+const right_priority = 1
+const wrong_after_lock = 2
+const wrong_at_setup = 3
+const wild_priority = -1
+
+// The number of that task, and of one that isn't there.
+const only_task = 0
+const unknown_task = 1
 
 // The fake kernel's memory. It's apart from the kernel, since a shared type's methods can't panic.
 pub port Process {
@@ -50,7 +63,8 @@ pub port Process {
   fate_alone(script: Int) -> Fate?
   fate() -> Fate
   reading() -> Reading
-  set_reading(priority: Priority, holder: Int)
+  has_locked() -> Bool
+  lock(priority: Priority, holder: Int)  // Takes the script's step, which leaves this reading.
   end()
 }
 
@@ -60,6 +74,7 @@ pub shared type FakeProcess {
   pub runs: List<(Int, Int)> = [],
   started: Size = 0,
   current: Fate = :passes,
+  is_past_lock: Bool = false,
   state: Reading = Reading { priorities: [], holders: [] },
 }
 
@@ -71,7 +86,8 @@ pub FakeProcess is Process {
     @current = if @started == 0 { fates.alone } else { fates.after_others }
     @runs.push((script, @started))
     @started += 1
-    priority: Priority = if @current.is_wrong_at_setup() { 3 } else { 1 }
+    @is_past_lock = false
+    priority: Priority = if @current.is_wrong_at_setup() { wrong_at_setup } else { right_priority }
     @state = Reading { priorities: [priority], holders: List.filled(script + 1, no_holder) }
     @current
   }
@@ -80,8 +96,10 @@ pub FakeProcess is Process {
   fn fate_alone(self, script: Int) -> Fate? { @plan[script]?.alone }
   fn fate(self) -> Fate { @current }
   fn reading(self) -> Reading { @state }
+  fn has_locked(self) -> Bool { @is_past_lock }
 
-  fn set_reading(edit self, priority: Priority, holder: Int) {
+  fn lock(edit self, priority: Priority, holder: Int) {
+    @is_past_lock = true
     @state.priorities = [priority]
     @state.holders[0] = holder
   }
@@ -128,25 +146,27 @@ pub FatedKernel is Kernel {
         _ = tasks.sleep(24h)
         return :canceled
       }
-      :differs | :differs_then_dies | :dies_in_reading | :hangs_in_reading | :stays_wrong =>
-        Process.set_reading(2, 0)
-      :out_of_range | :goes_wild => Process.set_reading(-1, 0)
-      :wrong_holder => Process.set_reading(1, no_holder)
-      :unknown_holder => Process.set_reading(1, 1)
-      else => Process.set_reading(1, 0)
+      :differs | :differs_then_dies | :stays_wrong => Process.lock(wrong_after_lock, only_task)
+      // These readings never finish, so the wrong priority in them mustn't be reported.
+      :dies_in_reading | :hangs_in_reading => Process.lock(wrong_after_lock, only_task)
+      :out_of_range | :goes_wild => Process.lock(wild_priority, only_task)
+      :wrong_holder => Process.lock(right_priority, no_holder)
+      :unknown_holder => Process.lock(right_priority, unknown_task)
+      else => Process.lock(right_priority, only_task)
     }
 
     :ok
   }
 
   fn reading(self, _scheduler: Scheduler, lowest: Priority, highest: Priority) -> Kernel.reading {
-    reading = Process.reading()
-    if reading.priorities == [2] and Process.fate() == :dies_in_reading { die() }
-    if reading.priorities == [2] and Process.fate() == :hangs_in_reading {
+    // The setup's reading is answered, and it's the step's that dies or hangs.
+    if Process.has_locked() and Process.fate() == :dies_in_reading { die() }
+    if Process.has_locked() and Process.fate() == :hangs_in_reading {
       _ = tasks.sleep(24h)
       return :canceled
     }
 
+    reading = Process.reading()
     if not reading.is_in_range(lowest, highest) { panic("the guarded claim refused the reading") }
     :ok(reading)
   }

@@ -5,7 +5,7 @@ import tasks
 import unicode
 import ../kernel { Kernel }
 import ../main { disk_with_suite, exit_code_of, write_script }
-import ./fated_kernel { FakeProcess, Fate, FatedKernel, Fates, Process, not_loaded }
+import ./fated_kernel { FakeProcess, Fate, FatedKernel, Fates, Process }
 
 with Env = FakeEnv.new(),
   Fs, Disk = disk_with_suite(),
@@ -78,11 +78,11 @@ fn expect_fair_report(plan: [Fates?], keep_going: Bool) {
     }
 
     var latest = shown, detail: Text = shown.detail
-    if not has_died and shown.detail != not_loaded { runs.push((index, process.size)) }
+    if not has_died and not shown.fails_to_load() { runs.push((index, process.size)) }
     details.add(shown.details(name))
     if (shown.result == "crash" or shown == :no_scheduler) and not process.is_empty() {
       latest = fates.alone.as_seen(keep_going)
-      if latest.detail != not_loaded { runs.push((index, 0)) }
+      if not latest.fails_to_load() { runs.push((index, 0)) }
       if (latest.result, latest.detail) != (shown.result, shown.detail) {
         several = "{process.size} scripts, from {process[0]} to {process[process.size - 1]}"
         details.add("  before it, that process ran ")
@@ -130,7 +130,7 @@ test "every first run is reported rightly with every second run, and the suite g
   sound = Fates { alone: :passes, after_others: :passes }
   tried = Fates {
     alone: each(Fate.all),
-    after_others: each(Fate.all.filter(fate => fate.detail != not_loaded)),
+    after_others: each(Fate.all.filter(fate => not fate.fails_to_load())),
   }
 
   victim = Fates { alone: :passes, after_others: :dies_in_start }

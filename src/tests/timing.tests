@@ -10,7 +10,11 @@ with Env = FakeEnv.new(),
   Log = FakeLog.new(),
   Stdout, Console = FakeStdout.new()
 
-type SlowToStop { delay: Duration }
+const tick = 50ms
+
+// Its teardown takes this much work, a tick at a time. A pause stops the work too, and so passes as
+// just one tick.
+type SlowToStop { work: Duration }
 
 SlowToStop is Kernel {
   forward builds, open, load, start, lock, unlock, reading, last_reading, timeout, set_base
@@ -18,33 +22,20 @@ SlowToStop is Kernel {
   fn end_process(self) {}
 
   fn stop(self, _scheduler: Scheduler) -> Kernel.stop {
-    if tasks.sleep(@delay) is :woke { :ok } else { :canceled }
+    for _ in 0..@work.ms() / tick.ms() {
+      if tasks.sleep(tick) is not :woke { return :canceled }
+    }
+
+    :ok
   }
 }
 
 test "a call counts as hung once it has taken longer than the timeout" {
   (option, timeout) = each(("", 5s), ("--timeout 3s", 3s), ("--timeout 2m", 2m))
-  (delay, row) =
+  (work, row) =
     each((timeout - 100ms, "pass    8 steps"), (timeout + 100ms, "crash   hung at teardown"))
-  with Kernel = SlowToStop { delay } { _ = exit_code_of("{option} chain.tasks") }
+  with Kernel = SlowToStop { work } { _ = exit_code_of("{option} chain.tasks") }
   expect Stdout.out.contains("chain.tasks  {row}\n")
-}
-
-// The teardown takes so many ticks of 50 ms. A pause stops it too, and so passes as just one.
-type WorksInStop { ticks: Int }
-
-WorksInStop is Kernel {
-  forward builds, open, load, start, lock, unlock, reading, last_reading, timeout, set_base
-
-  fn end_process(self) {}
-
-  fn stop(self, _scheduler: Scheduler) -> Kernel.stop {
-    for _ in 0..@ticks {
-      if tasks.sleep(50ms) is not :woke { return :canceled }
-    }
-
-    :ok
-  }
 }
 
 // Suspends the whole program, as Ctrl-Z does, and then waits to be canceled. It has to be a task of
@@ -56,7 +47,7 @@ fn suspend(after: Duration, pause: Duration) {
 }
 
 test "a correct kernel isn't called hung because the run was suspended"
-    with Kernel = WorksInStop { ticks: 60 } {
+    with Kernel = SlowToStop { work: 3s } {
   (code, _) = tasks.race(() => exit_code_of("chain.tasks"), () => suspend(2s, 1h))
   expect code == 0
 }
@@ -67,8 +58,8 @@ test "a call counts as hung by the time that the library had, wherever a pause f
   after_ms: PauseStart,
   pause_ms: u32,
 ) {
-  (ticks, row) = each((88, "pass    8 steps"), (102, "crash   hung at teardown"))
-  with Kernel = WorksInStop { ticks } {
+  (work, row) = each((4400ms, "pass    8 steps"), (5100ms, "crash   hung at teardown"))
+  with Kernel = SlowToStop { work } {
     _ = tasks.race(
       () => exit_code_of("--timeout 5s chain.tasks"),
       () => suspend(Duration.from_ms(after_ms), Duration.from_ms(pause_ms)),
