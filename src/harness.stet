@@ -1,32 +1,13 @@
-// Runs one script on both the library and the model, and compares them after every step.
+// Runs one script on both the library and the model, and collects what differs, deadlocks or
+// crashes.
+part proofs/runs
+
+import ./comparison { Mismatch, agrees, compare, holders_agree }
 import ./driver { Driver, Fault, NoScheduler, OutOfRange, is_extended, is_left_by_run }
-import ./inheritance { Priority, TaskId }
-import ./kernel { Reading, no_holder }
-import ./model { Link, Model, MutexId }
+import ./kernel { Reading }
+import ./model { Link, Model }
 import ./script { Script }
-
-// A step is named by its index in the script's steps.
-pub type Stage = setup | step(Size) | teardown
-
-pub fn Stage.is_before(self, other: Stage) -> Bool {
-  match (self, other) {
-    (:teardown, _) | (_, :setup) => false
-    (:step(index), :step(other_index)) => index < other_index
-    else => true
-  }
-}
-
-// `chain` explains the expected priority. It's empty if that's the task's base priority.
-pub data Difference { task: TaskId, expected: Priority, reported: Priority, chain: List<Link> }
-
-pub type Holder = free | task(TaskId) | unknown
-pub data WrongHolder { mutex: MutexId, expected: Holder, reported: Holder }
-
-pub data Mismatch {
-  stage: Stage,
-  differences: List<Difference> = [],
-  wrong_holders: List<WrongHolder> = [],
-}
+import ./stage { Stage }
 
 pub data Deadlock { stage: Stage, cycle: List<Link> }
 pub data Crash { stage: Stage, fault: Fault }
@@ -102,7 +83,7 @@ pub fn run(edit driver: Driver, name: Str, script: Script, keep_going: Bool = fa
         and if Driver.stop called {
           crash.stage is :teardown
         } else {
-          crash.stage.is_after(steps_sent())
+          crash.stage.is_reached_in(steps_sent())
         }
     } else {
       Fault.all.all(fault => not has_failed_with(fault))
@@ -126,14 +107,15 @@ pub fn run(edit driver: Driver, name: Str, script: Script, keep_going: Bool = fa
       }
       OutOfRange(reading) => {
         // This reading is compared with the same model that it would have been in `play`.
-        prove stage.is_after(steps_sent()) and identical(model, script.model_after(steps_sent()))
+        prove stage.is_reached_in(steps_sent())
+          and identical(model, script.model_after(steps_sent()))
         prove Driver.reading.calls.size == steps_sent() + 1
         prove went_on_until(script, keep_going, steps_sent())
         prove has_every_mismatch(findings.mismatches, script, steps_sent())
         findings.record(
           compare(stage, model, reading.reported) else panic("the model is always in range")
         )
-        prove has_one_after(findings.mismatches, steps_sent())
+        prove has_one_for_reading(findings.mismatches, steps_sent())
         prove has_every_mismatch(findings.mismatches, script, steps_sent() + 1)
       }
       NoScheduler(reason) => fail reason
@@ -143,116 +125,6 @@ pub fn run(edit driver: Driver, name: Str, script: Script, keep_going: Bool = fa
   // A step is only sent after a reading. Without this, a mismatch's claims take a long search.
   prove steps_sent() <= Driver.reading.calls.size
   findings
-}
-
-spec fn steps_sent() -> Int { Driver.send.calls.size }
-
-// Each of the first `count` readings agreed with the model, as it was after the steps before it.
-spec fn agreed_until(script: Script, count: Int) -> Bool {
-  count <= Driver.reading.calls.size and every steps in 0..count {
-    Driver.reading.calls[steps].result is some(reading)
-      and agrees(script.model_after(steps), reading)
-  }
-}
-
-// None of the first `count` readings ended the script.
-spec fn went_on_until(script: Script, keep_going: Bool, count: Int) -> Bool {
-  count <= Driver.reading.calls.size and every steps in 0..count {
-    Driver.reading.calls[steps].result is some(reading)
-      and can_go_on(script.model_after(steps), reading, keep_going)
-  }
-}
-
-spec fn can_go_on(model: Model, reading: Reading, keep_going: Bool) -> Bool {
-  opaque
-  if keep_going { holders_agree(model, reading.holders) } else { agrees(model, reading) }
-}
-
-// A task that one of the first `count` steps deadlocks is in a cycle that's reported at that step.
-spec fn has_every_deadlock(deadlocks: [Deadlock], script: Script, count: Int) -> Bool {
-  every index in 0..count {
-    every task in 0..script.tasks.size {
-      if is_closed_at(script, index, task) {
-        any deadlock in deadlocks {
-          deadlock.stage.is_after(index + 1) and any link in deadlock.cycle { link.waiter == task }
-        }
-      }
-    }
-  }
-}
-
-// Each report is of a real cycle, which its step closed. They're in order, and no step has two.
-spec fn are_real_deadlocks(deadlocks: [Deadlock], script: Script, count: Int) -> Bool {
-  (every deadlock in deadlocks {
-    deadlock.stage is :step(index)
-      and index < count
-      and deadlock.cycle.first() is some(first)
-      and is_closed_at(script, index, first.waiter)
-      and script.model_after(index + 1).is_chain(deadlock.cycle, first.waiter, first.waiter)
-  })
-    and every at in 1..deadlocks.size {
-      deadlocks[at - 1].stage is :step(earlier)
-        and deadlocks[at].stage is :step(later)
-        and earlier < later
-    }
-}
-
-spec fn is_closed_at(script: Script, index: Int, task: Int) -> Bool {
-  script.model_after(index + 1).is_deadlocked(task)
-    and not script.model_after(index).is_deadlocked(task)
-}
-
-// Each of the first `count` readings that differed, or was out of range, has a mismatch.
-spec fn has_every_mismatch(mismatches: [Mismatch], script: Script, count: Int) -> Bool {
-  count <= Driver.reading.calls.size and every steps in 0..count {
-    has_one_after(mismatches, steps)
-      or if Driver.reading.calls[steps].result is some(reading) {
-        agrees(script.model_after(steps), reading)
-      } else {
-        Driver.reading never failed OutOfRange(_)
-      }
-  }
-}
-
-spec fn has_one_after(mismatches: [Mismatch], steps: Int) -> Bool {
-  opaque
-  any mismatch in mismatches { mismatch.stage.is_after(steps) }
-}
-
-// Each has just the differences of the reading at its stage. They're in order, and no stage has
-// two.
-spec fn are_real_mismatches(mismatches: [Mismatch], script: Script) -> Bool {
-  (every mismatch in mismatches {
-    steps = mismatch.steps_taken()
-    mismatch.stage.is_after(steps)
-      and steps < Driver.reading.calls.size
-      and mismatch.lists_something()
-      and if Driver.reading.calls[steps].result is some(reading) {
-        mismatch.is_between(script.model_after(steps), reading)
-      } else {
-        any Driver.reading failed OutOfRange(wild) {
-          mismatch.is_between(script.model_after(steps), wild.reported)
-        }
-      }
-  })
-    and every at in 1..mismatches.size {
-      mismatches[at - 1].steps_taken() < mismatches[at].steps_taken()
-    }
-}
-
-spec fn Mismatch.steps_taken(self) -> Int {
-  if @stage is :step(index) { index + 1 } else { 0 }
-}
-
-spec fn has_failed_with(fault: Fault) -> Bool {
-  Driver.start failed Fault(fault)
-    or Driver.send failed Fault(fault)
-    or Driver.reading failed Fault(fault)
-    or Driver.stop failed Fault(fault)
-}
-
-spec fn Stage.is_after(self, steps: Int) -> Bool {
-  if steps == 0 { self is :setup } else { self is :step(index) and index == steps - 1 }
 }
 
 // If this fails, `stage` and `model` say how far it got.
@@ -272,7 +144,7 @@ fn play(
   findings.record(compare(stage, model, driver.reading(script)))
   for index, step in script.steps {
     invariant steps_sent() == index and Driver.reading.calls.size == index + 1
-    invariant stage.is_after(steps_sent()) and identical(model, script.model_after(index))
+    invariant stage.is_reached_in(steps_sent()) and identical(model, script.model_after(index))
     invariant is_extended(driver.history, old driver.history, name)
     invariant went_on_until(script, keep_going, index)
     invariant has_every_deadlock(findings.deadlocks, script, index)
@@ -320,156 +192,10 @@ fn Findings.record(edit self, take mismatch: Mismatch?) {
   }
 
   claim every steps: Int {
-    has_one_after(@mismatches, steps)
-      == (has_one_after(old @mismatches, steps)
-        or (old mismatch is some(found) and found.stage.is_after(steps)))
+    has_one_for_reading(@mismatches, steps)
+      == (has_one_for_reading(old @mismatches, steps)
+        or (old mismatch is some(found) and found.stage.is_reached_in(steps)))
   }
 
   if take mismatch is some(found) { @mismatches.push(found) }
-}
-
-fn compare(stage: Stage, model: Model, reading: Reading) -> Mismatch? {
-  require reading.priorities.size == model.bases.size and reading.holders.size == model.holders.size
-  claim (result is none) == agrees(model, reading)
-  claim if result is some(mismatch) {
-    mismatch.stage == stage and mismatch.lists_something() and mismatch.is_between(model, reading)
-  }
-
-  claim holders_agree(model, reading.holders)
-    == not (result is some(it) and it.wrong_holders.size > 0)
-
-  differences = compare_priorities(model, reading.priorities)
-  wrong_holders = compare_holders(model, reading.holders)
-  if differences.is_empty() and wrong_holders.is_empty() { return none }
-  Mismatch { stage, differences, wrong_holders }
-}
-
-fn compare_priorities(model: Model, reported: [Priority]) -> List<Difference> {
-  require reported.size == model.bases.size
-  claim result.is_empty() == priorities_agree(model, reported)
-  claim are_differences(result, model, reported)
-
-  var differences = List<Difference>()
-  for task, priority in reported {
-    expected = model.priority(task)
-    if priority != expected {
-      differences.push(Difference {
-        task,
-        expected,
-        reported: priority,
-        chain: model.chain_to(task),
-      })
-    }
-  }
-
-  differences
-}
-
-fn compare_holders(model: Model, reported: [Int]) -> List<WrongHolder> {
-  require reported.size == model.holders.size
-  claim result.is_empty() == holders_agree(model, reported)
-  claim are_wrong_holders(result, model, reported)
-
-  var wrong_holders = List<WrongHolder>()
-  for mutex, number in reported {
-    expected = model.holders[mutex] else no_holder
-    if number != expected {
-      wrong_holders.push(WrongHolder {
-        mutex,
-        expected: holder_of(expected, model.bases.size),
-        reported: holder_of(number, model.bases.size),
-      })
-    }
-  }
-
-  wrong_holders
-}
-
-fn holder_of(number: Int, task_count: Size) -> Holder {
-  if number == no_holder {
-    :free
-  } else if 0 <= number < task_count {
-    :task(number)
-  } else {
-    :unknown
-  }
-}
-
-spec fn agrees(model: Model, reading: Reading) -> Bool {
-  opaque
-  priorities_agree(model, reading.priorities) and holders_agree(model, reading.holders)
-}
-
-spec fn priorities_agree(model: Model, reported: [Priority]) -> Bool {
-  reported.size == model.standings.size
-    and every task in 0..reported.size { reported[task] == model.standings[task].priority }
-}
-
-spec fn holders_agree(model: Model, reported: [Int]) -> Bool {
-  reported.size == model.holders.size
-    and every mutex in 0..reported.size { is_holder(reported[mutex], model.holders[mutex]) }
-}
-
-spec fn is_holder(number: Int, holder: TaskId?) -> Bool {
-  if holder is some(task) { number == task } else { number == no_holder }
-}
-
-spec fn Mismatch.lists_something(self) -> Bool { @differences.size + @wrong_holders.size > 0 }
-
-spec fn Mismatch.is_between(self, model: Model, reading: Reading) -> Bool {
-  opaque
-  are_differences(@differences, model, reading.priorities)
-    and are_wrong_holders(@wrong_holders, model, reading.holders)
-}
-
-// Each task that differs is listed once, in order, with both priorities and the chain that explains
-// the expected one. No other task is listed.
-spec fn are_differences(differences: [Difference], model: Model, reported: [Priority]) -> Bool {
-  opaque
-  reported.size == model.standings.size
-    and (every difference in differences { is_real(difference, model, reported) })
-    and (every at in 1..differences.size { differences[at - 1].task < differences[at].task })
-    and every task in 0..reported.size {
-      reported[task] == model.standings[task].priority
-        or any difference in differences { difference.task == task }
-    }
-}
-
-spec fn is_real(difference: Difference, model: Model, reported: [Priority]) -> Bool {
-  difference.task < reported.size
-    and difference.task < model.standings.size
-    and difference.reported == reported[difference.task]
-    and difference.expected == model.standings[difference.task].priority
-    and difference.reported != difference.expected
-    and model.explains(difference.chain, difference.task)
-}
-
-// Each mutex whose holder differs is listed once, in order, with both holders. No other is listed.
-spec fn are_wrong_holders(wrong_holders: [WrongHolder], model: Model, reported: [Int]) -> Bool {
-  opaque
-  reported.size == model.holders.size
-    and (every wrong in wrong_holders { is_wrong(wrong, model, reported) })
-    and (every at in 1..wrong_holders.size {
-      wrong_holders[at - 1].mutex < wrong_holders[at].mutex
-    })
-    and every mutex in 0..reported.size {
-      is_holder(reported[mutex], model.holders[mutex])
-        or any wrong in wrong_holders { wrong.mutex == mutex }
-    }
-}
-
-spec fn is_wrong(wrong: WrongHolder, model: Model, reported: [Int]) -> Bool {
-  wrong.mutex < reported.size
-    and wrong.mutex < model.holders.size
-    and wrong.expected != wrong.reported
-    and wrong.expected.stands_for(model.holders[wrong.mutex] else no_holder, model.bases.size)
-    and wrong.reported.stands_for(reported[wrong.mutex], model.bases.size)
-}
-
-spec fn Holder.stands_for(self, number: Int, task_count: Int) -> Bool {
-  match self {
-    :free => number == no_holder
-    :task(task) => number == task and task < task_count
-    :unknown => number < no_holder or number >= task_count
-  }
 }

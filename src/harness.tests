@@ -1,8 +1,10 @@
 // These tests run the sample kernel's real C code.
 import sim
 import tasks
+import ./comparison { Difference, Holder, WrongHolder }
 import ./driver { History }
-import ./kernel { Kernel, Scheduler }
+import ./inheritance { Priority, TaskId }
+import ./kernel { Kernel, Scheduler, no_holder }
 import ./model { Action, MutexId }
 import ./script { PriorityRange }
 

@@ -1,9 +1,11 @@
 // Words what happened to each script, and the table at the end of a suite.
 import unicode
+import ./comparison { Difference, Holder, Mismatch, WrongHolder }
 import ./driver { History }
-import ./harness { Deadlock, Difference, Findings, Holder, Mismatch, Stage, WrongHolder }
+import ./harness { Deadlock, Findings }
 import ./model { Link }
 import ./script { Script }
+import ./stage { Stage }
 
 // A run exits with the highest code among its scripts.
 pub table Verdict | exit_code: u8 | total: Str {
