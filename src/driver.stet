@@ -3,7 +3,7 @@
 // The library has a process of its own, which scripts share. If that ends, the next call starts a
 // new one. Only this module decides when a process is replaced, which is after:
 // - a `Fault`, in any call
-// - a reading that's `OutOfRange`
+// - a `WildReading`
 // - a refusal to make a scheduler, if the process had run earlier scripts
 import reopen
 import tasks
@@ -24,7 +24,7 @@ pub data History { count: Int, first: Text, last: Text }
 // The history once a script has been run. Its process is only left for the next script by a
 // teardown that returns, or by a refusal of its very first script.
 pub spec fn is_left_by_run(history: History?, earlier: History?, name: Str) -> Bool {
-  if Driver.stop returned _ or (earlier is none and Driver.start failed NoScheduler(:refused)) {
+  if Driver.stop returned _ or (earlier is none and Driver.start failed NotStarted(:refused)) {
     is_extended(history, earlier, name)
   } else {
     history is none
@@ -46,15 +46,15 @@ pub spec fn is_extended(history: History?, earlier: History?, name: Str) -> Bool
 pub data UnknownBuild { known: List<Text> }
 
 // Why a script wasn't started. The library may refuse one that has too many tasks, for example.
-pub table NoScheduler | message: Str {
-  refused             | "the library couldn't make a scheduler for it"
-  not_loaded          | "the library couldn't be loaded again"
+pub table NotStarted | message: Str {
+  refused            | "the library couldn't make a scheduler for it"
+  not_loaded         | "the library couldn't be loaded again"
 }
 
 // The library reported a priority outside the configured range, or a holder that's none of the
 // tasks. That's most likely damaged memory, so its process has been ended, to keep the damage from
 // the next script.
-pub data OutOfRange { reported: Reading }
+pub data WildReading { reported: Reading }
 
 // After any of these, the process that had the script's scheduler is gone.
 pub table Fault | message: Str {
@@ -86,13 +86,13 @@ pub fn Driver.start(edit self, name: Str, script: Script) {
 
   claim Kernel.start.calls.size <= 1
   claim if succeeds { Kernel.start returned :ok(:started) }
-  claim if fails NoScheduler(:refused) { Kernel.start returned :ok(:refused) }
+  claim if fails NotStarted(:refused) { Kernel.start returned :ok(:refused) }
 
   // Earlier scripts may have used up what this one needs, so their process is ended if it refuses.
-  claim if fails NoScheduler(:refused) { (Driver.end_process called) == (old @history is not none) }
+  claim if fails NotStarted(:refused) { (Driver.end_process called) == (old @history is not none) }
 
   // The process is kept if it made a scheduler, or refused its very first.
-  claim if succeeds or (fails NoScheduler(:refused) and old @history is none) {
+  claim if succeeds or (fails NotStarted(:refused) and old @history is none) {
     is_extended(@history, old @history, name)
   } else {
     @history is none
@@ -101,13 +101,13 @@ pub fn Driver.start(edit self, name: Str, script: Script) {
   // **A load is no crash.** A script in a new process only crashes once the library has loaded.
   claim before Kernel.start(_, _, _, _, _, _) { Kernel.load returned :ok }
   claim if fails Fault(_) { old @history is not none or Kernel.load returned :ok }
-  claim if fails NoScheduler(:not_loaded) { old @history is none and Kernel.start never called }
+  claim if fails NotStarted(:not_loaded) { old @history is none and Kernel.start never called }
 
   is_reused = @history is not none
   @load() catch _ {
     // An earlier script's process needs no loading, unless it has died since.
     if is_reused { fail Fault.died }
-    fail NoScheduler.not_loaded
+    fail NotStarted.not_loaded
   }
 
   bases = script.tasks.map(task => task.base)
@@ -123,7 +123,7 @@ pub fn Driver.start(edit self, name: Str, script: Script) {
     :started => @add_to_history(name)
     :refused => {
       if is_reused { @end_process() } else { @add_to_history(name) }
-      fail NoScheduler.refused
+      fail NotStarted.refused
     }
     :process_lost => {
       @history = none
@@ -211,8 +211,8 @@ pub fn Driver.reading(edit self, script: Script) -> Reading {
     Kernel.reading returned :ok(result) and is_whole(result, script)
   }
 
-  // A reading that's called out of range really is, and the next script won't get its process.
-  claim if fails OutOfRange(reading) {
+  // A reading that's called wild really is, and the next script won't get its process.
+  claim if fails WildReading(reading) {
     Kernel.last_reading returned :ok(reading.reported)
       and is_whole(reading.reported, script)
       and (reading.reported.priorities.any(priority => not script.range.has(priority))
@@ -232,15 +232,15 @@ pub fn Driver.reading(edit self, script: Script) -> Reading {
   }) catch fault {
     if fault != :died { fail fault }
 
-    // An answer that the guarded claim refuses is a panic, as a crash is. But only then does the
+    // An answer that breaks the guarded claim is a panic, as a crash is. But only then does the
     // process live on, and still have that answer. After a crash this loads the library again,
     // which doesn't make the crash a hang if it's slow.
-    refused = @last_reading() catch :hung { fail fault }
-    if refused.is_in_range(range.lowest, range.highest) { fail fault }
+    latest = @last_reading() catch :hung { fail fault }
+    if not latest.is_wild(range.lowest, range.highest) { fail fault }
 
     @end_process()
-    if not is_whole(refused, script) { fail Fault.garbled }
-    fail OutOfRange { reported: refused }
+    if not is_whole(latest, script) { fail Fault.garbled }
+    fail WildReading { reported: latest }
   }
 }
 

@@ -3,7 +3,7 @@
 part proofs/runs
 
 import ./comparison { Mismatch, agrees, compare, holders_agree }
-import ./driver { Driver, Fault, NoScheduler, OutOfRange, is_extended, is_left_by_run }
+import ./driver { Driver, Fault, NotStarted, WildReading, is_extended, is_left_by_run }
 import ./kernel { Reading }
 import ./model { Link, Model }
 import ./script { Script }
@@ -76,7 +76,7 @@ pub fn run(edit driver: Driver, name: Str, script: Script, keep_going: Bool = fa
   claim if succeeds { are_real_deadlocks(result.deadlocks, script, steps_sent()) }
 
   // **Crashes.** Each is recorded with its kind and its stage, and none is made up.
-  claim fails == (Driver.start failed NoScheduler(_))
+  claim fails == (Driver.start failed NotStarted(_))
   claim if succeeds {
     if result.crash is some(crash) {
       has_failed_with(crash.fault)
@@ -90,9 +90,10 @@ pub fn run(edit driver: Driver, name: Str, script: Script, keep_going: Bool = fa
     }
   }
 
-  // Only a crash, or a reading that's out of range, keeps a script from finishing its teardown.
+  // Only a crash, or a wild reading, keeps a script from finishing its teardown.
   claim if succeeds {
-    (Driver.stop returned _) == (result.crash is none and Driver.reading never failed OutOfRange(_))
+    (Driver.stop returned _)
+      == (result.crash is none and Driver.reading never failed WildReading(_))
   }
 
   claim is_left_by_run(driver.history, old driver.history, name)
@@ -101,11 +102,11 @@ pub fn run(edit driver: Driver, name: Str, script: Script, keep_going: Bool = fa
   play(edit driver, name, script, keep_going, edit stage, edit model, edit findings) catch failure {
     match failure {
       Fault(fault) => {
-        prove Driver.reading never failed OutOfRange(_)
+        prove Driver.reading never failed WildReading(_)
         prove has_every_mismatch(findings.mismatches, script, Driver.reading.calls.size)
         findings.crash = Crash { stage, fault }
       }
-      OutOfRange(reading) => {
+      WildReading(wild) => {
         // This reading is compared with the same model that it would have been in `play`.
         prove stage.is_reached_in(steps_sent())
           and identical(model, script.model_after(steps_sent()))
@@ -113,12 +114,12 @@ pub fn run(edit driver: Driver, name: Str, script: Script, keep_going: Bool = fa
         prove went_on_until(script, keep_going, steps_sent())
         prove has_every_mismatch(findings.mismatches, script, steps_sent())
         findings.record(
-          compare(stage, model, reading.reported) else panic("the model is always in range")
+          compare(stage, model, wild.reported) else panic("a wild reading differs from the model")
         )
         prove has_one_for_reading(findings.mismatches, steps_sent())
         prove has_every_mismatch(findings.mismatches, script, steps_sent() + 1)
       }
-      NoScheduler(reason) => fail reason
+      NotStarted(reason) => fail reason
     }
   }
 

@@ -331,8 +331,8 @@ test "a reading with too few or too many tasks or mutexes is a crash"
   expect Kernel.end_process called
 }
 
-// The guarded claim refuses this kernel's first reading.
-type ReadsWildly { refused: Reading }
+// This kernel's first reading breaks the guarded claim.
+type ReadsWildly { wild: Reading }
 
 ReadsWildly is Kernel {
   forward builds, open, load, start, lock, unlock, stop, timeout, set_base
@@ -340,20 +340,20 @@ ReadsWildly is Kernel {
   fn end_process(self) {}
 
   fn reading(self, _scheduler: Scheduler, _lowest: Priority, _highest: Priority) -> Kernel.reading {
-    panic("the guarded claim refused the reading")
+    panic("the reading broke the guarded claim")
   }
 
-  fn last_reading(self, _scheduler: Scheduler) -> Kernel.last_reading { :ok(@refused) }
+  fn last_reading(self, _scheduler: Scheduler) -> Kernel.last_reading { :ok(@wild) }
 }
 
 // A kernel has overwritten one of the glue's counts, so the reading runs on into other memory.
 test "a reading that's both too long and out of range has its process ended" {
   sim.allow_panics(1)
-  refused = each(
+  wild = each(
     Reading { priorities: [1, 5, 9, -77], holders: [no_holder, no_holder] },
     Reading { priorities: [1, 5, 9], holders: [no_holder, no_holder, -77] },
   )
-  with Kernel = ReadsWildly { refused } {
+  with Kernel = ReadsWildly { wild } {
     expect run_on("correct", chain) == Findings { crash: Crash { stage: :setup, fault: :garbled } }
     expect Kernel.end_process called
   }
@@ -361,12 +361,12 @@ test "a reading that's both too long and out of range has its process ended" {
 
 test "an unknown holder is a mismatch, and its process isn't used again" {
   sim.allow_panics(1)
-  refused = Reading { priorities: [1, 5, 9], holders: [2, each(3, -2, Int.max_value())] }
+  wild = Reading { priorities: [1, 5, 9], holders: [2, each(3, -2, Int.max_value())] }
   wrong_holders: List<WrongHolder> = [
     WrongHolder { mutex: 0, expected: :free, reported: :task(2) },
     WrongHolder { mutex: 1, expected: :free, reported: :unknown },
   ]
-  with Kernel = ReadsWildly { refused } {
+  with Kernel = ReadsWildly { wild } {
     var driver = Driver.open("correct", 1m)
     expect run(edit driver, "s", parsed(cast + chain))
       == Findings { mismatches: [Mismatch { stage: :setup, wrong_holders }] }

@@ -11,9 +11,10 @@ pub const no_holder = -1
 // A buggy kernel may give any other number.
 pub data Reading { priorities: List<Priority>, holders: List<Int> }
 
-pub fn Reading.is_in_range(self, lowest: Priority, highest: Priority) -> Bool {
-  @priorities.all(priority => lowest <= priority <= highest)
-    and @holders.all(holder => holder == no_holder or 0 <= holder < @priorities.size)
+// A wild reading has a priority outside the range, or a holder that's none of the tasks.
+pub fn Reading.is_wild(self, lowest: Priority, highest: Priority) -> Bool {
+  not @priorities.all(priority => lowest <= priority <= highest)
+    or not @holders.all(holder => holder == no_holder or 0 <= holder < @priorities.size)
 }
 
 pub type Start =
@@ -52,9 +53,9 @@ pub port Kernel {
   Scheduler.set_base(self, task: TaskId, base: Priority) within forever
 
   Scheduler.reading(self, lowest: Priority, highest: Priority) within forever -> Reading
-    guarded claim if result is :ok(reported) { reported.is_in_range(lowest, highest) }
+    guarded claim if result is :ok(reported) { not reported.is_wild(lowest, highest) }
 
-  // Returns what `reading` last read, even if its claim refused that. It's empty after a crash.
+  // Returns what `reading` last read, even if that broke its claim. It's empty after a crash.
   Scheduler.last_reading(self) within forever -> Reading
 
   Scheduler.stop(self) within forever

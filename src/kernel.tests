@@ -45,7 +45,7 @@ test "the widest priorities cross to the library and back" {
     == :ok(Reading { priorities: [highest, lowest], holders: [no_holder] })
 }
 
-test "a reading just past either end of the range is refused, and can still be fetched" {
+test "a reading just past either end of the range panics, and can still be fetched" {
   sim.allow_panics(1)
   (lowest, highest) = each((2, 9), (1, 8))
   scheduler = Scheduler.open("correct")
@@ -54,7 +54,7 @@ test "a reading just past either end of the range is refused, and can still be f
   expect scheduler.last_reading() == :ok(Reading { priorities: [1, 9], holders: [] })
 }
 
-test "a holder is in range if it's a task, or stands for none" {
-  (holder, is_in_range) = each((-2, false), (no_holder, true), (0, true), (1, true), (2, false))
-  expect Reading { priorities: [1, 9], holders: [0, holder] }.is_in_range(0, 9) == is_in_range
+test "a holder is wild unless it's a task, or stands for none" {
+  (holder, is_wild) = each((-2, true), (no_holder, false), (0, false), (1, false), (2, true))
+  expect Reading { priorities: [1, 9], holders: [0, holder] }.is_wild(0, 9) == is_wild
 }

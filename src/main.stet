@@ -5,7 +5,7 @@ import cli
 import io
 import printf
 import system
-import ./driver { Driver, NoScheduler, has_taken_a_step, is_left_by_run }
+import ./driver { Driver, NotStarted, has_taken_a_step, is_left_by_run }
 import ./harness
 import ./inheritance { Priority }
 import ./kernel { Kernel }
@@ -151,11 +151,11 @@ fn run_once(edit driver: Driver, name: Str, script: Script, keep_going: Bool) ->
   }
 
   // A load is only ever missed in a new process, so it never leads to a second run.
-  claim if old driver.history is not none { Driver.start never failed NoScheduler(:not_loaded) }
+  claim if old driver.history is not none { Driver.start never failed NotStarted(:not_loaded) }
 
   claim is_left_by_run(driver.history, old driver.history, name)
 
-  findings = harness.run(edit driver, name, script, keep_going) catch NoScheduler(reason) {
+  findings = harness.run(edit driver, name, script, keep_going) catch NotStarted(reason) {
     return Report.rejected(name, reason.message)
   }
 

@@ -18,15 +18,15 @@ test "a range may have just one priority, and a negative one" {
   expect Script.parse("task t -3\nmutex m\nlock t m", range).tasks[0].base == -3
 }
 
-fn refusal_of(text: Str) -> Text {
+fn rejection_of(text: Str) -> Text {
   _ = Script.parse(text, bytes) catch e { return e.message() }
   "accepted"
 }
 
 // The lines come after three that declare the tasks t and u, and the mutex m.
-fn refusal(lines: Str) -> Text { refusal_of("task t 1\ntask u 2\nmutex m\n{lines}") }
+fn rejection(lines: Str) -> Text { rejection_of("task t 1\ntask u 2\nmutex m\n{lines}") }
 
-test refusal {
+test rejection {
   "# lock t m"                                 => "it has no steps"
   "lock ghost m"                               => "line 4: unknown task ghost"
   "lock t m\nunlock t ghost"                   => "line 5: unknown mutex ghost"
@@ -58,7 +58,7 @@ test "a timeout has to name a wait that exists" {
     ("lock t m\nlock u m\ntimeout u m\nunlock u m", "line 7: u doesn't hold m"),
     ("lock t m\nlock t m\ntimeout t m\nunlock t m", "accepted"),
   )
-  expect refusal(lines) == outcome
+  expect rejection(lines) == outcome
 }
 
 test "any task's priority may change, to one in the range" {
@@ -70,10 +70,10 @@ test "any task's priority may change, to one in the range" {
     ("priority t 0\npriority t 255", "accepted"),
     ("lock t m\nlock t m\nlock u m\npriority t 3\npriority u 4", "accepted"),
   )
-  expect refusal(lines) == outcome
+  expect rejection(lines) == outcome
 }
 
-test "a line of any other shape is refused" {
+test "a line of any other shape is rejected" {
   line = each(
     "task v",
     "task v 1 2",
@@ -104,17 +104,17 @@ table Word | text: Str {
   line_end | "\n"
 }
 
-test "any jumble of words is read, or refused at one of its lines or for having no steps" (
+test "any jumble of words is read, or rejected at one of its lines or for having no steps" (
   words: List<Word>,
 ) {
   text = words.map(word => word.text).join("")
-  _ = Script.parse(text, bytes) catch rejection {
-    if rejection.problem == :no_steps {
-      expect rejection.line is none
+  _ = Script.parse(text, bytes) catch rejected {
+    if rejected.problem == :no_steps {
+      expect rejected.line is none
       expect text.lines()
         .all(line => line.words().first() is not some("lock" | "unlock" | "timeout" | "priority"))
     } else {
-      expect rejection.line is some(line) and 1 <= line <= text.lines().size
+      expect rejected.line is some(line) and 1 <= line <= text.lines().size
     }
 
     return
@@ -171,8 +171,8 @@ test "a script reads back as it was written, whatever its names and its layout" 
 
 test "a declared name with any mark and more text after it is unknown" {
   suffix = "{Char(u8(each(0x21..0x7f)))}2"
-  expect refusal("lock t m{suffix}") == "line 4: unknown mutex m{suffix}"
-  expect refusal("lock t{suffix} m") == "line 4: unknown task t{suffix}"
+  expect rejection("lock t m{suffix}") == "line 4: unknown mutex m{suffix}"
+  expect rejection("lock t{suffix} m") == "line 4: unknown task t{suffix}"
 }
 
 type FewTasks = Int where 0 <= it < 5
@@ -217,7 +217,7 @@ test "a step by a blocked task is blamed on a deadlock just when its chain leads
     }
 
     for verb in ["lock", "unlock"] {
-      expect refusal_of("{lines.join("\n")}\n{verb} t{task} m{task}") == expected
+      expect rejection_of("{lines.join("\n")}\n{verb} t{task} m{task}") == expected
     }
   }
 }

@@ -2,7 +2,7 @@
 project=$(cd "$(dirname "$0")"/.. && pwd)
 
 # Writes a task script, with a line for each argument after its name. A name is only ever given to
-# one script, so this refuses to replace a file.
+# one script, so this fails if the file exists.
 write_script() (
   set -C
   name=$1

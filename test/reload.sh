@@ -32,7 +32,7 @@ calm.tasks   rejected  $not_loaded
 1 passed, 0 mismatched, 1 crashed, 2 rejected
 END
 
-# The harness looks for a refused reading after this crash, and so loads the library in the script.
+# The harness looks for a wild reading after this crash, and so loads the library in the script.
 expect_rows 1 --build read-crash --timeout 500ms chain.tasks <<END
 chain.tasks crash died at step 3
 END

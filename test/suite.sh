@@ -74,7 +74,7 @@ out-of-order.tasks mismatch differs at step 5
 END
 expect_line '  low: expected 1, but the library reports -2147483648, which is outside the range 0 to 255'
 
-# A crash while the priorities are being read mustn't be taken for one that's out of range.
+# A crash while the priorities are being read mustn't be taken for a wild reading.
 expect_two_rounds 1 read-crash <<'END'
 chain.tasks crash died at step 3
 deadlock.tasks crash died at step 3

@@ -59,14 +59,14 @@ spec fn is_closed_at(script: Script, index: Int, task: Int) -> Bool {
     and not script.model_after(index).is_deadlocked(task)
 }
 
-// Each of the first `count` readings that differed, or was out of range, has a mismatch.
+// Each of the first `count` readings that differed, or was wild, has a mismatch.
 spec fn has_every_mismatch(mismatches: [Mismatch], script: Script, count: Int) -> Bool {
   count <= Driver.reading.calls.size and every steps in 0..count {
     has_one_for_reading(mismatches, steps)
       or if Driver.reading.calls[steps].result is some(reading) {
         agrees(script.model_after(steps), reading)
       } else {
-        Driver.reading never failed OutOfRange(_)
+        Driver.reading never failed WildReading(_)
       }
   }
 }
@@ -87,7 +87,7 @@ spec fn are_real_mismatches(mismatches: [Mismatch], script: Script) -> Bool {
       and if Driver.reading.calls[steps].result is some(reading) {
         mismatch.is_between(script.model_after(steps), reading)
       } else {
-        any Driver.reading failed OutOfRange(wild) {
+        any Driver.reading failed WildReading(wild) {
           mismatch.is_between(script.model_after(steps), wild.reported)
         }
       }

@@ -167,7 +167,7 @@ pub FatedKernel is Kernel {
     }
 
     reading = Process.reading()
-    if not reading.is_in_range(lowest, highest) { panic("the guarded claim refused the reading") }
+    if reading.is_wild(lowest, highest) { panic("the reading broke the guarded claim") }
     :ok(reading)
   }
 
