@@ -1,5 +1,8 @@
 // A sample kernel, with a correct build and others that each have one well-known bug. Like a real
 // one, and unlike the harness's model, it only adjusts the priorities that a step affects.
+//
+// To start a kernel from this one, follow the build CORRECT, and leave out the code that names any
+// other. The functions whose names begin with `fault_` do nothing in that build.
 #include "rtk.h"
 
 #include <signal.h>
@@ -8,28 +11,30 @@
 #include <stdlib.h>
 #include <string.h>
 
+// Add a build at the end, since the message for an unknown one lists them in this order.
+// An unlock is out of order if its task still holds a mutex that it took later.
 typedef enum {
   CORRECT,
-  SHALLOW_BOOST,  // A boost reaches the holder, and not the tasks that the holder is blocked behind.
-  DROP_TO_BASE,   // An unlock forgets the waiters on the mutexes that are still held.
-  STICKY_BOOST,   // A boost lasts until the task's last mutex is released.
-  UNLOCK_CRASH,   // It crashes unless mutexes are released in the reverse of the order they were taken.
-  DESTROY_CRASH,  // It crashes if it's destroyed while a task is blocked.
-  READ_CRASH,     // It crashes if it's asked for the priority of a blocked task that holds a mutex.
-  CYCLE_HANG,     // A boost goes round a deadlock forever.
-  WILD_PRIORITY,  // A boosted task's last unlock leaves it far below the configured range.
-  CREATE_CRASH,   // It crashes if it's asked for a scheduler with fewer than three tasks.
-  CREATE_HANG,    // It hangs there instead.
-  READ_HANG,      // It hangs where READ_CRASH crashes.
-  DESTROY_HANG,   // It hangs where DESTROY_CRASH crashes.
-  UNLOCK_EXIT,    // It prints a message and calls exit(0) where UNLOCK_CRASH crashes.
-  LATE_CRASH,     // It damages its process there, and crashes when it's next asked for a scheduler.
-  STALE_BOOST,    // A timeout ends the wait, but changes no priority.
-  BLIND_PRIORITY, // A new base priority becomes the task's effective one, and changes no other's.
-  LAST_COME,      // A released mutex goes to its latest waiter, however urgent the others are.
-  UNLOCK_TERM,    // It raises SIGTERM where UNLOCK_CRASH crashes.
-  UNLOCK_INTERRUPT, // It raises SIGINT there.
-  POOL_LEAK,      // It never gives a scheduler back to its pool, so a process can make only two.
+  SHALLOW_BOOST,     // A boost reaches the holder, and not the tasks that it's blocked behind.
+  DROP_TO_BASE,      // An unlock forgets the waiters on the mutexes that are still held.
+  STICKY_BOOST,      // A boost lasts until the task's last mutex is released.
+  UNLOCK_CRASH,      // An unlock that's out of order crashes.
+  DESTROY_CRASH,     // Destroying a scheduler that has a blocked task crashes.
+  READ_CRASH,        // Reading the priority of a blocked task that holds a mutex crashes.
+  CYCLE_HANG,        // A boost goes round a deadlock forever.
+  WILD_PRIORITY,     // A boosted task's last unlock leaves it far below the configured range.
+  CREATE_CRASH,      // Making a scheduler with fewer than three tasks crashes.
+  CREATE_HANG,       // Making a scheduler with fewer than three tasks hangs.
+  READ_HANG,         // Reading the priority of a blocked task that holds a mutex hangs.
+  DESTROY_HANG,      // Destroying a scheduler that has a blocked task hangs.
+  UNLOCK_EXIT,       // An unlock that's out of order prints a message and calls exit(0).
+  LATE_CRASH,        // An unlock that's out of order makes the process's next rtk_create crash.
+  STALE_BOOST,       // A timeout ends the wait, but changes no priority.
+  BLIND_PRIORITY,    // A new base priority becomes the task's effective one, and changes no other's.
+  LAST_COME,         // A released mutex goes to its latest waiter, however urgent the others are.
+  UNLOCK_TERM,       // An unlock that's out of order raises SIGTERM.
+  UNLOCK_INTERRUPT,  // An unlock that's out of order raises SIGINT.
+  POOL_LEAK,         // No scheduler is given back to the pool, so a process can make only two.
   BUILD_COUNT
 } Build;
 
@@ -81,13 +86,45 @@ struct rtk_scheduler {
   Mutex *mutexes;
 };
 
-// This stands for damaged memory, so it outlasts the scheduler that set it.
+// This stands for the memory that LATE_CRASH damages, so it outlasts the scheduler that set it.
 static bool is_damaged;
 
 static int schedulers_in_pool = 2;  // Only POOL_LEAK uses the pool.
 
 static void hang(void) {
   while (1) {}
+}
+
+static void fault_in_create(Build build, size_t task_count) {
+  if (task_count >= 3) return;
+  if (build == CREATE_CRASH) raise(SIGSEGV);
+  if (build == CREATE_HANG) hang();
+}
+
+static void fault_in_destroy(Build build, const Task *task) {
+  if (!task->blocked_on) return;
+  if (build == DESTROY_CRASH) abort();
+  if (build == DESTROY_HANG) hang();
+}
+
+static void fault_in_unlock(Build build, const Task *task, const Mutex *mutex) {
+  bool is_out_of_order = task->held != mutex;
+  if (!is_out_of_order) return;
+  if (build == UNLOCK_CRASH) raise(SIGSEGV);
+  if (build == UNLOCK_TERM) raise(SIGTERM);
+  if (build == UNLOCK_INTERRUPT) raise(SIGINT);
+  if (build == LATE_CRASH) is_damaged = true;
+  if (build == UNLOCK_EXIT) {
+    puts("rtk: halted");
+    exit(0);
+  }
+}
+
+static void fault_in_read(Build build, const Task *task) {
+  bool is_blocked_holder = task->blocked_on && task->held;
+  if (!is_blocked_holder) return;
+  if (build == READ_CRASH) raise(SIGSEGV);
+  if (build == READ_HANG) hang();
 }
 
 rtk_scheduler *rtk_create(const rtk_config *config) {
@@ -102,8 +139,7 @@ rtk_scheduler *rtk_create(const rtk_config *config) {
     if (base < config->lowest_priority || base > config->highest_priority) return NULL;
   }
 
-  if (build == CREATE_CRASH && config->task_count < 3) raise(SIGSEGV);
-  if (build == CREATE_HANG && config->task_count < 3) hang();
+  fault_in_create(build, config->task_count);
   if (build == POOL_LEAK) {
     if (schedulers_in_pool == 0) return NULL;
     schedulers_in_pool--;
@@ -129,8 +165,7 @@ rtk_scheduler *rtk_create(const rtk_config *config) {
 
 void rtk_destroy(rtk_scheduler *scheduler) {
   for (size_t task = 0; task < scheduler->task_count; task++) {
-    if (scheduler->build == DESTROY_CRASH && scheduler->tasks[task].blocked_on) abort();
-    if (scheduler->build == DESTROY_HANG && scheduler->tasks[task].blocked_on) hang();
+    fault_in_destroy(scheduler->build, &scheduler->tasks[task]);
   }
   free(scheduler->tasks);
   free(scheduler->mutexes);
@@ -236,14 +271,7 @@ void rtk_lock(rtk_scheduler *scheduler, size_t task_number, size_t mutex_number)
 void rtk_unlock(rtk_scheduler *scheduler, size_t task_number, size_t mutex_number) {
   Task *task = &scheduler->tasks[task_number];
   Mutex *mutex = &scheduler->mutexes[mutex_number];
-  if (scheduler->build == UNLOCK_CRASH && task->held != mutex) raise(SIGSEGV);
-  if (scheduler->build == UNLOCK_TERM && task->held != mutex) raise(SIGTERM);
-  if (scheduler->build == UNLOCK_INTERRUPT && task->held != mutex) raise(SIGINT);
-  if (scheduler->build == LATE_CRASH && task->held != mutex) is_damaged = true;
-  if (scheduler->build == UNLOCK_EXIT && task->held != mutex) {
-    puts("rtk: halted");
-    exit(0);
-  }
+  fault_in_unlock(scheduler->build, task, mutex);
   release(task, mutex);
 
   Task **next = scheduler->build == LAST_COME ? last_waiter(mutex) : top_waiter(mutex);
@@ -277,8 +305,7 @@ void rtk_set_base_priority(rtk_scheduler *scheduler, size_t task_number, int32_t
 
 int32_t rtk_priority(rtk_scheduler *scheduler, size_t task_number) {
   Task *task = &scheduler->tasks[task_number];
-  if (scheduler->build == READ_CRASH && task->blocked_on && task->held) raise(SIGSEGV);
-  if (scheduler->build == READ_HANG && task->blocked_on && task->held) hang();
+  fault_in_read(scheduler->build, task);
   return task->priority;
 }
 
